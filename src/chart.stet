@@ -1,0 +1,43 @@
+// A whole carpet's knots.
+import unicode
+import ./geometry { Dimensions, Span }
+
+// The letter for a knot's color. A capital marks the knot as part of the medallion.
+pub type Knot = Char
+
+pub type Chart {
+  pub readonly size: Dimensions,
+  pub readonly rows: List<List<Knot>>,
+  pub readonly medallion: List<Span>,  // The medallion's columns in each row.
+}
+  where rows.size == size.length,
+    medallion.size == size.length,
+    every row in rows { row.size == size.width },
+    every span in medallion { span.end <= size.width }
+
+pub fn Chart.new(take rows: List<List<Knot>>) -> Chart {
+  require rows.size > 0, every row in rows { row.size == rows[0].size }
+  claim result.rows == old rows
+
+  size = Dimensions { width: rows[0].size, length: rows.size }
+  medallion = rows.map(row => marked_span(row))
+  Chart { size, rows, medallion }
+}
+
+pub fn is_marked(knot: Knot) -> Bool { unicode.is_upper(knot) }
+
+// The medallion runs from a line's first capital to its last, so marking its outline is enough.
+pub fn marked_span(line: [Knot]) -> Span {
+  claim every at, knot in line {
+    if is_marked(knot) { result.has(at) }
+  }
+
+  first = line.find_where(is_marked) else return Span { start: 0, end: 0 }
+  last = line.find_last_where(is_marked) else panic("a line with a first capital has a last")
+  Span { start: first, end: last + 1 }
+}
+
+pub fn Chart.has_medallion(self) -> Bool { @medallion.any(span => not span.is_empty()) }
+
+expect marked_span("abc".char_list()).is_empty()
+expect marked_span("aBcŞe".char_list()) == Span { start: 1, end: 4 }

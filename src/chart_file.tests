@@ -1,0 +1,27 @@
+fn rows_of(text: Str) -> Text {
+  parse(text).chart.rows.map(row => row.map(knot => "{knot}").join("")).join(" ")
+}
+
+fn complaint(text: Str) -> Text {
+  _ = parse(text) catch mistake { return mistake.message() }
+  "accepted"
+}
+
+test "reads a letter for each knot, and skips comments and blank lines" {
+  expect rows_of("# A sample\n\nabc  # the top\n  dEf\n") == "abc dEf"
+}
+
+test "reads a file that was saved on Windows" { expect rows_of("\u{feff}ab\r\ncd\r\n") == "ab cd" }
+
+test "a Turkish letter is one knot, however it's encoded" {
+  expect rows_of("çığ\ns\u{327}öü") == "çığ şöü"
+}
+
+test "says what's wrong with a chart, and on which line" {
+  expect complaint("# nothing\n") == "the chart has no rows of knots"
+  expect complaint("abc\n\nab") == "line 3: this row has 2 knots, but the first has 3"
+  expect complaint("a.c") == "line 1: '.' isn't a letter"
+  expect complaint("a".repeat(1_000_001)) == "a chart can have at most 1,000,000 knots on a side"
+}
+
+test "any text is read or refused without a panic" (text: Text) { _ = complaint(text) }
