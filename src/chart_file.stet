@@ -1,9 +1,15 @@
 // Reads the text form of a chart, which README.md describes.
 import unicode
 import ./chart { Chart, Knot }
+import ./fold { Fold, unfolded, unfolded_size }
 import ./geometry { max_extent }
 
 pub data ChartFile { chart: Chart }
+
+pub table Setting | label: Str     | expected: Str {
+  mirror_right    | "mirror right" | "shared or doubled"
+  mirror_down     | "mirror down"  | "shared or doubled"
+}
 
 pub data Mistake { line_number: Int?, problem: Problem }
 
@@ -12,6 +18,9 @@ pub type Problem =
   | too_large
   | not_a_letter(found: Char)
   | uneven_row(found: Int, expected: Int)
+  | unknown_setting(name: Text)
+  | repeated_setting(Setting)
+  | bad_value(Setting)
 
 pub fn Mistake.message(self) -> Text {
   problem: Text = match @problem {
@@ -20,13 +29,22 @@ pub fn Mistake.message(self) -> Text {
     :not_a_letter(found) => "'{found}' isn't a letter"
     :uneven_row(found, expected) =>
       "this row has {found.with_noun("knot")}, but the first has {expected.with_commas()}"
+    :unknown_setting(name) =>
+      "'{name}' isn't one of the settings: {Setting.all.map(each => each.label).join(", ")}"
+    :repeated_setting(setting) => "'{setting.label}' is set twice"
+    :bad_value(setting) => "'{setting.label}' has to be {setting.expected}"
   }
 
   if @line_number is some(number) { "line {number}: {problem}" } else { problem }
 }
 
 // What has been read so far.
-type Draft { rows: List<List<Knot>> = [] }
+type Draft {
+  rows: List<List<Knot>> = [],
+  settings: List<Setting> = [],
+  fold_right: Fold? = none,
+  fold_down: Fold? = none,
+}
 
 pub fn parse(text: Str) -> ChartFile {
   var draft = Draft {}
@@ -39,7 +57,23 @@ pub fn parse(text: Str) -> ChartFile {
 
 fn Draft.add_line(edit self, line: Str) {
   content = line.cut('#').0.trim()
-  if not content.is_empty() { @add_row(content) }
+  if content.is_empty() { return }
+  match content.cut(':') {
+    (name, some(value)) => @set(name.trim(), value.trim())
+    (letters, none) => @add_row(letters)
+  }
+}
+
+fn Draft.set(edit self, name: Str, value: Str) {
+  setting =
+    Setting.all.first_where(each => each.label == name) else fail Problem.unknown_setting(name)
+  if @settings.has(setting) { fail Problem.repeated_setting(setting) }
+  @settings.push(setting)
+
+  match setting {
+    :mirror_right => @fold_right = Fold.from_name(value) else fail Problem.bad_value(setting)
+    :mirror_down => @fold_down = Fold.from_name(value) else fail Problem.bad_value(setting)
+  }
 }
 
 fn Draft.add_row(edit self, letters: Str) {
@@ -58,6 +92,10 @@ fn Draft.add_row(edit self, letters: Str) {
 
 fn Draft.finish(take self) -> ChartFile {
   if @rows.is_empty() { fail Problem.no_rows }
-  if max(@rows.size, @rows[0].size) > max_extent { fail Problem.too_large }
-  ChartFile { chart: Chart(@rows) }
+  width = unfolded_size(@rows[0].size, @fold_right)
+  length = unfolded_size(@rows.size, @fold_down)
+  if max(width, length) > max_extent { fail Problem.too_large }
+
+  whole_rows = @rows.map(row => unfolded(row, @fold_right))
+  ChartFile { chart: Chart(unfolded(whole_rows, @fold_down)) }
 }

@@ -25,3 +25,19 @@ test "says what's wrong with a chart, and on which line" {
 }
 
 test "any text is read or refused without a panic" (text: Text) { _ = complaint(text) }
+
+test "unfolds a quarter or a half" {
+  expect rows_of("mirror right: shared\nmirror down: doubled\nab\ncD") == "aba cDc cDc aba"
+  expect rows_of("mirror right: doubled\nab\ncd") == "abba cddc"
+  expect rows_of("ab\ncd\nmirror down: shared") == "ab cd ab"
+}
+
+test "says what's wrong with a setting" {
+  expect complaint("flip: yes").starts_with("line 1: 'flip' isn't one of the settings: mirror")
+  expect complaint("mirror down: yes") == "line 1: 'mirror down' has to be shared or doubled"
+  expect complaint("mirror down: shared\n".repeat(2)) == "line 2: 'mirror down' is set twice"
+}
+
+test "the limit on size is for the unfolded chart" {
+  expect complaint("mirror right: shared\n" + "a".repeat(500_001)).contains("at most 1,000,000")
+}
