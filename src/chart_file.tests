@@ -1,6 +1,6 @@
-fn rows_of(text: Str) -> Text {
-  parse(text).chart.rows.map(row => row.map(knot => "{knot}").join("")).join(" ")
-}
+import ./weaving { letters }
+
+fn rows_of(text: Str) -> Text { parse(text).chart.rows.map(row => letters(row)).join(" ") }
 
 fn complaint(text: Str) -> Text {
   _ = parse(text) catch mistake { return mistake.message() }

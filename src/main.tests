@@ -1,5 +1,5 @@
 // These tests run the real main on a simulated machine.
-import server/scenarios { CommandResult, run_command }
+import server/scenarios { CommandResult, read_file, run_command }
 
 const mat = """
   kababababak
@@ -36,5 +36,22 @@ test "a chart that can't be read exits with 2" with scenarios {
       == CommandResult { exit_code: 2, stderr: "carpet: \"x\": no such file or folder\n" }
     expect run_command("inspect -", input: "a1")
       == CommandResult { exit_code: 2, stderr: "carpet: line 1: '1' isn't a letter\n" }
+  })
+}
+
+test "unfold prints the full chart, or saves it" with scenarios {
+  with_tool(() => {
+    printed = run_command("unfold mat").stdout
+    expect printed.contains("\ndrrrWyWrrrd  # row 5: d 2, r 6, w 2, y 1\n")
+    expect run_command("unfold mat -o full") == CommandResult {}
+    expect read_file("full") == printed
+  })
+}
+
+test "the workshop's chart is never overwritten" with scenarios {
+  with_tool(() => {
+    expect run_command("unfold mat --out ./mat")
+      == CommandResult { exit_code: 2, stderr: "carpet: --out would overwrite the chart itself\n" }
+    expect read_file("mat") == mat
   })
 }
