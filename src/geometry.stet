@@ -20,3 +20,8 @@ pub fn Span.size(self) -> Size { @end - @start }
 pub fn Span.is_empty(self) -> Bool { @start == @end }
 
 pub fn Span.has(self, at: Int) -> Bool { @start <= at < @end }
+
+pub fn Span.covers(self, other: Span) -> Bool { @start <= other.start and other.end <= @end }
+
+// The middle knot of a line, or its middle two.
+pub fn Span.middle(extent: Extent) -> Span { Span { start: (extent - 1) / 2, end: extent / 2 + 1 } }

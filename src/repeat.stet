@@ -1,0 +1,28 @@
+// How a pattern goes on along a row or a column.
+import ./geometry { Extent }
+
+pub type Repeat =
+  | once                      // It doesn't repeat, so it can't be made longer or shorter.
+  | running(period: Extent)   // It runs the same way from end to end.
+  | mirrored(period: Extent)  // It runs in from both ends, and turns at the middle.
+
+// Returns the point in the repeat that falls at this position, on a line of `extent` knots.
+pub fn Repeat.phase(self, at: Size, extent: Extent) -> Size {
+  require at < extent
+
+  match self {
+    :once => at
+    :running(period) => at % period
+    :mirrored(period) => min(at, extent - 1 - at) % period
+  }
+}
+
+pub fn Repeat.phase_count(self, extent: Extent) -> Extent {
+  match self {
+    :once => extent
+    :running(period) | :mirrored(period) => period
+  }
+}
+
+expect List.filled_by(8, at => Repeat.running(3).phase(at, 8)) == [0, 1, 2, 0, 1, 2, 0, 1]
+expect List.filled_by(9, at => Repeat.mirrored(3).phase(at, 9)) == [0, 1, 2, 0, 1, 0, 2, 1, 0]
