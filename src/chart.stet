@@ -37,6 +37,10 @@ pub fn marked_span(line: [Knot]) -> Span {
   Span { start: first, end: last + 1 }
 }
 
+pub fn Chart.columns(self) -> List<List<Knot>> {
+  List.filled_by(@size.width, x => @rows.map(row => row[x]))
+}
+
 pub fn Chart.has_medallion(self) -> Bool { @medallion.any(span => not span.is_empty()) }
 
 expect marked_span("abc".char_list()).is_empty()

@@ -25,3 +25,24 @@ pub fn Span.covers(self, other: Span) -> Bool { @start <= other.start and other.
 
 // The middle knot of a line, or its middle two.
 pub fn Span.middle(extent: Extent) -> Span { Span { start: (extent - 1) / 2, end: extent / 2 + 1 } }
+
+pub fn Span.whole(extent: Size) -> Span { Span { start: 0, end: extent } }
+
+pub fn Span.overlap(self, other: Span) -> Span {
+  start = max(@start, other.start)
+  Span { start, end: max(start, min(@end, other.end)) }
+}
+
+// Grows a span at each end, within `0..extent`, until it meets a position that isn't wanted.
+pub fn Span.grown(self, extent: Size, is_wanted: fn(Size) -> Bool) -> Span {
+  var start = @start, end = @end
+  while start > 0 and is_wanted(start - 1) { start -= 1 }
+  while end < extent and is_wanted(end) { end += 1 }
+  Span { start, end }
+}
+
+// The positions in each half of a line, from the middle outward. A middle knot is in both.
+pub fn halves(extent: Extent) -> [List<Size>; 2] {
+  half = (extent + 1) / 2
+  [List.filled_by(half, i => half - 1 - i), List.filled_by(half, i => extent - half + i)]
+}

@@ -1,0 +1,103 @@
+// The ground is the pattern that repeats over the field, behind the medallion and the corner
+// pieces. This module proposes grounds for a chart, without knowing where its field is.
+import ./chart { Chart, Knot }
+import ./geometry { Dimensions, Span, halves }
+import ./repeat { Repeat }
+import ./runs { Run, all_runs }
+
+pub data Ground { across: Repeat, along: Repeat, tile: List<List<Knot>> }
+
+pub fn Ground.knot(self, size: Dimensions, x: Size, y: Size) -> Knot {
+  @tile[@along.phase(y, size.length)][@across.phase(x, size.width)]
+}
+
+// A repeat that the ground may have in one direction, and the part of each line that follows it.
+pub data Guess { repeat: Repeat, spans: List<Span> }
+
+// How many periods to try, both running and mirrored. The borders' periods compete with the
+// ground's, so the best one alone isn't enough.
+const periods_to_try = 3
+
+pub fn likely_repeats(lines: [List<Knot>]) -> List<Guess> {
+  repeats = all_runs(lines[0]).map(run => run.repeat)
+  var evidence = List.filled(repeats.size, 0)
+  each_line_outward(lines, (_, runs) => {
+    for i, run in runs { evidence[i] += run.evidence }
+  })
+
+  running_count = repeats.count(repeat => repeat is :running(_))
+  chosen = best_periods(evidence[..running_count]).map(period => period - 1)
+    + best_periods(evidence[running_count..]).map(period => running_count + period - 1)
+
+  var guesses = chosen.map(i => {
+    Guess { repeat: repeats[i], spans: List.filled(lines.size, Span.whole(0)) }
+  })
+
+  each_line_outward(lines, (line, runs) => {
+    for place, i in chosen { guesses[place].spans[line] = runs[i].span }
+  })
+
+  guesses
+}
+
+// Visits each line's runs, cut down to what every line nearer the middle also follows. So a
+// repeat that the field breaks gets no credit from the borders beyond it.
+fn each_line_outward(lines: [List<Knot>], visit: fn(Size, [Run])) {
+  for half in halves(lines.size) {
+    var inner = List<Run>()
+    for line in half {
+      var runs = all_runs(lines[line])
+      for i, limit in inner { runs[i] = cut_down(runs[i], limit.span) }
+      visit(line, runs)
+      inner = runs
+    }
+  }
+}
+
+fn cut_down(run: Run, limit: Span) -> Run {
+  span = run.span.overlap(limit)
+  Run { ..run, span, evidence: max(run.evidence - (run.span.size() - span.size()), 0) }
+}
+
+// Takes the evidence for each period from 1 up. A period only earns what its divisors don't.
+fn best_periods(evidence: [Int]) -> List<Int> {
+  var gains = copy evidence
+  for period in 1..=evidence.size {
+    for times in 2..=evidence.size / period {
+      i = times * period - 1
+      gains[i] = min(gains[i], evidence[i] - evidence[period - 1])
+    }
+  }
+
+  periods = List.filled_by(gains.size, i => i + 1).filter(period => gains[period - 1] > 0)
+  periods.sorted_by(period => -gains[period - 1]).first_items(periods_to_try)
+}
+
+// Each knot of the tile is the one that most of its copies have. A vote is needed since the spans
+// can take in a little of a corner piece or a border.
+pub fn Ground.voted(chart: Chart, across: Guess, along: Guess) -> Ground {
+  Dimensions { width, length } = chart.size
+  var votes = List.filled(
+    along.repeat.phase_count(length),
+    List.filled(across.repeat.phase_count(width), Vote {}),
+  )
+  for y, row in chart.rows {
+    edit tile_row = votes[along.repeat.phase(y, length)]
+    for x in across.spans[y].start..across.spans[y].end {
+      if along.spans[x].has(y) and not chart.medallion[y].has(x) {
+        tile_row[across.repeat.phase(x, width)].cast(row[x])
+      }
+    }
+  }
+
+  tile = votes.map(row => row.map(vote => vote.leader))
+  Ground { across: across.repeat, along: along.repeat, tile }
+}
+
+// The Boyer-Moore majority vote. With no votes its leader is a space, which matches no knot.
+type Vote { leader: Knot = ' ', lead: Int = 0 }
+
+fn Vote.cast(edit self, knot: Knot) {
+  if @lead == 0 { @leader = knot }
+  @lead += if knot == @leader { 1 } else { -1 }
+}

@@ -1,0 +1,24 @@
+import ./chart_file
+import ./weaving { letters }
+
+test "a multiple of a period is only tried if it explains more" {
+  expect best_periods([0, 50, 0, 48, 0, 46]) == [2]
+  expect best_periods([5, 50, 0, 48, 0, 70]) == [2, 6, 1]
+}
+
+test "finds the tile behind a medallion, corner pieces and a border" {
+  chart = chart_file.parse("""
+    kkkkkkkkkkk
+    kxxcabcaxxk
+    kxefdefdexk
+    kabcaMcabck
+    kdefMMMdefk
+    kabcaMcabck
+    kdefdefdefk
+    kxbcabcabxk
+    kkkkkkkkkkk
+    """).chart
+  ground = Ground.voted(chart, likely_repeats(chart.rows)[0], likely_repeats(chart.columns())[0])
+  expect (ground.across, ground.along) == (:running(3), :running(2))
+  expect ground.tile.map(row => letters(row)) == ["fde", "cab"]
+}
