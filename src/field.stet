@@ -1,0 +1,149 @@
+// Finds a chart's field: the rectangle inside the borders, which holds the ground, the medallion
+// and a piece in each corner.
+import ./chart { Chart, Knot, marked_span }
+import ./geometry { Dimensions, Span, halves }
+import ./ground { Ground, Guess, likely_repeats }
+import ./runs { Run, best_run, is_believable }
+
+pub data Field {
+  rows: Span,
+  columns: Span,
+  ground: Ground,
+  // For each row of the chart that crosses the field, the columns between its corner pieces.
+  clearing: List<Span>,
+}
+
+// A row or a column, and its own repeat if it has one.
+pub data Line { knots: List<Knot>, run: Run? }
+
+pub data Survey { chart: Chart, rows: List<Line>, columns: List<Line> }
+
+pub fn Survey.new(take chart: Chart) -> Survey {
+  rows = chart.rows.map(row => surveyed(row))
+  columns = chart.columns().map(column => surveyed(column))
+  Survey { chart, rows, columns }
+}
+
+// A line through the medallion is given no run, so that it's never taken for a border.
+fn surveyed(knots: [Knot]) -> Line {
+  Line { knots, run: if marked_span(knots).is_empty() { best_run(knots) } else { none } }
+}
+
+// Tries each likely ground, and keeps the one that accounts for the most knots.
+pub fn Survey.find_field(self) -> Field? {
+  @best_field(likely_repeats(@chart.rows), likely_repeats(@chart.columns()))
+}
+
+fn Survey.best_field(self, across: [Guess], along: [Guess]) -> Field? {
+  var best: Field? = none, best_evidence = 0
+  for across_guess in across {
+    for along_guess in along {
+      field = @field_of(Ground.voted(@chart, across_guess, along_guess)) else continue
+      if not @is_plausible(field) { continue }
+      if field.evidence(@chart) is some(evidence) and evidence > best_evidence {
+        best = field
+        best_evidence = evidence
+      }
+    }
+  }
+
+  best
+}
+
+// The field reaches as far from the middle as the ground does. But a border can match the ground
+// there by chance, so it also ends at any line that has a repeat of its own.
+fn Survey.field_of(self, take ground: Ground) -> Field? {
+  size = @chart.size
+  reach = ground_reach(@chart, ground)
+  middle = Span.middle(size.length)
+  waist = reach[middle.start].overlap(reach[middle.end - 1])
+  if waist.is_empty() { return none }
+
+  rows = middle.grown(size.length, y => {
+    not reach[y].is_empty() and not @rows[y].repeats_unlike(x => ground.knot(size, x, y))
+  })
+
+  columns = Span.middle(size.width).grown(size.width, x => {
+    waist.has(x) and not @columns[x].repeats_unlike(y => ground.knot(size, x, y))
+  })
+
+  Field { rows, columns, ground, clearing: reach.map(span => span.overlap(columns)) }
+}
+
+fn Line.repeats_unlike(self, ground: fn(Size) -> Knot) -> Bool {
+  run = @run else return false
+  any at in run.span.start..run.span.end { @knots[at] != ground(at) }
+}
+
+// For each row, returns the columns that are ground or medallion all the way from the middle.
+// Whatever lies beyond any other knot belongs to a corner, even if it looks like ground.
+fn ground_reach(chart: Chart, ground: Ground) -> List<Span> {
+  Dimensions { width, length } = chart.size
+  middle = Span.middle(width)
+  var reach = List.filled(length, Span.whole(0))
+  for half in halves(length) {
+    var limit = Span.whole(width)
+    for y in half {
+      if any x in middle.start..middle.end { not is_open(chart, ground, x, y) } { break }
+      reach[y] = middle.grown(width, x => limit.has(x) and is_open(chart, ground, x, y))
+      limit = reach[y]
+    }
+  }
+
+  reach
+}
+
+fn is_open(chart: Chart, ground: Ground, x: Size, y: Size) -> Bool {
+  chart.medallion[y].has(x) or chart.rows[y][x] == ground.knot(chart.size, x, y)
+}
+
+fn Survey.is_plausible(self, field: Field) -> Bool {
+  Field { rows, columns, ground, clearing } = field
+  open_knots = clearing[rows.start..rows.end].sum(span => span.size())
+
+  is_believable(ground.across, columns, @chart.size.width)
+    and is_believable(ground.along, rows, @chart.size.length)
+    and is_framed(@rows, rows)
+    and is_framed(@columns, columns)
+    // With less, the "ground" is only the gaps between a real ground's motifs.
+    and 3 * open_knots >= rows.size() * columns.size()
+    and every y, medallion in @chart.medallion {
+      medallion.is_empty() or (rows.has(y) and field.has_room(y, medallion))
+    }
+}
+
+// If the line just outside the field doesn't repeat, it was no border that stopped the ground. It
+// may be a pendant that wasn't marked, which resizing would tear from its medallion.
+fn is_framed(lines: [Line], field: Span) -> Bool {
+  [field.start - 1, field.end].all(at => not (lines.get(at) is some(line) and line.run is none))
+}
+
+// Says whether these columns of a row can hold the medallion. It may touch a border, but needs a
+// knot of ground between it and a corner piece, or the two couldn't be told apart.
+pub fn Field.has_room(self, row: Size, medallion: Span) -> Bool {
+  Span { start, end } = @clearing[row]
+  (medallion.start > start or medallion.start == start == @columns.start)
+    and (medallion.end < end or medallion.end == end == @columns.end)
+}
+
+// Counts the knots of ground beyond the first copy of each. Returns none if part of the tile is
+// never seen, since a larger carpet would then have knots that were made up.
+fn Field.evidence(self, chart: Chart) -> Int? {
+  Dimensions { width, length } = chart.size
+  var seen = @ground.tile.map(row => List.filled(row.size, false)), copies = 0
+  for y in @rows.start..@rows.end {
+    edit seen_in_row = seen[@ground.along.phase(y, length)]
+    for x in @clearing[y].start..@clearing[y].end {
+      if chart.medallion[y].has(x) { continue }
+      if replace(edit seen_in_row[@ground.across.phase(x, width)], true) { copies += 1 }
+    }
+  }
+
+  is_complete = every y in @rows.start..@rows.end {
+    every x in @columns.start..@columns.end {
+      seen[@ground.along.phase(y, length)][@ground.across.phase(x, width)]
+    }
+  }
+
+  if is_complete { copies } else { none }
+}

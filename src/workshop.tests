@@ -1,0 +1,104 @@
+// A model of the workshop's designer, who makes up a carpet from its parts and can draw it at any
+// size. It shares no code with the program, which has to find those parts again.
+import random { Rng }
+
+pub data Motif { rows: List<Text>, turns_across: Bool, turns_along: Bool }
+
+pub data Border { motif: Motif, corner: Motif }
+
+pub data Pattern {
+  borders: List<Border>,  // From the outside in.
+  ground: Motif,
+  spandrel: Motif,    // A triangle in each corner of the field.
+  medallion: Motif?,  // A diamond.
+}
+
+// Neighboring parts share colors, so they often match by chance.
+pub fn Pattern.new(seed: u64) -> Pattern {
+  var rng = random.new(seed), borders = List<Border>()
+  for _ in 0..1 + rng.below(3) {
+    depth = 1 + rng.below(3)
+    period = [1, 2, 3, 4, 6][rng.below(5)]
+    motif = random_motif(edit rng, period, depth, "bcde")
+    borders.push(Border { motif, corner: random_motif(edit rng, depth, depth, "bcde") })
+  }
+
+  line = random_motif(edit rng, 1, 1, "k")
+  borders.push(Border { motif: line, corner: line })
+
+  (width, length) = (1 + rng.below(6), 1 + rng.below(6))
+  ground = random_motif(edit rng, width, length, "aabc")
+  reach = 1 + rng.below(5)
+  spandrel = random_motif(edit rng, reach, reach, "bstu")
+  radius = 3 + rng.below(4)
+  medallion = random_motif(edit rng, radius, radius, "ABM")
+  Pattern { borders, ground, spandrel, medallion: if rng.below(3) > 0 { medallion } else { none } }
+}
+
+fn random_motif(edit rng: Rng, width: Int, length: Int, colors: Str) -> Motif {
+  var rows: List<Text> = List.filled(length, "")
+  for edit row in rows {
+    for _ in 0..width { row.push(colors[rng.below(colors.size)]) }
+  }
+
+  Motif { rows, turns_across: rng.below(3) == 0, turns_along: rng.below(3) == 0 }
+}
+
+pub fn Pattern.border_depth(self) -> Int { @borders.sum(border => border.motif.rows.size) }
+
+// A change of width and of length that adds whole repeats of everything to each half.
+pub fn Pattern.steps(self) -> (Int, Int) { (@step(@ground.rows[0].size), @step(@ground.rows.size)) }
+
+fn Pattern.step(self, ground_period: Int) -> Int {
+  var half = ground_period
+  while @borders.any(border => half % border.motif.rows[0].size != 0) { half += ground_period }
+  2 * half
+}
+
+pub fn Pattern.draw(self, width: Int, length: Int) -> Text {
+  var rows: List<Text> = List.filled(length, "")
+  for y in 0..length {
+    for x in 0..width { rows[y].push(@knot(x, y, width, length)) }
+  }
+
+  rows.join("\n")
+}
+
+fn Pattern.knot(self, x: Int, y: Int, width: Int, length: Int) -> u8 {
+  from_side = min(x, width - 1 - x)
+  from_end = min(y, length - 1 - y)
+  var inset = 0
+  for Border { motif, corner } in @borders {
+    (u, v) = (from_side - inset, from_end - inset)
+    depth = motif.rows.size
+    if u < depth and v < depth { return corner.at(u, v) }
+    if v < depth {
+      return motif.at(if motif.turns_across { u } else { x }, v)
+    }
+
+    if u < depth {
+      return motif.at(if motif.turns_along { v } else { y }, u)
+    }
+
+    inset += depth
+  }
+
+  if from_side + from_end - 2 * inset < @spandrel.rows.size {
+    return @spandrel.at(from_side - inset, from_end - inset)
+  }
+
+  (right, down) = (x - width / 2, y - length / 2)
+  if @medallion is some(medallion) and right.abs() + down.abs() < medallion.rows.size {
+    return medallion.at(right, down)
+  }
+
+  @ground.at(
+    if @ground.turns_across { from_side } else { x },
+    if @ground.turns_along { from_end } else { y },
+  )
+}
+
+fn Motif.at(self, x: Int, y: Int) -> u8 {
+  row = @rows[y.floor_mod(@rows.size)]
+  row[x.floor_mod(row.size)]
+}
