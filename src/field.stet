@@ -13,6 +13,17 @@ pub data Field {
   clearing: List<Span>,
 }
 
+// Takes the whole chart as one motif, which only comes in the size that it's drawn at.
+pub fn Field.rigid(chart: Chart) -> Field {
+  columns = Span.whole(chart.size.width)
+  Field {
+    rows: Span.whole(chart.size.length),
+    columns,
+    ground: Ground { across: :once, along: :once, tile: chart.rows },
+    clearing: List.filled(chart.size.length, columns),
+  }
+}
+
 // A row or a column, and its own repeat if it has one.
 pub data Line { knots: List<Knot>, run: Run? }
 

@@ -26,6 +26,13 @@ pub fn Span.covers(self, other: Span) -> Bool { @start <= other.start and other.
 // The middle knot of a line, or its middle two.
 pub fn Span.middle(extent: Extent) -> Span { Span { start: (extent - 1) / 2, end: extent / 2 + 1 } }
 
+pub fn Span.is_central(self, extent: Extent) -> Bool {
+  @covers(Span.middle(extent)) and @end <= extent
+}
+
+// The longer of the two ends of a line that this span leaves out.
+pub fn Span.margin(self, extent: Extent) -> Size { max(@start, extent - @end) }
+
 pub fn Span.whole(extent: Size) -> Span { Span { start: 0, end: extent } }
 
 pub fn Span.overlap(self, other: Span) -> Span {

@@ -3,6 +3,7 @@ import cli
 import io
 import system
 import ./chart_file { ChartFile }
+import ./design { Design }
 import ./report
 import ./weaving { Palette }
 
@@ -35,7 +36,7 @@ fn main() -> u8 {
 
 fn run(command: Command) {
   match command {
-    :inspect(chart) => print_lines(report.describe(load(chart).chart))
+    :inspect(chart) => print_lines(report.describe(Design(load(chart).chart)))
     :unfold(source, options) => {
       chart = load(source).chart
       io.save_or_print(output_path(source, options.out), add => {

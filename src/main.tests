@@ -23,6 +23,13 @@ test "inspect describes a chart" with scenarios {
       "Size: 11x9 knots",
       "Mirror lines: left to right, and top to bottom",
       "Medallion: 3x3, 5 knots",
+      "Field: 9x7",
+      "  across: plain",
+      "  along: plain",
+      "  top corner pieces: none",
+      "  bottom corner pieces: none",
+      "Borders (top, bottom, left, right), from the outside in:",
+      "  1 deep, repeats every 2, starting 1 from the edge",
     ]
     expect run_command("inspect -", input: "aba\ncdc").stdout.contains("lines: left to right\n")
     expect run_command("inspect -", input: "ab\nab").stdout.contains("lines: top to bottom\n")

@@ -27,7 +27,7 @@ pub fn is_believable(repeat: Repeat, span: Span, extent: Extent) -> Bool {
     :mirrored(period) => (span.size() + 1) / 2 >= 2 * period
   }
 
-  is_drawn_twice and span.covers(Span.middle(extent)) and 4 * span.size() >= extent
+  is_drawn_twice and span.is_central(extent) and 4 * span.size() >= extent
 }
 
 // Tries every repeat that the line has room to draw twice. Lines of one size give the same

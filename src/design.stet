@@ -1,0 +1,74 @@
+// A chart, taken apart into its borders and its field.
+import ./chart { Chart, Knot }
+import ./field { Field, Line, Survey }
+import ./geometry { Extent, Span }
+import ./repeat { Repeat }
+
+// One row or column of a border. The knots outside its span belong to the corners.
+pub data Stripe { repeat: Repeat, span: Span, unit: List<Knot> }
+
+fn Stripe.new(line: Line) -> Stripe {
+  extent = line.knots.size
+  run = line.run else return Stripe { repeat: :once, span: Span.whole(extent), unit: line.knots }
+  var unit = copy line.knots[..run.repeat.phase_count(extent)]
+  for at in run.span.start..run.span.end { unit[run.repeat.phase(at, extent)] = line.knots[at] }
+  Stripe { repeat: run.repeat, span: run.span, unit }
+}
+
+pub fn Stripe.knot(self, at: Size, extent: Extent) -> Knot { @unit[@repeat.phase(at, extent)] }
+
+// The search that finds these parts isn't proved. So the clauses check, knot by knot, that they
+// agree with the chart, and the proofs about resizing start from there.
+pub type Design {
+  pub readonly chart: Chart,
+  pub readonly field: Field,
+  // One for each row of the chart, and one for each column. Those that cross the field are none.
+  pub readonly row_stripes: List<Stripe?>,
+  pub readonly column_stripes: List<Stripe?>,
+}
+  where row_stripes.size == chart.size.length,
+    column_stripes.size == chart.size.width,
+    field.clearing.size == chart.size.length,
+    field.rows.is_central(chart.size.length),
+    field.columns.is_central(chart.size.width),
+    every y, stripe in row_stripes { (stripe is none) == field.rows.has(y) },
+    every x, stripe in column_stripes { (stripe is none) == field.columns.has(x) },
+    every y, entry in row_stripes {
+      if entry is some(stripe) {
+        stripe.span.is_central(chart.size.width) and every x in stripe.span.start..stripe.span.end {
+          stripe.knot(x, chart.size.width) == chart.rows[y][x]
+        }
+      }
+    },
+    every x, entry in column_stripes {
+      if entry is some(stripe) {
+        stripe.span.is_central(chart.size.length)
+          and every y in stripe.span.start..stripe.span.end {
+            stripe.knot(y, chart.size.length) == chart.rows[y][x]
+          }
+      }
+    },
+    every y in field.rows.start..field.rows.end {
+      field.clearing[y].is_central(chart.size.width)
+        and field.columns.covers(field.clearing[y])
+        and every x in field.clearing[y].start..field.clearing[y].end {
+          chart.medallion[y].has(x) or field.ground.knot(chart.size, x, y) == chart.rows[y][x]
+        }
+    },
+    every y, span in chart.medallion {
+      span.is_empty() or (field.rows.has(y) and field.clearing[y].covers(span))
+    }
+
+pub fn Design.new(take chart: Chart) -> Design {
+  claim result.chart == old chart
+
+  survey = Survey(chart)
+  field = survey.find_field() else Field.rigid(survey.chart)
+  row_stripes = stripes_outside(field.rows, survey.rows)
+  column_stripes = stripes_outside(field.columns, survey.columns)
+  Design { chart: survey.chart, field, row_stripes, column_stripes }
+}
+
+fn stripes_outside(field: Span, lines: [Line]) -> List<Stripe?> {
+  List.filled_by(lines.size, at => if field.has(at) { none } else { some(Stripe(lines[at])) })
+}
