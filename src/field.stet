@@ -119,7 +119,7 @@ fn Survey.is_plausible(self, field: Field) -> Bool {
     // With less, the "ground" is only the gaps between a real ground's motifs.
     and 3 * open_knots >= rows.size() * columns.size()
     and every y, medallion in @chart.medallion {
-      medallion.is_empty() or (rows.has(y) and field.has_room(y, medallion))
+      medallion.is_empty() or field.has_room(y, medallion.start, medallion.end)
     }
 }
 
@@ -129,12 +129,13 @@ fn is_framed(lines: [Line], field: Span) -> Bool {
   [field.start - 1, field.end].all(at => not (lines.get(at) is some(line) and line.run is none))
 }
 
-// Says whether these columns of a row can hold the medallion. It may touch a border, but needs a
+// Says whether a row can hold a medallion with these edges. It may touch a border, but needs a
 // knot of ground between it and a corner piece, or the two couldn't be told apart.
-pub fn Field.has_room(self, row: Size, medallion: Span) -> Bool {
+pub fn Field.has_room(self, row: Size, left: Int, right: Int) -> Bool {
   Span { start, end } = @clearing[row]
-  (medallion.start > start or medallion.start == start == @columns.start)
-    and (medallion.end < end or medallion.end == end == @columns.end)
+  @rows.has(row)
+    and (left > start or left == start == @columns.start)
+    and (right < end or right == end == @columns.end)
 }
 
 // Counts the knots of ground beyond the first copy of each. Returns none if part of the tile is

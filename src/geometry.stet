@@ -12,6 +12,22 @@ pub Dimensions is Shown {
   fn text(self) -> Text { "{@width}x{@length}" }
 }
 
+// How far right and down the middle moves when a carpet changes size.
+pub fn Dimensions.shift_to_middle_of(self, size: Dimensions) -> (Int, Int) {
+  ((size.width - @width) / 2, (size.length - @length) / 2)
+}
+
+// Takes a position on a line of `wanted` knots, and returns the one that's as far from the same
+// end of a line of `drawn` knots. Returns none in the stretch that a longer line has in its middle.
+pub fn anchored(at: Size, drawn: Extent, wanted: Extent) -> Size? {
+  if 2 * at < wanted {
+    return if 2 * at < drawn { at } else { none }
+  }
+
+  from_end = wanted - 1 - at
+  if 2 * from_end < drawn { drawn - 1 - from_end } else { none }
+}
+
 // The positions `start..end` in a row or a column.
 pub data Span { start: Size, end: Size } where start <= end
 

@@ -24,5 +24,14 @@ pub fn Repeat.phase_count(self, extent: Extent) -> Extent {
   }
 }
 
+// The fewest knots that a line can gain or lose.
+pub fn Repeat.step(self) -> Int? {
+  match self {
+    :once => none
+    :running(period) => period
+    :mirrored(period) => 2 * period
+  }
+}
+
 expect List.filled_by(8, at => Repeat.running(3).phase(at, 8)) == [0, 1, 2, 0, 1, 2, 0, 1]
 expect List.filled_by(9, at => Repeat.mirrored(3).phase(at, 9)) == [0, 1, 2, 0, 1, 0, 2, 1, 0]

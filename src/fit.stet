@@ -1,0 +1,74 @@
+// Decides which sizes a design can be woven at.
+import ./design { Design, Stripe }
+import ./geometry { Dimensions, Extent, Span, anchored }
+import ./repeat { Repeat }
+
+pub fn fits(design: Design, size: Dimensions) -> Bool {
+  drawn = design.chart.size
+  size == drawn
+    or (stripes_fit(design.row_stripes, drawn.width, size.width)
+      and stripes_fit(design.column_stripes, drawn.length, size.length)
+      and repeat_fits(design.field.ground.across, design.field.columns, drawn.width, size.width)
+      and repeat_fits(design.field.ground.along, design.field.rows, drawn.length, size.length)
+      and corner_pieces_fit(design, size)
+      and medallion_fits(design, size))
+}
+
+fn stripes_fit(stripes: [Stripe?], drawn: Extent, wanted: Extent) -> Bool {
+  stripes.all(entry => {
+    stripe = entry else return true
+    repeat_fits(stripe.repeat, stripe.span, drawn, wanted)
+  })
+}
+
+// A line changes by whole repeats, and always keeps one between its corners.
+fn repeat_fits(repeat: Repeat, span: Span, drawn: Extent, wanted: Extent) -> Bool {
+  step = repeat.step() else return wanted == drawn
+  (wanted - drawn) % step == 0 and leaves_room(span.margin(drawn), step, drawn, wanted)
+}
+
+fn corner_pieces_fit(design: Design, size: Dimensions) -> Bool {
+  Dimensions { width, length } = design.chart.size
+  field = design.field
+  every y in field.rows.start..field.rows.end {
+    field.clearing[y] == field.columns
+      or (leaves_room(field.clearing[y].margin(width), 1, width, size.width)
+        and leaves_room(min(y + 1, length - y), 1, length, size.length))
+  }
+}
+
+// Says whether a line can keep `margin` knots at each end, with `gap` between them.
+fn leaves_room(margin: Size, gap: Size, drawn: Extent, wanted: Extent) -> Bool {
+  wanted >= min(drawn, 2 * margin + gap)
+}
+
+// Each half gains or loses whole repeats, so the ground meets the medallion as it did before.
+fn medallion_fits(design: Design, size: Dimensions) -> Bool {
+  drawn = design.chart.size
+  ground = design.field.ground
+  every y, span in design.chart.medallion {
+    span.is_empty()
+      or (halves_fit(ground.across, size.width - drawn.width)
+        and halves_fit(ground.along, size.length - drawn.length)
+        and medallion_row_fits(design, size, y))
+  }
+}
+
+fn halves_fit(repeat: Repeat, growth: Int) -> Bool {
+  match repeat {
+    :once => growth == 0
+    :running(period) | :mirrored(period) => growth % (2 * period) == 0
+  }
+}
+
+// In a smaller carpet, the borders and the corner pieces close in on the medallion.
+fn medallion_row_fits(design: Design, size: Dimensions, y: Size) -> Bool {
+  drawn = design.chart.size
+  (right, down) = drawn.shift_to_middle_of(size)
+  if not (0 <= y + down < size.length) { return false }
+
+  // A row that's been added has no corner pieces, like the chart's middle row.
+  row = anchored(y + down, drawn.length, size.length) else (drawn.length / 2)
+  span = design.chart.medallion[y]
+  design.field.has_room(row, span.start + right, span.end - right)
+}
