@@ -70,20 +70,25 @@ fn Survey.field_of(self, take ground: Ground) -> Field? {
   waist = reach[middle.start].overlap(reach[middle.end - 1])
   if waist.is_empty() { return none }
 
+  spine = middle.grown(size.length, y => not reach[y].is_empty())
   rows = middle.grown(size.length, y => {
-    not reach[y].is_empty() and not @rows[y].repeats_unlike(x => ground.knot(size, x, y))
+    spine.has(y) and not @rows[y].repeats_unlike(waist, x => ground.knot(size, x, y))
   })
 
   columns = Span.middle(size.width).grown(size.width, x => {
-    waist.has(x) and not @columns[x].repeats_unlike(y => ground.knot(size, x, y))
+    waist.has(x) and not @columns[x].repeats_unlike(spine, y => ground.knot(size, x, y))
   })
 
   Field { rows, columns, ground, clearing: reach.map(span => span.overlap(columns)) }
 }
 
-fn Line.repeats_unlike(self, ground: fn(Size) -> Knot) -> Bool {
+// A line of the field can also repeat by chance, with a few knots of a corner piece or a border.
+// So its own repeat only counts if, within the field, it goes a whole period beyond the ground.
+fn Line.repeats_unlike(self, field: Span, ground: fn(Size) -> Knot) -> Bool {
   run = @run else return false
-  any at in run.span.start..run.span.end { @knots[at] != ground(at) }
+  extent = @knots.size
+  like_ground = Span.middle(extent).grown(extent, at => @knots[at] == ground(at))
+  run.span.overlap(field).size() >= like_ground.size() + run.repeat.phase_count(extent)
 }
 
 // For each row, returns the columns that are ground or medallion all the way from the middle.

@@ -52,3 +52,7 @@ test "finds the field of a made-up carpet" (seed: u64, extra_width: u8, extra_le
   expect pattern.ground.rows.size % field.ground.tile.size == 0
   expect pattern.ground.rows[0].size % field.ground.tile[0].size == 0
 }
+
+test "a column of the field that repeats by chance isn't taken for a border" {
+  expect field_in(Pattern(3895).draw(53, 50))?.columns == Span { start: 9, end: 44 }
+}
