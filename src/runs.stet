@@ -11,11 +11,11 @@ pub data Run {
   evidence: Size,  // How many of its knots are copies of a knot one period away.
 }
 
-// Returns the line's own repeat, if it has one.
+// Returns the line's own repeat, if it has one: the one that draws the most knots from the fewest.
 pub fn best_run(line: [Knot]) -> Run? {
   all_runs(line)
     .filter(run => is_believable(run.repeat, run.span, line.size))
-    .min_by(run => -run.evidence)
+    .min_by(run => run.repeat.phase_count(line.size) - run.span.size())
 }
 
 // A few knots can repeat by chance, so a repeat has to be drawn twice in a row, cross the middle,

@@ -21,6 +21,10 @@ test "the gap between two motifs isn't taken for a plain line" {
   expect found("aaaxaaaaaaaxaaaa") == (:running(8), 0, 16)
 }
 
+test "a short repeat that turns is likelier than a long one that's drawn just twice" {
+  expect found("abbabbaabbabba") == (:mirrored(3), 0, 14)
+}
+
 test "a chance repeat isn't believed" {
   expect found("abcdefggfedcba") is none
   expect found("abcdabc") is none
