@@ -42,7 +42,15 @@ fn surveyed(knots: [Knot]) -> Line {
 
 // Tries each likely ground, and keeps the one that accounts for the most knots.
 pub fn Survey.find_field(self) -> Field? {
-  @best_field(likely_repeats(@chart.rows), likely_repeats(@chart.columns()))
+  columns = @chart.columns()
+  (across, along) = (likely_repeats(@chart.rows), likely_repeats(columns))
+  if @best_field(across, along) is some(field) { return field }
+
+  // A runner with a single file of motifs only repeats one way. That isn't tried around a
+  // medallion, where it could hide a part that wasn't marked.
+  if @chart.has_medallion() { return none }
+  @best_field([Guess.no_repeat(@chart.rows)], along)
+    else @best_field(across, [Guess.no_repeat(columns)])
 }
 
 fn Survey.best_field(self, across: [Guess], along: [Guess]) -> Field? {
@@ -116,11 +124,12 @@ fn is_open(chart: Chart, ground: Ground, x: Size, y: Size) -> Bool {
 fn Survey.is_plausible(self, field: Field) -> Bool {
   Field { rows, columns, ground, clearing } = field
   open_knots = clearing[rows.start..rows.end].sum(span => span.size())
+  can_widen = is_believable(ground.across, columns, @chart.size.width) and is_framed(@rows, rows)
+  can_lengthen =
+    is_believable(ground.along, rows, @chart.size.length) and is_framed(@columns, columns)
 
-  is_believable(ground.across, columns, @chart.size.width)
-    and is_believable(ground.along, rows, @chart.size.length)
-    and is_framed(@rows, rows)
-    and is_framed(@columns, columns)
+  (can_widen or ground.across is :once)
+    and (can_lengthen or ground.along is :once)
     // With less, the "ground" is only the gaps between a real ground's motifs.
     and 3 * open_knots >= rows.size() * columns.size()
     and every y, medallion in @chart.medallion {

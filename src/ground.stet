@@ -14,6 +14,10 @@ pub fn Ground.knot(self, size: Dimensions, x: Size, y: Size) -> Knot {
 // A repeat that the ground may have in one direction, and the part of each line that follows it.
 pub data Guess { repeat: Repeat, spans: List<Span> }
 
+pub fn Guess.no_repeat(lines: [List<Knot>]) -> Guess {
+  Guess { repeat: :once, spans: lines.map(line => Span.whole(line.size)) }
+}
+
 // How many periods to try, both running and mirrored. The borders' periods compete with the
 // ground's, so the best one alone isn't enough.
 const periods_to_try = 3

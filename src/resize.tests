@@ -63,6 +63,25 @@ test "with no medallion, a carpet can grow by a single repeat" {
   expect resized(mat.replace("WyW", "rrr").replace("W", "r"), 14, 9) is not none
 }
 
+test "a runner with one file of motifs can be made longer, but not wider" {
+  end = "kkkkkkk"
+  motif = "arrwrra\nbrwywrb\narrwrra\nbrrrrrb\n"
+  runner = "{end}\n{motif.repeat(3)}{end}"
+  expect resized(runner, 7, 22) == "{end}\n{motif.repeat(5)}{end}"
+  expect every width in 8..40 { resized(runner, width, 14) is none }
+}
+
+test "a band with one row of motifs can be made wider" {
+  expect resized("abababa\ncdccdcc\neeeeeee", 13, 3)
+    == "ababababababa\ncdccdccdccdcc\neeeeeeeeeeeee"
+}
+
+test "a signature in an end border fixes the width, but not the length" {
+  signed = "kkkayşekkkk\n" + mat
+  expect resized(signed, 17, 10) is none
+  expect resized(signed, 11, 12)?.starts_with("kkkayşekkkk\nxabc") == true
+}
+
 test "a resized carpet is the one that its designer would have drawn" (
   seed: u64,
   extra: (u8, u8),
