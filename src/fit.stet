@@ -55,10 +55,8 @@ fn medallion_fits(design: Design, size: Dimensions) -> Bool {
 }
 
 fn halves_fit(repeat: Repeat, growth: Int) -> Bool {
-  match repeat {
-    :once => growth == 0
-    :running(period) | :mirrored(period) => growth % (2 * period) == 0
-  }
+  step = repeat.step_in_halves() else return growth == 0
+  growth % step == 0
 }
 
 // In a smaller carpet, the borders and the corner pieces close in on the medallion.

@@ -33,5 +33,13 @@ pub fn Repeat.step(self) -> Int? {
   }
 }
 
+// The same, if each half of the line has to gain or lose whole repeats.
+pub fn Repeat.step_in_halves(self) -> Int? {
+  match self {
+    :once => none
+    :running(period) | :mirrored(period) => 2 * period
+  }
+}
+
 expect List.filled_by(8, at => Repeat.running(3).phase(at, 8)) == [0, 1, 2, 0, 1, 2, 0, 1]
 expect List.filled_by(9, at => Repeat.mirrored(3).phase(at, 9)) == [0, 1, 2, 0, 1, 0, 2, 1, 0]

@@ -1,0 +1,48 @@
+import ./chart_file
+import ./workshop { Pattern }
+
+const rug: Str = embed "../charts/medallion.txt"
+
+fn offered(text: Str, width: Int, length: Int) -> Text {
+  design = Design(chart_file.parse(text).chart)
+  nearest(design, Dimensions { width, length }, 3).map(size => "{size}").join(" ")
+}
+
+test "offers the nearest sizes first, and the smaller of two that tie" {
+  expect offered(rug, 100, 150) == "97x145 97x157 109x145"
+  expect offered(rug, 73, 97) == "73x97 73x85 73x109"
+}
+
+test "an order that's far too small or large gets the nearest sizes that there are" {
+  expect offered(rug, 1, 1) == "49x61 49x73 61x61"
+  expect offered(rug, 1_000_000, 1_000_000) == "999997x999997 999985x999997 999997x999985"
+}
+
+test "a chart with no repeats only comes in its own size" {
+  expect offered("abc\ndef", 30, 20) == "3x2"
+}
+
+test "agrees with trying every size" (seed: u64, wanted: (u8, u8), more_choices: u8) {
+  pattern = Pattern(seed)
+  extent = 2 * pattern.border_depth() + 25
+  design = Design(chart_file.parse(pattern.draw(extent, extent + 1)).chart)
+  order = Dimensions { width: 1 + Int(wanted.0) % 70, length: 1 + Int(wanted.1) % 70 }
+  choices = nearest(design, order, 1 + Int(more_choices) % 4)
+
+  var all = copy choices
+  for width in 1..100 {
+    for length in 1..100 {
+      if fits(design, Dimensions { width, length }) {
+        all.push_unique(Dimensions { width, length })
+      }
+    }
+  }
+
+  all.sort_by(size => {
+    off_across = (size.width * order.length - order.width * order.length).abs()
+    off_along = (order.width * size.length - order.width * order.length).abs()
+    (off_across + off_along, size.width, size.length)
+  })
+
+  expect choices == all.first_items(1 + Int(more_choices) % 4)
+}
