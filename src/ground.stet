@@ -11,6 +11,8 @@ pub fn Ground.knot(self, size: Dimensions, x: Size, y: Size) -> Knot {
   @tile[@along.phase(y, size.length)][@across.phase(x, size.width)]
 }
 
+pub fn Ground.is_rigid(self) -> Bool { @across is :once and @along is :once }
+
 // A repeat that the ground may have in one direction, and the part of each line that follows it.
 pub data Guess { repeat: Repeat, spans: List<Span> }
 

@@ -4,29 +4,53 @@ import io
 import system
 import ./chart_file { ChartFile }
 import ./design { Design }
+import ./fit { fits }
+import ./geometry { Dimensions }
+import ./offer
 import ./report
+import ./resize { row_at }
+import ./sizes { ChoiceCount, nearest }
 import ./weaving { Palette }
+
+const usual_choices = 5
 
 // Rebuilds a carpet's knot chart at a new size.
 type Command =
-  | inspect(chart: cli.FileOrDash)         // describe a chart's borders, repeats and mirror lines
+  | inspect(chart: cli.FileOrDash)  // describe a chart's borders, repeats and mirror lines
+  | sizes(chart: cli.FileOrDash, size: Dimensions, Sizes)  // list the nearest sizes that fit
+  | resize(chart: cli.FileOrDash, size: Dimensions, Resize)  // write the full chart at a new size
   | unfold(chart: cli.FileOrDash, Unfold)  // write the full chart at its own size
+
+data Sizes {
+  count: ChoiceCount = usual_choices,  // how many sizes to list
+}
+
+data Resize {
+  nearest: Bool,   // if the size doesn't fit, use the nearest one that does
+  out: cli.File?,  // write to this file
+}
 
 data Unfold {
   out: cli.File?,  // write to this file
 }
 
 Command is cli.Cli
+Sizes is cli.Cli { count as "-n --count" }
+Resize is cli.Cli { out as "-o --out" }
 Unfold is cli.Cli { out as "-o --out" }
 
-type Refusal = overwrites_chart
+type Refusal = overwrites_chart | does_not_fit(offer: List<Text>)
 
 fn main() -> u8 {
   command = cli.read<Command>("carpet") catch e { return cli.report(e) }
   run(command) catch e {
     return match e {
-      chart_file.Mistake(mistake) => complain(2, mistake.message())
+      Refusal.does_not_fit(offer) => {
+        io.print_error("carpet: " + offer.join("\n"))
+        1
+      }
       Refusal.overwrites_chart => complain(2, "--out would overwrite the chart itself")
+      chart_file.Mistake(mistake) => complain(2, mistake.message())
       io.Error(error) => complain(2, "{error}")
     }
   }
@@ -36,14 +60,41 @@ fn main() -> u8 {
 
 fn run(command: Command) {
   match command {
-    :inspect(chart) => print_lines(report.describe(Design(load(chart).chart)))
-    :unfold(source, options) => {
-      chart = load(source).chart
-      io.save_or_print(output_path(source, options.out), add => {
-        weaving.write(chart.size, Palette.of_chart(chart), y => chart.rows[y], add)
-      })
-    }
+    :inspect(source) => print_lines(report.describe(Design(load(source).chart)))
+    :sizes(source, order, options) => list_sizes(source, order, options)
+    :resize(source, order, options) => write_resized(source, order, options)
+    :unfold(source, options) => write_unfolded(source, options)
   }
+}
+
+fn list_sizes(source: cli.FileOrDash, wanted: Dimensions, options: Sizes) {
+  design = Design(load(source).chart)
+  print_lines(offer.lines(design, wanted, options.count))
+}
+
+fn write_resized(source: cli.FileOrDash, wanted: Dimensions, options: Resize) {
+  out = output_path(source, options.out)
+  design = Design(load(source).chart)
+  size = if options.nearest { nearest(design, wanted, 1)[0] } else { wanted }
+  if not fits(design, size) {
+    fail Refusal.does_not_fit(offer.lines(design, wanted, usual_choices))
+  }
+
+  if size != wanted {
+    io.print_error("carpet: using the nearest size, {size} knots")
+  }
+
+  io.save_or_print(out, add => {
+    weaving.write(size, Palette.of_chart(design.chart), y => row_at(design, size, y), add)
+  })
+}
+
+fn write_unfolded(source: cli.FileOrDash, options: Unfold) {
+  out = output_path(source, options.out)
+  chart = load(source).chart
+  io.save_or_print(out, add => {
+    weaving.write(chart.size, Palette.of_chart(chart), y => chart.rows[y], add)
+  })
 }
 
 fn output_path(source: cli.FileOrDash, out: cli.File?) -> Path? {

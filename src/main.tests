@@ -62,3 +62,61 @@ test "the workshop's chart is never overwritten" with scenarios {
     expect read_file("mat") == mat
   })
 }
+
+test "sizes lists the nearest choices" with scenarios {
+  with_tool(() => {
+    expect run_command("sizes mat 20x31 -n 2").stdout.lines() == [
+      "20x31 knots doesn't fit. The nearest sizes are:",
+      "  19x31 knots: 1 narrower",
+      "  21x31 knots: 1 wider",
+    ]
+    expect run_command("sizes mat 21x31 -n 3").stdout.lines() == [
+      "21x31 knots fits. The nearest sizes are:",
+      "  21x31 knots: as ordered",
+      "  21x29 knots: 2 shorter",
+      "  21x33 knots: 2 longer",
+    ]
+  })
+}
+
+test "sizes says why a design can't change" with scenarios {
+  with_tool(() => {
+    expect run_command("sizes - 21x31", input: mat.lower_ascii()).stdout.contains("in capitals")
+    expect run_command("sizes - 21x31", input: "kkkayşekkkk\n" + mat).stdout
+      .ends_with("The width can't change, because row 1 from the top doesn't repeat.\n")
+    expect run_command("sizes - 9x9", input: "abab\ncccc\ndddd").stdout
+      .ends_with("The length can't change, because the field doesn't repeat that way.\n")
+  })
+}
+
+test "resize writes the chart at a size that fits" with scenarios {
+  with_tool(() => {
+    expect run_command("resize mat 13x5").stdout.lines() == [
+      "# 13x5 knots. Rows are numbered as they're woven, from the bottom.",
+      "kabababababak  # row 5: a 6, b 5, k 2",
+      "crrrrrWrrrrrc  # row 4: c 2, r 10, w 1",
+      "drrrrWyWrrrrd  # row 3: d 2, r 8, w 2, y 1",
+      "crrrrrWrrrrrc  # row 2: c 2, r 10, w 1",
+      "kabababababak  # row 1: a 6, b 5, k 2",
+      "# total: a 12, b 10, c 4, d 2, k 4, r 28, w 4, y 1",
+    ]
+    expect run_command("resize mat 11x9") == run_command("unfold mat")
+  })
+}
+
+test "resize only uses another size if it's told to" with scenarios {
+  with_tool(() => {
+    refused = run_command("resize mat 20x31 -o new")
+    expect refused.exit_code == 1 and refused.stderr.contains("  19x31 knots: 1 narrower\n")
+    expect read_file("new") is none
+
+    expect run_command("resize mat 20x31 --nearest -o new")
+      == CommandResult { stderr: "carpet: using the nearest size, 19x31 knots\n" }
+    expect read_file("new") == run_command("resize mat 19x31").stdout
+  })
+}
+
+test "a size that makes no sense exits with 2" with scenarios {
+  size = each("0x9", "11", "11x", "ax9", "11x9x2", "1000001x9", "99999999999999999999x9")
+  with_tool(() => { expect run_command("resize mat {size}").exit_code == 2 })
+}

@@ -37,7 +37,7 @@ fn medallion(chart: Chart) -> Text {
 
 fn field_lines(field: Field, length: Extent) -> List<Text> {
   Field { rows, columns, ground, clearing } = field
-  if ground.across is :once and ground.along is :once { return ["Field: none found"] }
+  if ground.is_rigid() { return ["Field: none found"] }
 
   top = clearing[rows.start..length / 2]
   bottom = clearing[length / 2..rows.end]

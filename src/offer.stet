@@ -1,0 +1,57 @@
+// Words the choices that a customer is offered.
+import ./design { Design, Stripe }
+import ./fit { fits }
+import ./geometry { Dimensions }
+import ./repeat { Repeat }
+import ./sizes { ChoiceCount, nearest }
+
+pub fn lines(design: Design, wanted: Dimensions, count: ChoiceCount) -> List<Text> {
+  verdict = if fits(design, wanted) { "fits" } else { "doesn't fit" }
+  var offer: List<Text> = ["{wanted} knots {verdict}. The nearest sizes are:"]
+  for size in nearest(design, wanted, count) {
+    offer.push("  {size} knots: {difference(size, wanted)}")
+  }
+
+  offer + obstacles(design)
+}
+
+fn difference(size: Dimensions, wanted: Dimensions) -> Text {
+  if size == wanted { return "as ordered" }
+  changes = [
+    change(size.width - wanted.width, "narrower", "wider"),
+    change(size.length - wanted.length, "shorter", "longer"),
+  ]
+  changes.filter_map(each => each).join(", ")
+}
+
+fn change(knots: Int, less: Str, more: Str) -> Text? {
+  if knots == 0 { none } else { "{knots.abs()} {if knots < 0 { less } else { more }}" }
+}
+
+// Says why a width or a length is fixed, since the cause is often a slip in the chart.
+fn obstacles(design: Design) -> List<Text> {
+  ground = design.field.ground
+  if ground.is_rigid() {
+    return [
+      "The size can't change, because no repeating field was found. Check that the whole",
+      "medallion is in capitals, and that the field and its innermost border repeat at least twice.",
+    ]
+  }
+
+  var notes = List<Text>()
+  if obstacle(ground.across, design.row_stripes, "row", "top") is some(cause) {
+    notes.push("The width can't change, because {cause}.")
+  }
+
+  if obstacle(ground.along, design.column_stripes, "column", "left") is some(cause) {
+    notes.push("The length can't change, because {cause}.")
+  }
+
+  notes
+}
+
+fn obstacle(ground: Repeat, stripes: [Stripe?], line: Str, edge: Str) -> Text? {
+  if ground is :once { return "the field doesn't repeat that way" }
+  at = try stripes.find_where(stripe => stripe?.repeat == :once)
+  "{line} {at + 1} from the {edge} doesn't repeat"
+}
