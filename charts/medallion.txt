@@ -2,6 +2,7 @@
 # b blue, g green, k black, n navy, r red, w white, y yellow
 mirror right: shared
 mirror down: shared
+density: 16x16
 
 kkkkkkkkkkkkkkkkkkkkkkkkkkkkkkkkkkkkk
 kyywwwbwwwbwwwbwwwbwwwbwwwbwwwbwwwbww

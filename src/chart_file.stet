@@ -2,13 +2,15 @@
 import unicode
 import ./chart { Chart, Knot }
 import ./fold { Fold, unfolded, unfolded_size }
-import ./geometry { max_extent }
+import ./geometry { Dimensions, max_extent }
+import ./order { Density }
 
-pub data ChartFile { chart: Chart }
+pub data ChartFile { chart: Chart, density: Density? }
 
 pub table Setting | label: Str     | expected: Str {
   mirror_right    | "mirror right" | "shared or doubled"
   mirror_down     | "mirror down"  | "shared or doubled"
+  density         | "density"      | "the knots in 10 cm across and along, such as 40x50"
 }
 
 pub data Mistake { line_number: Int?, problem: Problem }
@@ -44,6 +46,7 @@ type Draft {
   settings: List<Setting> = [],
   fold_right: Fold? = none,
   fold_down: Fold? = none,
+  density: Density? = none,
 }
 
 pub fn parse(text: Str) -> ChartFile {
@@ -73,6 +76,10 @@ fn Draft.set(edit self, name: Str, value: Str) {
   match setting {
     :mirror_right => @fold_right = Fold.from_name(value) else fail Problem.bad_value(setting)
     :mirror_down => @fold_down = Fold.from_name(value) else fail Problem.bad_value(setting)
+    :density => {
+      knots = Dimensions.parse(value) else fail Problem.bad_value(setting)
+      @density = Density { knots }
+    }
   }
 }
 
@@ -97,5 +104,5 @@ fn Draft.finish(take self) -> ChartFile {
   if max(width, length) > max_extent { fail Problem.too_large }
 
   whole_rows = @rows.map(row => unfolded(row, @fold_right))
-  ChartFile { chart: Chart(unfolded(whole_rows, @fold_down)) }
+  ChartFile { chart: Chart(unfolded(whole_rows, @fold_down)), density: @density }
 }

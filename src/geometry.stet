@@ -12,17 +12,13 @@ pub Dimensions is Shown {
   fn text(self) -> Text { "{@width}x{@length}" }
 }
 
-fn read_extent(digits: Str) -> Extent? { Extent.of(try digits.trim().to_u64()) }
-
-pub Dimensions is FromText {
-  misfit = "must be like 120x180, with sides from 1 to 1,000,000"
-
-  // Reads a width and a length, as in 120x180.
-  fn read(text: Str) -> Dimensions? {
-    (width, length) = text.cut('x')
-    Dimensions { width: try read_extent(width), length: try read_extent(try length) }
-  }
+// Reads a width and a length, as in 120x180.
+pub fn Dimensions.parse(text: Str) -> Dimensions? {
+  (width, length) = text.cut('x')
+  Dimensions { width: try parse_extent(width), length: try parse_extent(try length) }
 }
+
+fn parse_extent(digits: Str) -> Extent? { Extent.of(try digits.trim().to_u64()) }
 
 // How far right and down the middle moves when a carpet changes size.
 pub fn Dimensions.shift_to_middle_of(self, size: Dimensions) -> (Int, Int) {

@@ -5,8 +5,8 @@ import system
 import ./chart_file { ChartFile }
 import ./design { Design }
 import ./fit { fits }
-import ./geometry { Dimensions }
 import ./offer
+import ./order { Order, OrderProblem, measured }
 import ./report
 import ./resize { row_at }
 import ./sizes { ChoiceCount, nearest }
@@ -17,8 +17,8 @@ const usual_choices = 5
 // Rebuilds a carpet's knot chart at a new size.
 type Command =
   | inspect(chart: cli.FileOrDash)  // describe a chart's borders, repeats and mirror lines
-  | sizes(chart: cli.FileOrDash, size: Dimensions, Sizes)  // list the nearest sizes that fit
-  | resize(chart: cli.FileOrDash, size: Dimensions, Resize)  // write the full chart at a new size
+  | sizes(chart: cli.FileOrDash, size: Order, Sizes)  // list the nearest sizes that fit
+  | resize(chart: cli.FileOrDash, size: Order, Resize)  // write the full chart at a new size
   | unfold(chart: cli.FileOrDash, Unfold)  // write the full chart at its own size
 
 data Sizes {
@@ -50,6 +50,7 @@ fn main() -> u8 {
         1
       }
       Refusal.overwrites_chart => complain(2, "--out would overwrite the chart itself")
+      OrderProblem(problem) => complain(2, problem.message)
       chart_file.Mistake(mistake) => complain(2, mistake.message())
       io.Error(error) => complain(2, "{error}")
     }
@@ -60,28 +61,37 @@ fn main() -> u8 {
 
 fn run(command: Command) {
   match command {
-    :inspect(source) => print_lines(report.describe(Design(load(source).chart)))
+    :inspect(source) => inspect(source)
     :sizes(source, order, options) => list_sizes(source, order, options)
     :resize(source, order, options) => write_resized(source, order, options)
     :unfold(source, options) => write_unfolded(source, options)
   }
 }
 
-fn list_sizes(source: cli.FileOrDash, wanted: Dimensions, options: Sizes) {
-  design = Design(load(source).chart)
-  print_lines(offer.lines(design, wanted, options.count))
+fn inspect(source: cli.FileOrDash) {
+  ChartFile { chart, density } = load(source)
+  print_lines(report.describe(Design(chart), density))
 }
 
-fn write_resized(source: cli.FileOrDash, wanted: Dimensions, options: Resize) {
+fn list_sizes(source: cli.FileOrDash, order: Order, options: Sizes) {
+  ChartFile { chart, density } = load(source)
+  wanted = order.in_knots(density)
+  design = Design(chart)
+  print_lines(offer.lines(design, wanted, options.count, density))
+}
+
+fn write_resized(source: cli.FileOrDash, order: Order, options: Resize) {
   out = output_path(source, options.out)
-  design = Design(load(source).chart)
+  ChartFile { chart, density } = load(source)
+  wanted = order.in_knots(density)
+  design = Design(chart)
   size = if options.nearest { nearest(design, wanted, 1)[0] } else { wanted }
   if not fits(design, size) {
-    fail Refusal.does_not_fit(offer.lines(design, wanted, usual_choices))
+    fail Refusal.does_not_fit(offer.lines(design, wanted, usual_choices, density))
   }
 
   if size != wanted {
-    io.print_error("carpet: using the nearest size, {size} knots")
+    io.print_error("carpet: using the nearest size, {measured(size, density)}")
   }
 
   io.save_or_print(out, add => {

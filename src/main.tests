@@ -120,3 +120,26 @@ test "a size that makes no sense exits with 2" with scenarios {
   size = each("0x9", "11", "11x", "ax9", "11x9x2", "1000001x9", "99999999999999999999x9")
   with_tool(() => { expect run_command("resize mat {size}").exit_code == 2 })
 }
+
+test "an order in centimeters goes by the chart's density" with scenarios {
+  with_tool(() => {
+    expect run_command("sizes - 120x181cm -n 1", input: "density: 40x55\n" + mat).stdout.lines()
+      == [
+        "480x996 knots (120.0 x 181.1 cm) doesn't fit. The nearest sizes are:",
+        "  479x995 knots (119.8 x 180.9 cm): 1 narrower, 1 shorter",
+      ]
+  })
+}
+
+test "an order in centimeters needs a density that suits it" with scenarios {
+  (setting, complaint) = each(
+    ("", "needs a line in the chart"),
+    ("density: 0x40", "'density' has to be"),
+    ("density: 1x1", "between 1 and 1,000,000 knots"),
+    ("density: 40x900000", "between 1 and 1,000,000 knots"),
+  )
+  with_tool(() => {
+    refused = run_command("resize - 4x90cm", input: "{setting}\n{mat}")
+    expect refused.exit_code == 2 and refused.stderr.contains(complaint)
+  })
+}

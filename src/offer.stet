@@ -2,14 +2,20 @@
 import ./design { Design, Stripe }
 import ./fit { fits }
 import ./geometry { Dimensions }
+import ./order { Density, measured }
 import ./repeat { Repeat }
 import ./sizes { ChoiceCount, nearest }
 
-pub fn lines(design: Design, wanted: Dimensions, count: ChoiceCount) -> List<Text> {
+pub fn lines(
+  design: Design,
+  wanted: Dimensions,
+  count: ChoiceCount,
+  density: Density?,
+) -> List<Text> {
   verdict = if fits(design, wanted) { "fits" } else { "doesn't fit" }
-  var offer: List<Text> = ["{wanted} knots {verdict}. The nearest sizes are:"]
+  var offer: List<Text> = ["{measured(wanted, density)} {verdict}. The nearest sizes are:"]
   for size in nearest(design, wanted, count) {
-    offer.push("  {size} knots: {difference(size, wanted)}")
+    offer.push("  {measured(size, density)}: {difference(size, wanted)}")
   }
 
   offer + obstacles(design)

@@ -4,12 +4,13 @@ import ./chart { Chart }
 import ./design { Design, Stripe }
 import ./field { Field }
 import ./geometry { Dimensions, Extent, Span }
+import ./order { Density, measured }
 import ./repeat { Repeat }
 
-pub fn describe(design: Design) -> List<Text> {
+pub fn describe(design: Design, density: Density?) -> List<Text> {
   chart = design.chart
   overview: List<Text> = [
-    "Size: {chart.size} knots",
+    "Size: {measured(chart.size, density)}",
     "Mirror lines: {mirror_lines(chart)}",
     "Medallion: {medallion(chart)}",
   ]
