@@ -1,5 +1,7 @@
 // Rebuilds a design at another size. Each quarter of the chart stays with its corner, and the
 // medallion stays in the middle. Whatever that leaves bare is filled from the repeats.
+part guarantees
+
 import ./chart { Knot }
 import ./design { Design }
 import ./fit { fits }
