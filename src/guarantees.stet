@@ -42,3 +42,78 @@ pub proof fn corners_keep_every_knot(design: Design, size: Dimensions, x: Size, 
   claim 0 <= new_x < size.width and 0 <= new_y < size.length
   claim knot_at(design, size, new_x, new_y) == design.chart.rows[y][x]
 }
+
+// The repeat begins and ends at the same points as in the chart.
+pub spec fn meets_corners_as_drawn(stripe: Stripe, drawn: Extent, wanted: Extent) -> Bool {
+  (first, last) = (stripe.span.start, stripe.span.end - 1)
+  first <= last + wanted - drawn
+    and stripe.repeat.phase(first, wanted) == stripe.repeat.phase(first, drawn)
+    and stripe.repeat.phase(last + wanted - drawn, wanted) == stripe.repeat.phase(last, drawn)
+}
+
+pub proof fn end_borders_repeat_from_corner_to_corner(
+  design: Design,
+  size: Dimensions,
+  y: Size,
+  stripe: Stripe,
+) {
+  require fits(design, size), y < design.chart.size.length, design.row_stripes[y] == some(stripe)
+
+  spec drawn = design.chart.size
+  spec new_y = moved(y, drawn.length, size.length)
+  claim 0 <= new_y < size.length
+  claim meets_corners_as_drawn(stripe, drawn.width, size.width)
+  claim every x in stripe.span.start..stripe.span.end + size.width - drawn.width {
+    knot_at(design, size, x, new_y) == stripe.knot(x, size.width)
+  } by {
+    anchoring_keeps_phase(stripe.repeat, x, drawn.width, size.width)
+  }
+}
+
+pub proof fn side_borders_repeat_from_corner_to_corner(
+  design: Design,
+  size: Dimensions,
+  x: Size,
+  stripe: Stripe,
+) {
+  require fits(design, size), x < design.chart.size.width, design.column_stripes[x] == some(stripe)
+
+  spec drawn = design.chart.size
+  spec new_x = moved(x, drawn.width, size.width)
+  claim 0 <= new_x < size.width
+  claim meets_corners_as_drawn(stripe, drawn.length, size.length)
+  claim every y in stripe.span.start..stripe.span.end + size.length - drawn.length {
+    knot_at(design, size, new_x, y) == stripe.knot(y, size.length)
+  } by {
+    anchoring_keeps_phase(stripe.repeat, y, drawn.length, size.length)
+  }
+}
+
+// Says whether a position of the resized carpet is in the field, and in neither the medallion nor
+// a corner piece.
+pub spec fn is_ground(design: Design, size: Dimensions, x: Size, y: Size) -> Bool {
+  drawn = design.chart.size
+  field = design.field
+  field.columns.start <= x < field.columns.end + size.width - drawn.width
+    and field.rows.start <= y < field.rows.end + size.length - drawn.length
+    and medallion_knot(design, size, x, y) is none
+    and not (anchored(x, drawn.width, size.width) is some(column)
+      and anchored(y, drawn.length, size.length) is some(row)
+      and not field.clearing[row].has(column))
+}
+
+pub proof fn ground_repeats_without_a_seam(design: Design, size: Dimensions, x: Size, y: Size) {
+  require fits(design, size), x < size.width, y < size.length, is_ground(design, size, x, y)
+  claim knot_at(design, size, x, y) == design.field.ground.knot(size, x, y)
+
+  anchoring_keeps_phase(design.field.ground.across, x, design.chart.size.width, size.width)
+  anchoring_keeps_phase(design.field.ground.along, y, design.chart.size.length, size.length)
+}
+
+proof fn anchoring_keeps_phase(repeat: Repeat, at: Size, drawn: Extent, wanted: Extent) {
+  require at < wanted
+  require wanted == drawn or (repeat.step() is some(step) and (wanted - drawn) % step == 0)
+  claim if anchored(at, drawn, wanted) is some(source) {
+    repeat.phase(source, drawn) == repeat.phase(at, wanted)
+  }
+}

@@ -3,9 +3,10 @@
 part guarantees
 
 import ./chart { Knot }
-import ./design { Design }
+import ./design { Design, Stripe }
 import ./fit { fits }
-import ./geometry { Dimensions, anchored }
+import ./geometry { Dimensions, Extent, anchored }
+import ./repeat { Repeat }
 
 pub fn row_at(design: Design, size: Dimensions, y: Size) -> List<Knot> {
   require y < size.length
