@@ -18,6 +18,7 @@ pub type Chart {
 pub fn Chart.new(take rows: List<List<Knot>>) -> Chart {
   require rows.size > 0, every row in rows { row.size == rows[0].size }
   claim result.rows == old rows
+  claim every y, row in result.rows { result.medallion[y] == marked_span(row) }
 
   size = Dimensions { width: rows[0].size, length: rows.size }
   medallion = rows.map(row => marked_span(row))

@@ -1,4 +1,6 @@
 import ./chart_file
+import ./report
+import ./sizes { nearest }
 import ./weaving { letters }
 import ./workshop { Pattern }
 
@@ -95,4 +97,51 @@ test "a resized carpet is the one that its designer would have drawn" (
   lengths = if is_longer { (length, length + along) } else { (length + along, length) }
   expect resized(pattern.draw(widths.0, lengths.0), widths.1, lengths.1)
     == pattern.draw(widths.1, lengths.1)
+}
+
+test "a carpet that was drawn as a quarter keeps its mirror lines" (seed: u64, wanted: (u8, u8)) {
+  quarter = Pattern(seed).draw(51, 50).lines()[..25].map(row => row[..26]).join("\n")
+  design = design_of("mirror right: shared\nmirror down: doubled\n{quarter}")
+  order = Dimensions { width: 1 + Int(wanted.0) % 99, length: 1 + Int(wanted.1) % 99 }
+  size = nearest(design, order, 1)[0]
+  rows = List.filled_by(size.length, y => row_at(design, size, y))
+  expect rows == rows.reversed() and rows.all(row => row == row.reversed())
+}
+
+// Whatever is made of an odd chart, nothing panics, and no knot is invented or medallion lost.
+fn expect_sound(text: Str) {
+  design = design_of(text)
+  _ = report.describe(design, none)
+  Dimensions { width, length } = design.chart.size
+  expect resized(text, width, length) == text
+
+  for order in [
+    Dimensions { width: 1, length: 1 },
+    Dimensions { width: width + 9, length: length + 9 },
+  ] {
+    size = nearest(design, order, 1)[0]
+    knots = List.filled_by(size.length, y => row_at(design, size, y)).flat_map(row => row)
+    expect Set.of(text.char_list()).has_all(Set.of(knots))
+    expect knots.filter(knot => knot is 'A'..='Z') == text.char_list().filter(c => c is 'A'..='Z')
+  }
+}
+
+test "a chart with slips in it is handled soundly" (seed: u64, slips: [(u16, Bool); 3]) {
+  var bytes = Pattern(seed).draw(40, 41).into_bytes()
+  for (place, is_capital) in slips {
+    at = Int(place) * 97 % bytes.size
+    if bytes[at] != '\n' {
+      bytes[at] = if is_capital { 'Z' } else { 'z' }
+    }
+  }
+
+  expect_sound(bytes.utf8_lossy())
+}
+
+test "every tiny chart is handled soundly" {
+  (width, length) = each((1, 1), (1, 6), (6, 1), (2, 2), (2, 3), (4, 2))
+  for number in 0..3.pow(width * length) {
+    knots: List<Knot> = List.filled_by(width * length, at => Char("abM"[number / 3.pow(at) % 3]))
+    expect_sound(knots.chunks(width).map(row => letters(row)).join("\n"))
+  }
 }
