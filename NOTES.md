@@ -14,3 +14,24 @@
 5. Motifs are never stretched: a carpet only gains or loses whole repeats.
 6. Every size that I'm offered can be woven, and no nearer size is passed over.
 7. The counts beside a row are the knots of each color in that row.
+
+## Other rules
+- A repeat counts if it's drawn twice in a row, crosses the middle and takes up a quarter of its
+  line. One that turns at the middle has to be drawn twice in each half.
+- A chart that shows too little of its repeats, as when the medallion hides nearly all of the
+  ground, only comes in its own size. The program says so, and makes up no knots.
+- Corner pieces can take up to two thirds of the field, and can't touch the medallion along a row.
+- With a medallion, each half of the field gains or loses whole repeats, so that the ground meets
+  the medallion as it was drawn.
+- With no medallion, a field that repeats only one way can be resized that way.
+- A border line that doesn't repeat fixes the width or the length that it runs along. If it's next
+  to a field that has a medallion, it fixes both, since it may be an unmarked pendant.
+- A smaller carpet keeps at least one repeat of each border and of the field.
+- The nearest size has the least sum of the shares by which its width and length miss the order. A
+  tie goes to the narrower, and then the shorter.
+- Centimeters are rounded to the nearest knot. A side has at most 1,000,000 knots, and `sizes` lists
+  at most 1,000 choices.
+- Rows are numbered from the bottom, as they're woven. A written chart can be read again, but
+  doesn't carry the `density` line.
+- `I` is the capital of `ı` in a chart that has `ı` or `İ`, and otherwise of `i`.
+- `--out` replaces a file whole or not at all, and never the chart that it was given by name.
