@@ -106,7 +106,10 @@ pub proof fn ground_repeats_without_a_seam(design: Design, size: Dimensions, x: 
   require fits(design, size), x < size.width, y < size.length, is_ground(design, size, x, y)
   claim knot_at(design, size, x, y) == design.field.ground.knot(size, x, y)
 
+  // A knot that's copied from the chart is at the same point in the tile, across the carpet
   anchoring_keeps_phase(design.field.ground.across, x, design.chart.size.width, size.width)
+
+  // and along it.
   anchoring_keeps_phase(design.field.ground.along, y, design.chart.size.length, size.length)
 }
 

@@ -40,7 +40,7 @@ fn obstacles(design: Design) -> List<Text> {
   if ground.is_rigid() {
     return [
       "The size can't change, because no repeating field was found. Check that the whole",
-      "medallion is in capitals, and that the field and its innermost border repeat at least twice.",
+      "medallion is in capitals, and that the field and its innermost border repeat twice.",
     ]
   }
 

@@ -27,7 +27,7 @@ pub Order is FromText {
 pub data Density { knots: Dimensions }
 
 pub table OrderProblem | message: Str {
-  no_density           | "a size in cm needs a line in the chart such as 'density: 40x50', for knots per 10 cm"
+  no_density           | "a size in cm needs a line in the chart like 'density: 40x50' (knots per 10 cm)"
   out_of_range         | "that size doesn't come to between 1 and 1,000,000 knots on each side"
 }
 
