@@ -14,6 +14,7 @@
 5. Motifs are never stretched: a carpet only gains or loses whole repeats.
 6. Every size that I'm offered can be woven, and no nearer size is passed over.
 7. The counts beside a row are the knots of each color in that row.
+8. If my chart has a mirror line, so does every size of it.
 
 ## Other rules
 - A repeat counts if it's drawn twice in a row, crosses the middle and takes up a quarter of its

@@ -44,5 +44,17 @@ pub fn Chart.columns(self) -> List<List<Knot>> {
 
 pub fn Chart.has_medallion(self) -> Bool { @medallion.any(span => not span.is_empty()) }
 
+// Says whether the right half is the mirror image of the left.
+pub fn Chart.is_mirrored_across(self) -> Bool {
+  @rows.all(row => {
+    every x, knot in row { knot == row[@size.width - 1 - x] }
+  })
+}
+
+// Says whether the bottom half is the mirror image of the top.
+pub fn Chart.is_mirrored_along(self) -> Bool {
+  every y, row in @rows { row == @rows[@size.length - 1 - y] }
+}
+
 expect marked_span("abc".char_list()).is_empty()
 expect marked_span("aBcŞe".char_list()) == Span { start: 1, end: 4 }

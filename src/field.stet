@@ -1,7 +1,7 @@
 // Finds a chart's field: the rectangle inside the borders, which holds the ground, the medallion
 // and a piece in each corner.
 import ./chart { Chart, Knot, marked_span }
-import ./geometry { Dimensions, Span, halves }
+import ./geometry { Dimensions, Extent, Span, halves }
 import ./ground { Ground, Guess, likely_repeats }
 import ./runs { Run, best_run, is_believable }
 
@@ -21,6 +21,29 @@ pub fn Field.rigid(chart: Chart) -> Field {
     columns,
     ground: Ground { across: :once, along: :once, tile: chart.rows },
     clearing: List.filled(chart.size.length, columns),
+  }
+}
+
+// A repeat that runs one way can match much of a mirrored field, with the rest of one half taken
+// for corner pieces. But the knots that it added to a larger carpet would break the mirror line.
+pub fn Field.keeps_mirror_lines(self, chart: Chart) -> Bool {
+  (@is_mirrored_across(chart.size.width) or not chart.is_mirrored_across())
+    and (@is_mirrored_along(chart.size.length) or not chart.is_mirrored_along())
+}
+
+fn Field.is_mirrored_across(self, width: Extent) -> Bool {
+  Ground { across, along, tile } = @ground
+  (rows, columns) = (along.phases_for(@rows), across.phases_for(@columns))
+  @columns.is_symmetric(width) and every y in rows.start..rows.end {
+    every x in columns.start..columns.end { tile[y][x] == tile[y][across.opposite(x, width)] }
+  }
+}
+
+fn Field.is_mirrored_along(self, length: Extent) -> Bool {
+  Ground { across, along, tile } = @ground
+  (rows, columns) = (along.phases_for(@rows), across.phases_for(@columns))
+  @rows.is_symmetric(length) and every y in rows.start..rows.end {
+    every x in columns.start..columns.end { tile[y][x] == tile[along.opposite(y, length)][x] }
   }
 }
 
@@ -132,6 +155,7 @@ fn Survey.is_plausible(self, field: Field) -> Bool {
     and (can_lengthen or ground.along is :once)
     // With less, the "ground" is only the gaps between a real ground's motifs.
     and 3 * open_knots >= rows.size() * columns.size()
+    and field.keeps_mirror_lines(@chart)
     and every y, medallion in @chart.medallion {
       medallion.is_empty() or field.has_room(y, medallion.start, medallion.end)
     }

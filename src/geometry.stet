@@ -54,6 +54,8 @@ pub fn Span.is_central(self, extent: Extent) -> Bool {
   @covers(Span.middle(extent)) and @end <= extent
 }
 
+pub fn Span.is_symmetric(self, extent: Extent) -> Bool { @start == extent - @end }
+
 // The longer of the two ends of a line that this span leaves out.
 pub fn Span.margin(self, extent: Extent) -> Size { max(@start, extent - @end) }
 

@@ -1,5 +1,5 @@
 // How a pattern goes on along a row or a column.
-import ./geometry { Extent }
+import ./geometry { Extent, Span }
 
 pub type Repeat =
   | once                      // It doesn't repeat, so it can't be made longer or shorter.
@@ -21,6 +21,23 @@ pub fn Repeat.phase_count(self, extent: Extent) -> Extent {
   match self {
     :once => extent
     :running(period) | :mirrored(period) => period
+  }
+}
+
+// The points in the repeat that a span of a line can use, at any size.
+pub fn Repeat.phases_for(self, span: Span) -> Span {
+  match self {
+    :once => span
+    :running(period) | :mirrored(period) => Span.whole(period)
+  }
+}
+
+// Returns the point in the repeat that faces this one across the middle of a line.
+pub fn Repeat.opposite(self, phase: Size, extent: Extent) -> Size {
+  match self {
+    :once => extent - 1 - phase
+    :running(period) => (extent - 1 - phase).floor_mod(period)
+    :mirrored(_) => phase
   }
 }
 

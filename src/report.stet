@@ -19,9 +19,7 @@ pub fn describe(design: Design, density: Density?) -> List<Text> {
 }
 
 fn mirror_lines(chart: Chart) -> Text {
-  is_mirrored_across = chart.rows.all(row => row == row.reversed())
-  is_mirrored_along = every y, row in chart.rows { row == chart.rows[chart.size.length - 1 - y] }
-  match (is_mirrored_across, is_mirrored_along) {
+  match (chart.is_mirrored_across(), chart.is_mirrored_along()) {
     (true, true) => "left to right, and top to bottom"
     (true, false) => "left to right"
     (false, true) => "top to bottom"

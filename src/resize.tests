@@ -2,7 +2,7 @@ import ./chart_file
 import ./report
 import ./sizes { nearest }
 import ./weaving { letters }
-import ./workshop { Pattern }
+import ./workshop { Pattern, untidy_chart }
 
 fn design_of(text: Str) -> Design { Design(chart_file.parse(text).chart) }
 
@@ -108,7 +108,28 @@ test "a carpet that was drawn as a quarter keeps its mirror lines" (seed: u64, w
   expect rows == rows.reversed() and rows.all(row => row == row.reversed())
 }
 
-// Whatever is made of an odd chart, nothing panics, and no knot is invented or medallion lost.
+test "a mirrored field isn't taken for a repeat that runs one way" {
+  // Around the medallion, these rows can also be read as "bba" again and again.
+  expect_sound("kkkk\nkbbk\nkaak\nkbbk\nkMMk\nkMMk\nkbbk\nkaak\nkbbk\nkkkk")
+}
+
+test "a cramped field isn't filled with a lopsided tile" {
+  expect_sound("""
+    bccccccccccb
+    ckkkkkkkkkkc
+    ckbsbssbsbkc
+    cktusMMsutkc
+    ckstABBAtskc
+    ckstABBAtskc
+    cktusMMsutkc
+    ckbsbssbsbkc
+    ckkkkkkkkkkc
+    bccccccccccb
+    """)
+}
+
+// Whatever is made of an odd chart, nothing panics, no knot is invented, and no medallion or mirror
+// line is lost.
 fn expect_sound(text: Str) {
   design = design_of(text)
   _ = report.describe(design, none)
@@ -118,9 +139,15 @@ fn expect_sound(text: Str) {
   for order in [
     Dimensions { width: 1, length: 1 },
     Dimensions { width: width + 9, length: length + 9 },
+    Dimensions { width: 2 * width, length: 2 * length },
   ] {
     size = nearest(design, order, 1)[0]
-    knots = List.filled_by(size.length, y => row_at(design, size, y)).flat_map(row => row)
+    rows = List.filled_by(size.length, y => row_at(design, size, y))
+    drawn = design.chart.rows
+    if drawn == drawn.reversed() { expect rows == rows.reversed() }
+    if drawn.all(row => row == row.reversed()) { expect rows.all(row => row == row.reversed()) }
+
+    knots = rows.flat_map(row => row)
     expect Set.of(text.char_list()).has_all(Set.of(knots))
     expect knots.filter(knot => knot is 'A'..='Z') == text.char_list().filter(c => c is 'A'..='Z')
   }
@@ -137,6 +164,8 @@ test "a chart with slips in it is handled soundly" (seed: u64, slips: [(u16, Boo
 
   expect_sound(bytes.utf8_lossy())
 }
+
+test "an untidy chart is handled soundly" (seed: u64) { expect_sound(untidy_chart(seed)) }
 
 test "every tiny chart is handled soundly" {
   (width, length) = each((1, 1), (1, 6), (6, 1), (2, 2), (2, 3), (4, 2))
