@@ -14,11 +14,11 @@ pub type Chart {
     medallion.size == size.length,
     every row in rows { row.size == size.width },
     every span in medallion { span.end <= size.width }
+  claim every y, row in @rows { @medallion[y] == marked_span(row) }
 
 pub fn Chart.new(take rows: List<List<Knot>>) -> Chart {
   require rows.size > 0, every row in rows { row.size == rows[0].size }
   claim result.rows == old rows
-  claim every y, row in result.rows { result.medallion[y] == marked_span(row) }
 
   size = Dimensions { width: rows[0].size, length: rows.size }
   medallion = rows.map(row => marked_span(row))
@@ -33,6 +33,9 @@ pub fn marked_span(line: [Knot]) -> Span {
     if is_marked(knot) { result.has(at) }
   }
 
+  claim result.end <= line.size
+  claim result.is_empty() or (is_marked(line[result.start]) and is_marked(line[result.end - 1]))
+
   first = line.find_where(is_marked) else return Span { start: 0, end: 0 }
   last = line.find_last_where(is_marked) else panic("a line with a first capital has a last")
   Span { start: first, end: last + 1 }
@@ -46,9 +49,9 @@ pub fn Chart.has_medallion(self) -> Bool { @medallion.any(span => not span.is_em
 
 // Says whether the right half is the mirror image of the left.
 pub fn Chart.is_mirrored_across(self) -> Bool {
-  @rows.all(row => {
-    every x, knot in row { knot == row[@size.width - 1 - x] }
-  })
+  every y in 0..@size.length {
+    every x, knot in @rows[y] { knot == @rows[y][@size.width - 1 - x] }
+  }
 }
 
 // Says whether the bottom half is the mirror image of the top.

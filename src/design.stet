@@ -17,6 +17,18 @@ fn Stripe.new(line: Line) -> Stripe {
 
 pub fn Stripe.knot(self, at: Size, extent: Extent) -> Knot { @unit[@repeat.phase(at, extent)] }
 
+fn Stripe.is_symmetric(self, extent: Extent) -> Bool {
+  every phase in 0..@repeat.phase_count(extent) {
+    @unit[phase] == @unit[@repeat.opposite(phase, extent)]
+  }
+}
+
+// Says whether the borders have a mirror line, given the stripes that cross it and those beside it.
+fn are_mirrored(crossing: [Stripe?], beside: [Stripe?], extent: Extent) -> Bool {
+  crossing.all(entry => not (entry is some(stripe) and not stripe.is_symmetric(extent)))
+    and every at, entry in beside { entry == beside[extent - 1 - at] }
+}
+
 // The search that finds these parts isn't proved. So the clauses check, knot by knot, that they
 // agree with the chart, and the proofs about resizing start from there.
 pub type Design {
@@ -57,7 +69,10 @@ pub type Design {
     },
     every y, span in chart.medallion {
       span.is_empty() or (field.rows.has(y) and field.clearing[y].covers(span))
-    }
+    },
+    field.keeps_mirror_lines(chart),
+    not chart.is_mirrored_across() or are_mirrored(row_stripes, column_stripes, chart.size.width),
+    not chart.is_mirrored_along() or are_mirrored(column_stripes, row_stripes, chart.size.length)
 
 pub fn Design.new(take chart: Chart) -> Design {
   claim result.chart == old chart

@@ -1,11 +1,11 @@
 // Rebuilds a design at another size. Each quarter of the chart stays with its corner, and the
 // medallion stays in the middle. Whatever that leaves bare is filled from the repeats.
-part guarantees
+part guarantees, mirror_lines
 
-import ./chart { Knot }
+import ./chart { Knot, marked_span }
 import ./design { Design, Stripe }
 import ./fit { fits }
-import ./geometry { Dimensions, Extent, anchored }
+import ./geometry { Dimensions, Extent, anchored, max_extent }
 import ./repeat { Repeat }
 
 pub fn row_at(design: Design, size: Dimensions, y: Size) -> List<Knot> {
