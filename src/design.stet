@@ -67,6 +67,9 @@ pub type Design {
           chart.medallion[y].has(x) or field.ground.knot(chart.size, x, y) == chart.rows[y][x]
         }
     },
+    every y in (chart.size.length - 1) / 2..=chart.size.length / 2 {
+      field.clearing[y] == field.columns
+    },
     every y, span in chart.medallion {
       span.is_empty() or (field.rows.has(y) and field.clearing[y].covers(span))
     },

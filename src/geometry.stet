@@ -36,6 +36,11 @@ pub fn anchored(at: Size, drawn: Extent, wanted: Extent) -> Size? {
   if 2 * from_end < drawn { drawn - 1 - from_end } else { none }
 }
 
+// How many knots lie between a position and the nearer end of its line.
+pub spec fn from_edge(at: Int, extent: Int) -> Int {
+  if 2 * at < extent { at } else { extent - 1 - at }
+}
+
 // The positions `start..end` in a row or a column.
 pub data Span { start: Size, end: Size } where start <= end
 

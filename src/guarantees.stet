@@ -89,28 +89,94 @@ pub proof fn side_borders_repeat_from_corner_to_corner(
   }
 }
 
-// Says whether a position of the resized carpet is in the field, and in neither the medallion nor
-// a corner piece.
-pub spec fn is_ground(design: Design, size: Dimensions, x: Size, y: Size) -> Bool {
+// The next four say which positions of a resized carpet the claims above are about.
+pub spec fn is_in_medallion(design: Design, size: Dimensions, x: Int, y: Int) -> Bool {
+  drawn = design.chart.size
+  (old_x, old_y) = (x - (size.width - drawn.width) / 2, y - (size.length - drawn.length) / 2)
+  0 <= old_y < drawn.length
+    and design.chart.medallion[old_y].start <= old_x < design.chart.medallion[old_y].end
+}
+
+pub spec fn is_in_corner(design: Design, size: Dimensions, x: Int, y: Int) -> Bool {
+  drawn = design.chart.size
+  any old_y in 0..drawn.length {
+    any old_x in 0..drawn.width {
+      is_corner(design, old_x, old_y)
+        and moved(old_x, drawn.width, size.width) == x
+        and moved(old_y, drawn.length, size.length) == y
+    }
+  }
+}
+
+pub spec fn is_in_end_border(design: Design, size: Dimensions, x: Int, y: Int) -> Bool {
+  drawn = design.chart.size
+  any old_y, entry in design.row_stripes {
+    entry is some(stripe)
+      and moved(old_y, drawn.length, size.length) == y
+      and stripe.span.start <= x < stripe.span.end + size.width - drawn.width
+  }
+}
+
+pub spec fn is_in_side_border(design: Design, size: Dimensions, x: Int, y: Int) -> Bool {
+  drawn = design.chart.size
+  any old_x, entry in design.column_stripes {
+    entry is some(stripe)
+      and moved(old_x, drawn.width, size.width) == x
+      and stripe.span.start <= y < stripe.span.end + size.length - drawn.length
+  }
+}
+
+// The borders are as deep as in the chart, and the field is what they enclose.
+pub spec fn is_in_field(design: Design, size: Dimensions, x: Int, y: Int) -> Bool {
   drawn = design.chart.size
   field = design.field
   field.columns.start <= x < field.columns.end + size.width - drawn.width
     and field.rows.start <= y < field.rows.end + size.length - drawn.length
-    and medallion_knot(design, size, x, y) is none
-    and not (anchored(x, drawn.width, size.width) is some(column)
-      and anchored(y, drawn.length, size.length) is some(row)
-      and not field.clearing[row].has(column))
+}
+
+pub spec fn is_ground(design: Design, size: Dimensions, x: Int, y: Int) -> Bool {
+  is_in_field(design, size, x, y)
+    and not is_in_medallion(design, size, x, y)
+    and not is_in_corner(design, size, x, y)
 }
 
 pub proof fn ground_repeats_without_a_seam(design: Design, size: Dimensions, x: Size, y: Size) {
   require fits(design, size), x < size.width, y < size.length, is_ground(design, size, x, y)
   claim knot_at(design, size, x, y) == design.field.ground.knot(size, x, y)
 
+  if anchored(x, design.chart.size.width, size.width) is some(column)
+      and anchored(y, design.chart.size.length, size.length) is some(row) {
+    prove not is_corner(design, column, row)
+  }
+
   // A knot that's copied from the chart is at the same point in the tile, across the carpet
   anchoring_keeps_phase(design.field.ground.across, x, design.chart.size.width, size.width)
 
   // and along it.
   anchoring_keeps_phase(design.field.ground.along, y, design.chart.size.length, size.length)
+}
+
+// So the claims above leave no knot of a resized carpet open.
+pub proof fn every_knot_is_in_a_part(design: Design, size: Dimensions, x: Size, y: Size) {
+  require fits(design, size), x < size.width, y < size.length
+  claim is_in_medallion(design, size, x, y)
+    or is_in_corner(design, size, x, y)
+    or is_in_end_border(design, size, x, y)
+    or is_in_side_border(design, size, x, y)
+    or is_ground(design, size, x, y)
+
+  spec drawn = design.chart.size
+  spec old_x = anchored(x, drawn.width, size.width)
+  spec old_y = anchored(y, drawn.length, size.length)
+  if old_x is some(column) and old_y is some(row) and is_corner(design, column, row) {
+    prove is_in_corner(design, size, x, y)
+  } else if old_y is some(row) and design.row_stripes[row] is not none {
+    prove is_in_end_border(design, size, x, y)
+  } else if old_x is some(column) and design.column_stripes[column] is not none {
+    prove is_in_side_border(design, size, x, y)
+  } else {
+    prove is_in_field(design, size, x, y)
+  }
 }
 
 proof fn anchoring_keeps_phase(repeat: Repeat, at: Size, drawn: Extent, wanted: Extent) {

@@ -1,5 +1,5 @@
 // How a pattern goes on along a row or a column.
-import ./geometry { Extent, Span }
+import ./geometry { Extent, Span, from_edge }
 
 pub type Repeat =
   | once                      // It doesn't repeat, so it can't be made longer or shorter.
@@ -55,6 +55,23 @@ pub fn Repeat.step_in_halves(self) -> Int? {
   match self {
     :once => none
     :running(period) | :mirrored(period) => 2 * period
+  }
+}
+
+// The claims about borders and the ground are worded with `phase`, so this pins it down: two knots
+// are at the same point in a repeat just when they're whole periods apart, at whatever two sizes.
+pub proof fn motifs_keep_their_period(
+  repeat: Repeat,
+  at: Size,
+  wanted: Extent,
+  old_at: Size,
+  drawn: Extent,
+) {
+  require at < wanted, old_at < drawn
+  claim (repeat.phase(at, wanted) == repeat.phase(old_at, drawn)) == match repeat {
+    :once => at == old_at
+    :running(period) => (at - old_at) % period == 0
+    :mirrored(period) => (from_edge(at, wanted) - from_edge(old_at, drawn)) % period == 0
   }
 }
 
