@@ -27,7 +27,11 @@
 - With no medallion, a field that repeats only one way can be resized that way.
 - A border line that doesn't repeat fixes the width or the length that it runs along. If it's next
   to a field that has a medallion, it fixes both, since it may be an unmarked pendant.
-- A smaller carpet keeps at least one repeat of each border and of the field.
+- A smaller carpet keeps a whole repeat of each border and of the field at its very middle, clear of
+  both corners, or one in each half if the repeat turns there.
+- In a smaller carpet, no corner piece reaches the middle row or column. The medallion can touch a
+  border, but keeps a knot of ground between it and a corner piece in its row.
+- Any size that keeps the rules above is allowed. src/allowed_sizes.stet gives them exactly.
 - The nearest size has the least sum of the shares by which its width and length miss the order. A
   tie goes to the narrower, and then the shorter.
 - Centimeters are rounded to the nearest knot. A side has at most 1,000,000 knots, and `sizes` lists

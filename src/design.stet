@@ -70,9 +70,7 @@ pub type Design {
     every y in (chart.size.length - 1) / 2..=chart.size.length / 2 {
       field.clearing[y] == field.columns
     },
-    every y, span in chart.medallion {
-      span.is_empty() or (field.rows.has(y) and field.clearing[y].covers(span))
-    },
+    every y, span in chart.medallion { span.is_empty() or field.has_room(y, span.start, span.end) },
     field.keeps_mirror_lines(chart),
     not chart.is_mirrored_across() or are_mirrored(row_stripes, column_stripes, chart.size.width),
     not chart.is_mirrored_along() or are_mirrored(column_stripes, row_stripes, chart.size.length)

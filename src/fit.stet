@@ -1,7 +1,10 @@
 // Decides which sizes a design can be woven at.
+part allowed_sizes
+
 import ./design { Design, Stripe }
-import ./geometry { Dimensions, Extent, Span, anchored }
+import ./geometry { Dimensions, Extent, Span, anchored, from_edge }
 import ./repeat { Repeat }
+import ./resize { is_corner, is_in_corner, is_in_field }
 
 pub fn fits(design: Design, size: Dimensions) -> Bool {
   drawn = design.chart.size

@@ -22,6 +22,21 @@ test "a chart with no repeats only comes in its own size" {
   expect offered("abc\ndef", 30, 20) == "3x2"
 }
 
+// The designer knows the repeats, so this doesn't rest on `fits`, or on the parts that were found.
+test "no size that the designer would draw is passed over" (seed: u64, wanted: (u8, u8)) {
+  pattern = Pattern(seed)
+  (across, along) = pattern.steps()
+  design = Design(chart_file.parse(pattern.draw(50 + across, 51 + along)).chart)
+  order = Dimensions { width: 1 + Int(wanted.0), length: 1 + Int(wanted.1) }
+  choices = nearest(design, order, 5)
+  for width in 50..400 by across {
+    for length in 51..400 by along {
+      size = Dimensions { width, length }
+      expect choices.has(size) or miss(choices[4], order) <= miss(size, order)
+    }
+  }
+}
+
 test "agrees with trying every size" (seed: u64, wanted: (u8, u8), more_choices: u8) {
   pattern = Pattern(seed)
   extent = 2 * pattern.border_depth() + 25

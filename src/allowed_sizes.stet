@@ -1,0 +1,227 @@
+// Which sizes should be allowed, as NOTES.md says it, and the proof that `fits` agrees. These rules
+// go knot by knot, and share no helper with `fits`.
+part of fit
+
+pub spec fn is_allowed(design: Design, size: Dimensions) -> Bool {
+  changes_by_whole_repeats(design, size)
+    and keeps_a_repeat_of_each(design, size)
+    and corner_pieces_stay_apart(design, size)
+    and medallion_stays_clear(design, size)
+}
+
+pub proof fn fits_just_the_allowed_sizes(design: Design, size: Dimensions) {
+  claim fits(design, size) == is_allowed(design, size)
+
+  repeats_agree(design, size)
+  if changes_by_whole_repeats(design, size) and keeps_a_repeat_of_each(design, size) {
+    corner_pieces_agree(design, size)
+    if corner_pieces_stay_apart(design, size) { medallion_agrees(design, size) }
+  }
+}
+
+pub spec fn changes_by_whole_repeats(design: Design, size: Dimensions) -> Bool {
+  ground = design.field.ground
+  is_whole_for_all(design, ground.across, design.row_stripes, size.width - design.chart.size.width)
+    and is_whole_for_all(
+      design,
+      ground.along,
+      design.column_stripes,
+      size.length - design.chart.size.length,
+    )
+}
+
+// Takes the ground's repeat in one direction, and the stripes that run that way.
+pub spec fn is_whole_for_all(
+  design: Design,
+  ground: Repeat,
+  stripes: [Stripe?],
+  growth: Int,
+) -> Bool {
+  has_medallion = any span in design.chart.medallion { span.start < span.end }
+  is_whole(ground, growth, has_medallion) and every entry in stripes {
+    if entry is some(stripe) { is_whole(stripe.repeat, growth, false) }
+  }
+}
+
+// Each half of a line changes by whole repeats if it turns at the middle, or has a medallion there.
+pub spec fn is_whole(repeat: Repeat, growth: Int, has_medallion: Bool) -> Bool {
+  match repeat {
+    :once => growth == 0
+    :running(period) => if has_medallion {
+      growth % (2 * period) == 0
+    } else {
+      growth % period == 0
+    }
+    :mirrored(period) => growth % (2 * period) == 0
+  }
+}
+
+pub spec fn keeps_a_repeat_of_each(design: Design, size: Dimensions) -> Bool {
+  drawn = design.chart.size
+  field = design.field
+  keeps_a_repeat(field.ground.across, field.columns, drawn.width, size.width)
+    and keeps_a_repeat(field.ground.along, field.rows, drawn.length, size.length)
+    and every entry in design.row_stripes {
+      if entry is some(stripe) {
+        keeps_a_repeat(stripe.repeat, stripe.span, drawn.width, size.width)
+      }
+    }
+    and every entry in design.column_stripes {
+      if entry is some(stripe) {
+        keeps_a_repeat(stripe.repeat, stripe.span, drawn.length, size.length)
+      }
+    }
+}
+
+// A line that shrinks keeps a whole repeat at its very middle, or one in each half if it turns
+// there.
+pub spec fn keeps_a_repeat(repeat: Repeat, span: Span, drawn: Int, wanted: Int) -> Bool {
+  kept = match repeat {
+    :once => drawn
+    :running(period) => period
+    :mirrored(period) => 2 * period
+  }
+
+  wanted >= drawn or (2 * span.start + kept <= wanted and 2 * (drawn - span.end) + kept <= wanted)
+}
+
+// No knot of a corner piece reaches the carpet's middle column or its middle row.
+pub spec fn corner_pieces_stay_apart(design: Design, size: Dimensions) -> Bool {
+  drawn = design.chart.size
+  field = design.field
+  every y in field.rows.start..field.rows.end {
+    every x in field.columns.start..field.columns.end {
+      if is_corner(design, x, y) {
+        from_edge(x, drawn.width) < (size.width - 1) / 2
+          and from_edge(y, drawn.length) < (size.length - 1) / 2
+      }
+    }
+  }
+}
+
+pub spec fn medallion_stays_clear(design: Design, size: Dimensions) -> Bool {
+  every y in 0..design.chart.size.length { is_row_clear(design, size, y) }
+}
+
+pub spec fn is_row_clear(design: Design, size: Dimensions, y: Size) -> Bool {
+  drawn = design.chart.size
+  (right, down) = ((size.width - drawn.width) / 2, (size.length - drawn.length) / 2)
+  span = design.chart.medallion[y]
+  every x in span.start..span.end { is_clear(design, size, x + right, y + down) }
+}
+
+// A position is clear if it's in the field, and neither on a corner piece nor beside one in its
+// row.
+pub spec fn is_clear(design: Design, size: Dimensions, x: Int, y: Int) -> Bool {
+  is_in_field(design, size, x, y)
+    and not is_in_corner_piece(design, size, x - 1, y)
+    and not is_in_corner_piece(design, size, x, y)
+    and not is_in_corner_piece(design, size, x + 1, y)
+}
+
+pub spec fn is_in_corner_piece(design: Design, size: Dimensions, x: Int, y: Int) -> Bool {
+  is_in_field(design, size, x, y) and is_in_corner(design, size, x, y)
+}
+
+proof fn repeats_agree(design: Design, size: Dimensions) {
+  spec drawn = design.chart.size
+  spec ground = design.field.ground
+  claim (changes_by_whole_repeats(design, size) and keeps_a_repeat_of_each(design, size))
+    == (stripes_fit(design.row_stripes, drawn.width, size.width)
+      and stripes_fit(design.column_stripes, drawn.length, size.length)
+      and repeat_fits(ground.across, design.field.columns, drawn.width, size.width)
+      and repeat_fits(ground.along, design.field.rows, drawn.length, size.length)
+      and if design.chart.has_medallion() {
+        halves_fit(ground.across, size.width - drawn.width)
+          and halves_fit(ground.along, size.length - drawn.length)
+      })
+}
+
+proof fn corner_pieces_agree(design: Design, size: Dimensions) {
+  require keeps_a_repeat_of_each(design, size)
+  claim corner_pieces_fit(design, size) == corner_pieces_stay_apart(design, size)
+
+  // A row's innermost corner knots decide it.
+  spec field = design.field
+  prove every y in field.rows.start..field.rows.end {
+    Span { start, end } = field.clearing[y]
+    (start == field.columns.start or is_corner(design, start - 1, y))
+      and (end == field.columns.end or is_corner(design, end, y))
+  }
+}
+
+proof fn medallion_agrees(design: Design, size: Dimensions) {
+  require changes_by_whole_repeats(design, size), keeps_a_repeat_of_each(design, size)
+  require corner_pieces_fit(design, size)
+  claim medallion_fits(design, size) == medallion_stays_clear(design, size)
+
+  prove every y, span in design.chart.medallion {
+    if not span.is_empty() {
+      medallion_row_fits(design, size, y) == is_row_clear(design, size, y)
+    }
+  } by {
+    medallion_row_agrees(design, size, y)
+  }
+}
+
+proof fn medallion_row_agrees(design: Design, size: Dimensions, y: Size) {
+  require y < design.chart.size.length, not design.chart.medallion[y].is_empty()
+  require (size.width - design.chart.size.width) % 2 == 0
+  require keeps_field_central(design, size), corner_pieces_fit(design, size)
+  claim medallion_row_fits(design, size, y) == is_row_clear(design, size, y)
+
+  spec span = design.chart.medallion[y]
+  spec right = (size.width - design.chart.size.width) / 2
+  spec new_y = y + (size.length - design.chart.size.length) / 2
+  prove every x in span.start..span.end {
+    is_clear(design, size, x + right, new_y) == has_room_at(design, size, x + right, new_y)
+  } by {
+    clear_means_room(design, size, x + right, new_y)
+  }
+
+  // The row's first and last knots decide it.
+  prove medallion_row_fits(design, size, y)
+    == (is_clear(design, size, span.start + right, new_y)
+      and is_clear(design, size, span.end - 1 + right, new_y))
+}
+
+spec fn keeps_field_central(design: Design, size: Dimensions) -> Bool {
+  drawn = design.chart.size
+  2 * design.field.columns.margin(drawn.width) < size.width
+    and 2 * design.field.rows.margin(drawn.length) < size.length
+}
+
+spec fn has_room_at(design: Design, size: Dimensions, x: Int, y: Int) -> Bool {
+  drawn = design.chart.size
+  if not (0 <= x < size.width and 0 <= y < size.length) { return false }
+  row = anchored(y, drawn.length, size.length) else (drawn.length / 2)
+  design.field.has_room(row, x, x + 1 - (size.width - drawn.width))
+}
+
+proof fn clear_means_room(design: Design, size: Dimensions, x: Int, y: Int) {
+  require keeps_field_central(design, size), corner_pieces_fit(design, size)
+  claim is_clear(design, size, x, y) == has_room_at(design, size, x, y)
+
+  if is_in_field(design, size, x, y) {
+    corner_pieces_land(design, size, x, y)
+    if is_in_field(design, size, x - 1, y) { corner_pieces_land(design, size, x - 1, y) }
+    if is_in_field(design, size, x + 1, y) { corner_pieces_land(design, size, x + 1, y) }
+  }
+}
+
+proof fn corner_pieces_land(design: Design, size: Dimensions, x: Size, y: Size) {
+  require keeps_field_central(design, size), corner_pieces_fit(design, size)
+  require is_in_field(design, size, x, y)
+
+  spec drawn = design.chart.size
+  spec row = anchored(y, drawn.length, size.length) else (drawn.length / 2)
+  spec clearing = design.field.clearing[row]
+  claim is_in_corner(design, size, x, y)
+    == (x < clearing.start or x >= clearing.end + size.width - drawn.width)
+
+  if x < clearing.start {
+    prove is_corner(design, x, row)
+  } else if x >= clearing.end + size.width - drawn.width {
+    prove is_corner(design, x + drawn.width - size.width, row)
+  }
+}

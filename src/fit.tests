@@ -1,0 +1,48 @@
+// Each answer here was worked out by hand, from the rules in NOTES.md.
+import ./chart_file
+
+// Returns the widths up to 20 that fit a chart at this length.
+fn widths(text: Str, length: Extent) -> List<Int> {
+  design = Design(chart_file.parse(text).chart)
+  List.filled_by(20, i => i + 1).filter(width => fits(design, Dimensions { width, length }))
+}
+
+test "a smaller carpet keeps a whole repeat between its corners" {
+  expect widths("xabcabcabcy\nkrrrrrrrrrk\nkrrrrrrrrrk", 3) == [5, 8, 11, 14, 17, 20]
+}
+
+test "the repeat that's kept is at the middle, clear of the longer corner" {
+  expect widths("xxxabcabcabcy\nkrrrrrrrrrrrk\nkrrrrrrrrrrrk", 3) == [10, 13, 16, 19]
+}
+
+test "a border that turns at the middle keeps a repeat in each half" {
+  expect widths("xabcabccbacbax\nkrrrrrrrrrrrrk\nkrrrrrrrrrrrrk", 3) == [8, 14, 20]
+}
+
+const cornered = """
+  kkkkkkkkkkk
+  kssrrrrrssk
+  krrrrrrrrrk
+  krrrrrrrrrk
+  krrrMMMrrrk
+  krrrrrrrrrk
+  krrrrrrrrrk
+  krrrrrrrrrk
+  kkkkkkkkkkk
+  """
+
+test "corner pieces never reach the middle column or the middle row" {
+  plain = cornered.replace("M", "r")
+  expect widths(plain, 5).first() == 7
+  expect widths(plain, 4).is_empty()
+}
+
+test "a medallion can touch a border" {
+  expect widths(cornered.replace("s", "r"), 3) == [5, 7, 9, 11, 13, 15, 17, 19]
+}
+
+test "a medallion needs a knot of ground between it and a corner piece in its row" {
+  tall = cornered.replace("krrrrrrrrrk\nkrrrM", "krrrMMMrrrk\nkrrrM")
+  expect widths(tall, 7).first() == 7
+  expect widths(tall, 5).first() == 11
+}
