@@ -1,7 +1,7 @@
 // A chart, taken apart into its borders and its field.
 import ./chart { Chart, Knot }
 import ./field { Field, Line, Survey }
-import ./geometry { Extent, Span }
+import ./geometry { Extent, Span, toward_middle }
 import ./repeat { Repeat }
 
 // One row or column of a border. The knots outside its span belong to the corners.
@@ -69,6 +69,10 @@ pub type Design {
     },
     every y in (chart.size.length - 1) / 2..=chart.size.length / 2 {
       field.clearing[y] == field.columns
+    },
+    // Corner pieces never widen toward the middle.
+    every y in field.rows.start..field.rows.end {
+      field.clearing[toward_middle(y, chart.size.length)].covers(field.clearing[y])
     },
     every y, span in chart.medallion { span.is_empty() or field.has_room(y, span.start, span.end) },
     field.keeps_mirror_lines(chart),

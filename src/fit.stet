@@ -1,5 +1,5 @@
 // Decides which sizes a design can be woven at.
-part allowed_sizes
+part allowed_sizes, larger_sizes
 
 import ./design { Design, Stripe }
 import ./geometry { Dimensions, Extent, Span, anchored, from_edge }

@@ -41,6 +41,11 @@ pub spec fn from_edge(at: Int, extent: Int) -> Int {
   if 2 * at < extent { at } else { extent - 1 - at }
 }
 
+// The next position toward the middle of a line, or the same one if it's there already.
+pub fn toward_middle(at: Size, extent: Extent) -> Size {
+  if at < (extent - 1) / 2 { at + 1 } else if at > extent / 2 { at - 1 } else { at }
+}
+
 // The positions `start..end` in a row or a column.
 pub data Span { start: Size, end: Size } where start <= end
 
