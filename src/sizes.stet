@@ -1,7 +1,8 @@
 // Finds the sizes that fit a design and are nearest to an order.
 import ./design { Design, Stripe }
-import ./fit { fits }
+import ./fit { fits, is_whole_for_all }
 import ./geometry { Dimensions, Extent, max_extent }
+import ./multiples { least_common_multiple }
 import ./repeat { Repeat }
 
 pub type ChoiceCount = Int where 1 <= it <= 1000
@@ -60,14 +61,27 @@ fn possible_extents(
 
 // The smallest change in one direction that's a whole number of every repeat, if there is one.
 fn common_step(design: Design, ground: Repeat, stripes: [Stripe?]) -> Extent? {
+  claim every growth in 1 - max_extent..max_extent {
+    is_in_steps(growth, result) == is_whole_for_all(design, ground, stripes, growth)
+  }
+
   ground_step = if design.chart.has_medallion() { ground.step_in_halves() } else { ground.step() }
   var common = try Extent.of(try ground_step)
-  for repeat in stripes.filter_map(stripe => stripe?.repeat) {
-    step = try repeat.step()
-    common = try Extent.of(common / common.gcd(step) * step)
+  for at, entry in stripes {
+    invariant every growth in 1 - max_extent..max_extent {
+      (growth % common == 0) == is_whole_for_all(design, ground, stripes[..at], growth)
+    }
+
+    stripe = entry else continue
+    step = try stripe.repeat.step()
+    common = try Extent.of(least_common_multiple(common, step))
   }
 
   common
+}
+
+spec fn is_in_steps(growth: Int, step: Extent?) -> Bool {
+  if step is some(rise) { growth % rise == 0 } else { growth == 0 }
 }
 
 // Lists the extents that are whole steps from the drawn one. They go well past the order, and past
