@@ -202,11 +202,7 @@ proof fn clear_means_room(design: Design, size: Dimensions, x: Int, y: Int) {
   require keeps_field_central(design, size), corner_pieces_fit(design, size)
   claim is_clear(design, size, x, y) == has_room_at(design, size, x, y)
 
-  if is_in_field(design, size, x, y) {
-    corner_pieces_land(design, size, x, y)
-    if is_in_field(design, size, x - 1, y) { corner_pieces_land(design, size, x - 1, y) }
-    if is_in_field(design, size, x + 1, y) { corner_pieces_land(design, size, x + 1, y) }
-  }
+  if is_in_field(design, size, x, y) { corner_pieces_land(design, size, x, y) }
 }
 
 proof fn corner_pieces_land(design: Design, size: Dimensions, x: Size, y: Size) {

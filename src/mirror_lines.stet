@@ -53,7 +53,6 @@ proof fn facing_phases_are_opposite(repeat: Repeat, at: Size, drawn: Extent, wan
 
   if repeat is :running(period) {
     spec repeats = (wanted - drawn) / period - at / period
-    prove wanted - 1 - at == drawn - 1 - at % period + repeats * period
     remainder_ignores_multiples(drawn - 1 - at % period, repeats, period)
   }
 }

@@ -11,16 +11,11 @@ pub fn least_common_multiple(a: Step, b: Step) -> Int {
   } by {
     if n % result == 0 {
       divides_in_turn(a, result, n)
-      divides_in_turn(b, result, n)
     } else if n % a == 0 and n % b == 0 {
       divides_common_multiples(a, b, n.abs())
     }
   }
 
-  spec common = a.gcd(b)
-  prove a / common * b == b / common * a
-  proof divides_product(a, b / common)
-  proof divides_product(b, a / common)
   a / a.gcd(b) * b
 }
 
@@ -30,27 +25,18 @@ proof fn divides_common_multiples(a: Step, b: Step, n: Int) {
 
   // a * b divides both n * a and n * b, and so their greatest common divisor, which is n * factor.
   spec both = (n * a).gcd(n * b)
-  scaling_keeps_division(b, n, a)
-  scaling_keeps_division(a, n, b)
-  prove both % (a * b) == 0
   divides_product(n, a)
   divides_product(n, b)
-  prove both % n == 0
   spec factor = both / n
-  prove both == factor * n and factor >= 1
 
-  // That factor divides a and b.
+  // That factor divides a and b, and so a * b divides n times their greatest common divisor.
   scaling_keeps_division(factor, a, n)
   scaling_keeps_division(factor, b, n)
-  prove a % factor == 0 and b % factor == 0
   spec common = a.gcd(b)
-  prove common % factor == 0
-  scaling_keeps_division(factor, common, n)
   divides_in_turn(a * b, both, common * n)
 
+  // Divide both by that divisor.
   spec least = a / common * b
-  prove a * b == least * common
-  prove least >= 1
   scaling_keeps_division(least, n, common)
 }
 
@@ -62,19 +48,11 @@ proof fn divides_product(divisor: Int, times: Int) {
 proof fn divides_in_turn(small: Int, middle: Int, large: Int) {
   require small >= 1, middle >= 1, middle % small == 0, large % middle == 0
   claim large % small == 0
-
-  prove large == large / middle * (middle / small) * small
-
-  divides_product(small, large / middle * (middle / small))
 }
 
 proof fn scaling_keeps_division(divisor: Int, number: Int, scale: Int) {
   require divisor >= 1, number >= 0, scale >= 1
   claim (number * scale % (divisor * scale) == 0) == (number % divisor == 0)
-
-  prove number % divisor * scale < divisor * scale
-
-  division_is_unique(number * scale, divisor * scale, number / divisor, number % divisor * scale)
 }
 
 test least_common_multiple {

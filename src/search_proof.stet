@@ -89,19 +89,6 @@ spec fn are_possible(
     and are_possible_lengths(design, lengths, order, count)
 }
 
-proof fn trimmed_extents_reach(
-  extents: [Extent],
-  cut: Size,
-  extent: Extent,
-  drawn: Int,
-  ordered: Int,
-  count: ChoiceCount,
-) {
-  require is_rising(extents), reaches(extents, extent, drawn, ordered, count), cut <= extents.size
-  require cut == 0 or extents[cut - 1] < min(extent, 2 * drawn)
-  claim reaches(extents[cut..], extent, drawn, ordered, count)
-}
-
 proof fn misses_add_up(a: Dimensions, b: Dimensions, order: Dimensions) {
   require distance(a.width, order.width) <= distance(b.width, order.width)
   require distance(a.length, order.length) <= distance(b.length, order.length)
@@ -129,8 +116,6 @@ proof fn nearer_lengths_account_for(
     if distance(length, order.length) < distance(size.length, order.length) {
       is_nearer(sizes[at], size, order)
     }
-  } by {
-    misses_add_up(sizes[at], size, order)
   }
 }
 
@@ -143,14 +128,8 @@ proof fn the_nearest_account_for_it(
   require is_ranked(sizes, order), accounts_for(sizes, size, order, count)
   claim accounts_for(sizes[..min(count, sizes.size)], size, order, count)
 
-  if sizes.size > count {
-    if is_nearer(sizes[count - 1], size, order) {
-      prove every other in sizes[..count] { is_nearer(other, size, order) }
-    } else {
-      prove every other in sizes[count - 1..] { not is_nearer(other, size, order) }
-      prove sizes[count - 1..].count(other => is_nearer(other, size, order)) == 0
-      prove sizes.count(other => is_nearer(other, size, order)) < count
-    }
+  if sizes.size > count and not is_nearer(sizes[count - 1], size, order) {
+    prove every other in sizes[count - 1..] { not is_nearer(other, size, order) }
   }
 }
 
@@ -174,14 +153,11 @@ proof fn wider_sizes_are_farther(
 
   if not widths.has(size.width) {
     spec rivals = widths[widths.size - count..].map(width => Dimensions { ..size, width })
-    fit.fits_just_the_allowed_sizes(design, size)
+    fits_just_the_allowed_sizes(design, size)
     prove every rival in rivals {
       is_nearer(rival, size, order) and accounts_for(choices, rival, order, count)
     } by {
-      prove widths.has(rival.width)
-        and max(order.width, 2 * design.chart.size.width) <= rival.width < size.width
       larger_sizes_fit_too(design, size, rival)
-      misses_add_up(rival, size, order)
     }
 
     nearer_rivals_account_for(rivals, choices, size, order, count)
