@@ -4,11 +4,10 @@ import io
 import system
 import ./chart_file { ChartFile }
 import ./design { Design }
-import ./fit { fits }
 import ./offer
 import ./order { Order, OrderProblem, measured }
 import ./report
-import ./resize { row_at }
+import ./resize { Resized }
 import ./sizes { ChoiceCount, nearest }
 import ./weaving { Palette }
 
@@ -86,16 +85,15 @@ fn write_resized(source: cli.FileOrDash, order: Order, options: Resize) {
   wanted = order.in_knots(density)
   design = Design(chart)
   size = if options.nearest { nearest(design, wanted, 1)[0] } else { wanted }
-  if not fits(design, size) {
-    fail Refusal.does_not_fit(offer.lines(design, wanted, usual_choices, density))
-  }
+  carpet = Resized.of(design, size)
+    else fail Refusal.does_not_fit(offer.lines(design, wanted, usual_choices, density))
 
   if size != wanted {
     io.print_error("carpet: using the nearest size, {measured(size, density)}")
   }
 
   io.save_or_print(out, add => {
-    weaving.write(size, Palette.of_chart(design.chart), y => row_at(design, size, y), add)
+    weaving.write(size, Palette.of_chart(design.chart), y => carpet.row(y), add)
   })
 }
 

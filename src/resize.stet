@@ -8,13 +8,23 @@ import ./fit { fits }
 import ./geometry { Dimensions, Extent, anchored, max_extent }
 import ./repeat { Repeat }
 
-pub fn row_at(design: Design, size: Dimensions, y: Size) -> List<Knot> {
-  require y < size.length
-  proved require fits(design, size)
-  claim result.size == size.width
-  claim every x, knot in result { knot == knot_at(design, size, x, y) }
+// A design at a size that fits it.
+pub type Resized { design: read Design, pub readonly size: Dimensions }
+  claim fits(@design, @size)
 
-  List.filled_by(size.width, x => knot_at(design, size, x, y))
+pub fn Resized.of(design: Design, size: Dimensions) -> Resized? {
+  claim (result is none) == not fits(design, size)
+  claim if result is some(carpet) { identical(carpet.design, design) and carpet.size == size }
+
+  if fits(design, size) { Resized { design, size } } else { none }
+}
+
+pub fn Resized.row(self, y: Size) -> List<Knot> {
+  require y < @size.length
+  claim result.size == @size.width
+  claim every x, knot in result { knot == knot_at(@design, @size, x, y) }
+
+  List.filled_by(@size.width, x => knot_at(@design, @size, x, y))
 }
 
 fn knot_at(design: Design, size: Dimensions, x: Size, y: Size) -> Knot {

@@ -8,9 +8,13 @@ fn design_of(text: Str) -> Design { Design(chart_file.parse(text).chart) }
 
 fn resized(text: Str, width: Int, length: Int) -> Text? {
   design = design_of(text)
-  size = Dimensions { width, length }
-  if not fits(design, size) { return none }
-  List.filled_by(length, y => letters(row_at(design, size, y))).join("\n")
+  carpet = try Resized.of(design, Dimensions { width, length })
+  List.filled_by(length, y => letters(carpet.row(y))).join("\n")
+}
+
+fn nearest_rows(design: Design, order: Dimensions) -> List<List<Knot>> {
+  carpet = Resized.of(design, nearest(design, order, 1)[0]) else panic("what's offered fits")
+  List.filled_by(carpet.size.length, y => carpet.row(y))
 }
 
 const mat = """
@@ -103,8 +107,7 @@ test "a carpet that was drawn as a quarter keeps its mirror lines" (seed: u64, w
   quarter = Pattern(seed).draw(51, 50).lines()[..25].map(row => row[..26]).join("\n")
   design = design_of("mirror right: shared\nmirror down: doubled\n{quarter}")
   order = Dimensions { width: 1 + Int(wanted.0) % 99, length: 1 + Int(wanted.1) % 99 }
-  size = nearest(design, order, 1)[0]
-  rows = List.filled_by(size.length, y => row_at(design, size, y))
+  rows = nearest_rows(design, order)
   expect rows == rows.reversed() and rows.all(row => row == row.reversed())
 }
 
@@ -141,8 +144,7 @@ fn expect_sound(text: Str) {
     Dimensions { width: width + 9, length: length + 9 },
     Dimensions { width: 2 * width, length: 2 * length },
   ] {
-    size = nearest(design, order, 1)[0]
-    rows = List.filled_by(size.length, y => row_at(design, size, y))
+    rows = nearest_rows(design, order)
     drawn = design.chart.rows
     if drawn == drawn.reversed() { expect rows == rows.reversed() }
     if drawn.all(row => row == row.reversed()) { expect rows.all(row => row == row.reversed()) }

@@ -35,19 +35,65 @@ pub fn write<E>(
   row_at: fn(Size) -> List<Knot>,
   add: fn([u8]) fails E,
 ) {
+  // The rows go from the top down, each with its own counts, and the bottom one is number 1.
+  claim before write_row(row, number, counts, _) {
+    number == size.length - write_row.calls.size
+      and number >= 1
+      and row == row_at(size.length - number)
+      and every color: Char { (counts.get(color) else 0) == knots_of(color, row, palette) }
+  }
+
+  // The totals come after every row, and count every knot.
+  claim before write_totals(sums, _) {
+    write_row.calls.size == size.length and every color: Char {
+      (sums.get(color) else 0)
+        == range_list(0, size.length).sum(y => knots_of(color, row_at(y), palette))
+    }
+  }
+
+  claim if succeeds { write_totals.calls.size == 1 }
+
   add("# {size} knots. Rows are numbered as they're woven, from the bottom.\n")
   var totals = Map<Char, Int>()
   for y in 0..size.length {
+    invariant write_row.calls.size == y
+    invariant every color: Char {
+      (totals.get(color) else 0)
+        == range_list(0, y).sum(above => knots_of(color, row_at(above), palette))
+    }
+
     row = row_at(y)
     counts = count_colors(row, palette)
-    for color, count in counts { totals.get_or_insert(color, 0) += count }
-    add("{letters(row)}  # row {size.length - y}: {listed(counts)}\n")
+    add_counts(edit totals, counts)
+    write_row(row, size.length - y, counts, add)
   }
 
+  write_totals(totals, add)
+}
+
+pub spec fn knots_of(color: Char, row: [Knot], palette: Palette) -> Int {
+  row.count(knot => palette.color(knot) == color)
+}
+
+fn add_counts(edit totals: Map<Char, Int>, counts: Map<Char, Int>) {
+  claim every color: Char {
+    (totals.get(color) else 0) == ((old totals).get(color) else 0) + (counts.get(color) else 0)
+  }
+
+  for color, count in counts { totals.get_or_insert(color, 0) += count }
+}
+
+fn write_row<E>(row: [Knot], number: Int, counts: Map<Char, Int>, add: fn([u8]) fails E) {
+  add("{letters(row)}  # row {number}: {listed(counts)}\n")
+}
+
+fn write_totals<E>(totals: Map<Char, Int>, add: fn([u8]) fails E) {
   add("# total: {listed(totals)}\n")
 }
 
 pub fn letters(row: [Knot]) -> Text {
+  claim utf8_chars(result) == row.map(knot => Int(knot))
+
   var text = ""
   for knot in row { text.push_char(knot) }
   text
