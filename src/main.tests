@@ -1,5 +1,6 @@
 // These tests run the real main on a simulated machine.
-import server/scenarios { CommandResult, read_file, run_command }
+import server/scenarios { CommandResult, check_all_or_nothing, read_file, run_command }
+import ./workshop { Pattern }
 
 const mat = """
   kababababak
@@ -56,8 +57,9 @@ test "unfold prints the full chart, or saves it" with scenarios {
 }
 
 test "the workshop's chart is never overwritten" with scenarios {
+  command = each("unfold mat", "resize mat 21x31")
   with_tool(() => {
-    expect run_command("unfold mat --out ./mat")
+    expect run_command("{command} --out ./mat")
       == CommandResult { exit_code: 2, stderr: "carpet: --out would overwrite the chart itself\n" }
     expect read_file("mat") == mat
   })
@@ -101,6 +103,54 @@ test "resize writes the chart at a size that fits" with scenarios {
       "# total: a 12, b 10, c 4, d 2, k 4, r 28, w 4, y 1",
     ]
     expect run_command("resize mat 11x9") == run_command("unfold mat")
+  })
+}
+
+// Each wool with its capital, in the order that they're listed.
+const wools: List<Text> = ["aA", "cC", "dD", "eE", "sS", "tT", "uU", "ıI", "şŞ"]
+
+// Every made-up carpet has a line of k, so it gets an ı, and I is then the capital of that.
+fn in_turkish(text: Str) -> Text {
+  text.replace("k", "ı").replace("M", "I").replace("b", "ş").replace("B", "Ş")
+}
+
+// What a weaver would write out by hand, with none of the program's code.
+fn counted_by_hand(drawing: Str) -> Text {
+  rows = drawing.lines()
+  size = "{rows[0].char_count()}x{rows.size}"
+  var lines: List<Text> = ["# {size} knots. Rows are numbered as they're woven, from the bottom."]
+  for above, row in rows { lines.push("{row}  # row {rows.size - above}: {tally(row)}") }
+  "{lines.join("\n")}\n# total: {tally(drawing)}\n"
+}
+
+fn tally(knots: Str) -> Text {
+  var counts = List<Text>()
+  for wool in wools {
+    letters = wool.char_list()
+    count = knots.count("{letters[0]}") + knots.count("{letters[1]}")
+    if count > 0 { counts.push("{letters[0]} {count}") }
+  }
+
+  counts.join(", ")
+}
+
+test "what's written is the designer's carpet, counted by hand" (seed: u64) with scenarios {
+  pattern = Pattern(seed)
+  (across, along) = pattern.steps()
+  (width, length) = (50 + across, 51 + 2 * along)
+
+  chart = in_turkish(pattern.draw(50, 51))
+  wanted = in_turkish(pattern.draw(width, length))
+  with_tool(() => {
+    expect run_command("resize - {width}x{length}", input: chart).stdout == counted_by_hand(wanted)
+    expect run_command("unfold -", input: chart).stdout == counted_by_hand(chart)
+  })
+}
+
+test "--out replaces a file whole or not at all" with scenarios {
+  command = each("unfold mat -o old", "resize mat 21x31 -o old", "resize mat 21x31 -o new")
+  scenarios.run(main, autostart: false, files: [("mat", mat), ("old", "an earlier order")], () => {
+    check_all_or_nothing(command)
   })
 }
 

@@ -21,7 +21,47 @@ quarter() {
   }'
 }
 
+# Unfolds a quarter and counts its colors, as the program should, but without its help.
+written() {
+  awk '
+    function listed(counts,   i, color, text) {
+      for (i = 1; i <= 6; i++) {
+        color = substr("bgnrwy", i, 1)
+        if (counts[color] > 0) text = text sprintf(", %s %d", color, counts[color])
+      }
+      return substr(text, 3)
+    }
+
+    /:/ { next }
+    {
+      right = ""
+      for (x = length($0) - 1; x > 0; x--) right = right substr($0, x, 1)
+      half[++drawn] = $0 right
+    }
+
+    END {
+      rows = 2 * drawn - 1
+      printf "# %dx%d knots. ", length(half[1]), rows
+      print "Rows are numbered as they\047re woven, from the bottom."
+      for (number = rows; number > 0; number--) {
+        row = half[number > drawn ? rows + 1 - number : number]
+        knots = tolower(row)
+        for (i = 1; i <= 6; i++) {
+          color = substr("bgnrwy", i, 1)
+          counts[color] = gsub(color, color, knots)
+          totals[color] += counts[color]
+        }
+        print row "  # row " number ": " listed(counts)
+      }
+      print "# total: " listed(totals)
+    }'
+}
+
 quarter 1501 2001 > drawn
-quarter 1201 2501 | "$PROGRAM" unfold - > expected
+quarter 1201 2501 > wanted
+written < wanted > expected
+
 "$PROGRAM" resize drawn 2400x5000 --nearest --out resized
 cmp expected resized
+"$PROGRAM" unfold - < wanted > unfolded
+cmp expected unfolded
