@@ -35,6 +35,7 @@ test "unfolds a quarter or a half" {
 test "says what's wrong with a setting" {
   expect complaint("flip: yes").starts_with("line 1: 'flip' isn't one of the settings: mirror")
   expect complaint("mirror down: yes") == "line 1: 'mirror down' has to be shared or doubled"
+  expect complaint("mirror right: no") == "line 1: 'mirror right' has to be shared or doubled"
   expect complaint("mirror down: shared\n".repeat(2)) == "line 2: 'mirror down' is set twice"
 }
 

@@ -41,20 +41,27 @@ pub type Design {
   where row_stripes.size == chart.size.length,
     column_stripes.size == chart.size.width,
     field.clearing.size == chart.size.length,
+    field.ground.tile.size == field.ground.along.phase_count(chart.size.length),
+    every row in field.ground.tile {
+      row.size == field.ground.across.phase_count(chart.size.width)
+    },
     field.rows.is_central(chart.size.length),
     field.columns.is_central(chart.size.width),
     every y, stripe in row_stripes { (stripe is none) == field.rows.has(y) },
     every x, stripe in column_stripes { (stripe is none) == field.columns.has(x) },
     every y, entry in row_stripes {
       if entry is some(stripe) {
-        stripe.span.is_central(chart.size.width) and every x in stripe.span.start..stripe.span.end {
-          stripe.knot(x, chart.size.width) == chart.rows[y][x]
-        }
+        stripe.unit.size == stripe.repeat.phase_count(chart.size.width)
+          and stripe.span.is_central(chart.size.width)
+          and every x in stripe.span.start..stripe.span.end {
+            stripe.knot(x, chart.size.width) == chart.rows[y][x]
+          }
       }
     },
     every x, entry in column_stripes {
       if entry is some(stripe) {
-        stripe.span.is_central(chart.size.length)
+        stripe.unit.size == stripe.repeat.phase_count(chart.size.length)
+          and stripe.span.is_central(chart.size.length)
           and every y in stripe.span.start..stripe.span.end {
             stripe.knot(y, chart.size.length) == chart.rows[y][x]
           }
@@ -67,10 +74,10 @@ pub type Design {
           chart.medallion[y].has(x) or field.ground.knot(chart.size, x, y) == chart.rows[y][x]
         }
     },
+    // The middle rows have no corner pieces, and no corner piece widens toward them.
     every y in (chart.size.length - 1) / 2..=chart.size.length / 2 {
       field.clearing[y] == field.columns
     },
-    // Corner pieces never widen toward the middle.
     every y in field.rows.start..field.rows.end {
       field.clearing[toward_middle(y, chart.size.length)].covers(field.clearing[y])
     },

@@ -89,7 +89,7 @@ pub proof fn side_borders_repeat_from_corner_to_corner(
   }
 }
 
-// The next four say which positions of a resized carpet the claims above are about.
+// The next four functions say which positions of a resized carpet the claims above are about.
 pub spec fn is_in_medallion(design: Design, size: Dimensions, x: Int, y: Int) -> Bool {
   drawn = design.chart.size
   (old_x, old_y) = (x - (size.width - drawn.width) / 2, y - (size.length - drawn.length) / 2)

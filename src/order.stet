@@ -1,5 +1,5 @@
 // A size as a customer gives it, in knots or in centimeters.
-import ./geometry { Dimensions, Extent }
+import ./geometry { Dimensions, Extent, max_extent }
 
 pub type Order = knots(Dimensions) | centimeters(Dimensions)
 
@@ -46,6 +46,7 @@ pub fn Order.in_knots(self, density: Density?) -> Dimensions {
 
 fn nearest_knot(centimeters: Extent, per_10_cm: Extent) -> Extent {
   claim if succeeds { (10 * result - centimeters * per_10_cm).abs() <= 5 }
+  claim fails == not (5 <= centimeters * per_10_cm < 10 * max_extent + 5)
 
   Extent.of((centimeters * per_10_cm + 5) / 10) else fail OrderProblem.out_of_range
 }

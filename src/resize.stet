@@ -21,6 +21,7 @@ pub fn Resized.of(design: Design, size: Dimensions) -> Resized? {
 
 pub fn Resized.row(self, y: Size) -> List<Knot> {
   require y < @size.length
+  claim never panics
   claim result.size == @size.width
   claim every x, knot in result { knot == knot_at(@design, @size, x, y) }
 

@@ -131,6 +131,11 @@ test "a cramped field isn't filled with a lopsided tile" {
     """)
 }
 
+test "no knot is made up for a part of the ground that the medallion hides" {
+  expect_sound("kkkkk\nkaMak\nbMMMk\nkMMMk\nkMMMk\nkMMMk\nbMMMk\nkaMak\nkkkkk")
+  expect_sound("babbabbab\naZaaaaaZa\nbabbabbab\nbabbabbab\naZaaaaaZa\nbabbabbab")
+}
+
 // Whatever is made of an odd chart, nothing panics, no knot is invented, and no medallion or mirror
 // line is lost.
 fn expect_sound(text: Str) {

@@ -11,6 +11,7 @@ pub type ChoiceCount = Int where 1 <= it <= 1000
 
 // Returns the nearest sizes first, and fewer than `count` only if the design has no more.
 pub fn nearest(design: Design, order: Dimensions, count: ChoiceCount) -> List<Dimensions> {
+  claim never panics
   claim 1 <= result.size <= count
   claim every size in result { fits(design, size) }
   claim is_ranked(result, order)
