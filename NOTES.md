@@ -21,6 +21,8 @@
   line. One that turns at the middle has to be drawn twice in each half.
 - A chart that shows too little of its repeats, as when the medallion hides nearly all of the
   ground, only comes in its own size. The program says so, and makes up no knots.
+- A repeat that would break one of the chart's mirror lines isn't used. If no other explains the
+  field, the chart only comes in its own size. A mirror line has to be exact, capitals included.
 - Corner pieces can take up to two thirds of the field, and can't touch the medallion along a row.
 - With a medallion, each half of the field gains or loses whole repeats, so that the ground meets
   the medallion as it was drawn.

@@ -49,18 +49,42 @@ the command exits with 2. A chart named `-` is read from standard input.
 - `density` is the knots in 10 cm, across and along. Only sizes in centimeters need it.
 
 ## What's proved
-These hold for the parts that `inspect` finds, at every size that fits:
+The proofs start from the parts that `inspect` finds, and hold for every such design.
+
+**The carpet,** at every size that fits (src/guarantees.stet, src/mirror_lines.stet):
 - The chart's own size always fits, and gives back every knot as it was.
 - The medallion keeps every knot, and each side of it gains or loses the same amount.
 - The borders' corners and the field's corner pieces keep every knot, as far from their edges as before.
 - Each border meets its corners at the same points in its repeat, and follows that repeat between them.
 - The rest of the field follows its repeat knot for knot, so no motif is stretched.
-- Counting a row gives the true number of knots of each color, and they add up to the row.
+- Every knot is in one of those: the medallion, a corner, a border or the rest of the field.
+- If the chart is mirrored left to right or top to bottom, so is the carpet.
 
-**Checked on every run:** that the repeats which were found agree with the chart, knot by knot, and
-that a size fits before it's offered or written.
+**The sizes** (src/allowed_sizes.stet, src/sizes.stet):
+- A size fits just when it keeps the rules in NOTES.md, so none that keeps them is refused.
+- If a size fits, so does any that's larger by whole repeats.
+- The search finds at least one size. All that it finds fit, and come nearest first, each once.
+- A size that fits is only left out if the list is full, and every size in it is nearer.
+- Searching for sizes and building a row never crash, unless memory runs out.
 
-**Only tested:** reading a chart, turning knots and counts into text, which wool a capital stands
-for, that no nearer size is passed over, that nothing crashes, and that the parts found are the ones
-that the designer meant. A chart can't always show that: a stray knot in the field looks like the tip
-of a corner piece. So look over `inspect` for each new chart.
+**The counts** (src/weaving.stet):
+- Every row is written once, from the top down, numbered so that the bottom one is 1.
+- The counts that go with a row are the knots of each color in that row, and add up to it.
+- The totals come last, and are the knots of each color in all the rows.
+
+Those three are proved of the rows and numbers as they're handed over to be turned into text.
+
+**Checked on every run:** that the parts which were found agree with the chart, knot by knot, and
+have its mirror lines; that the corner pieces never widen toward the middle rows, which have none;
+and that the medallion is clear of them. The program stops if one of those is false.
+
+**Only tested:**
+- That the parts found are the ones that the designer meant. If a repeat is missed, sizes that the
+  designer would allow are refused. A chart can't always show what was meant: a stray knot in the
+  field looks like the tip of a corner piece. So look over `inspect` for each new chart.
+- That all of the ground's repeat was seen in the chart, so that no knot is made up.
+- Reading a chart and an order, and which wool a capital stands for.
+- The text of the counts and of the offer, and that each command passes on the right chart and size.
+  Whole outputs are compared with counts made without the program, up to 12 million knots.
+- That `--out` replaces a file whole or not at all, and never the chart.
+- That nothing else crashes.
