@@ -32,6 +32,15 @@ pub proof fn top_and_bottom_stay_mirrored(design: Design, size: Dimensions, x: S
 
   spec drawn = design.chart.size
   prove design.chart.is_mirrored_along()
+
+  // The medallion is mirrored, and it moves down by just half of what the carpet gains.
+  prove medallion_knot(design, size, x, y)
+      == medallion_knot(design, size, x, size.length - 1 - y) by {
+    prove every row, span in design.chart.medallion {
+      span == design.chart.medallion[drawn.length - 1 - row]
+    }
+  }
+
   if anchored(x, drawn.width, size.width) is some(column)
       and design.column_stripes[column] is some(stripe) {
     facing_phases_are_opposite(stripe.repeat, y, drawn.length, size.length)
