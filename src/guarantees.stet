@@ -168,6 +168,8 @@ pub proof fn every_knot_is_in_a_part(design: Design, size: Dimensions, x: Size, 
   spec drawn = design.chart.size
   spec old_x = anchored(x, drawn.width, size.width)
   spec old_y = anchored(y, drawn.length, size.length)
+
+  // The chart's row and column that are as far from the edges say which part it's in.
   if old_x is some(column) and old_y is some(row) and is_corner(design, column, row) {
     prove is_in_corner(design, size, x, y)
   } else if old_y is some(row) and design.row_stripes[row] is not none {
