@@ -41,4 +41,5 @@
 - Rows are numbered from the bottom, as they're woven. A written chart can be read again, but
   doesn't carry the `density` line.
 - `I` is the capital of `ı` in a chart that has `ı` or `İ`, and otherwise of `i`.
-- `--out` replaces a file whole or not at all, and never the chart that it was given by name.
+- `--out` replaces a file whole or not at all, and never the chart, whether that's named or given
+  by `< chart`. It can't tell which file a pipe was filled from.

@@ -86,5 +86,5 @@ and that the medallion is clear of them. The program stops if one of those is fa
 - Reading a chart and an order, and which wool a capital stands for.
 - The text of the counts and of the offer, and that each command passes on the right chart and size.
   Whole outputs are compared with counts made without the program, up to 12 million knots.
-- That `--out` replaces a file whole or not at all, and never the chart.
+- That `--out` replaces a file whole or not at all, and never the chart, unless that came by a pipe.
 - That nothing else crashes.

@@ -80,8 +80,8 @@ fn list_sizes(source: cli.FileOrDash, order: Order, options: Sizes) {
 }
 
 fn write_resized(source: cli.FileOrDash, order: Order, options: Resize) {
-  out = output_path(source, options.out)
-  ChartFile { chart, density } = load(source)
+  out = options.out?.path()
+  ChartFile { chart, density } = load(source, out)
   wanted = order.in_knots(density)
   design = Design(chart)
   size = if options.nearest { nearest(design, wanted, 1)[0] } else { wanted }
@@ -98,22 +98,36 @@ fn write_resized(source: cli.FileOrDash, order: Order, options: Resize) {
 }
 
 fn write_unfolded(source: cli.FileOrDash, options: Unfold) {
-  out = output_path(source, options.out)
-  chart = load(source).chart
+  out = options.out?.path()
+  chart = load(source, out).chart
   io.save_or_print(out, add => {
     weaving.write(chart.size, Palette.of_chart(chart), y => chart.rows[y], add)
   })
 }
 
-fn output_path(source: cli.FileOrDash, out: cli.File?) -> Path? {
-  path = (try out).path()
-  if source.path() is some(chart) and io.is_same_file(chart, path) { fail Refusal.overwrites_chart }
-  path
+// Refuses a chart that `out` would replace.
+fn load(source: cli.FileOrDash, out: Path? = none) -> ChartFile {
+  bytes = if source.path() is some(path) {
+    refuse_to_replace(io.stat(path), out)
+    io.reader(path).read_all()
+  } else if io.open_stdin() is some(file) {
+    refuse_to_replace(file.stat(), out)
+    file.read_all()
+  } else {
+    io.read_stdin()
+  }
+
+  // A byte that isn't UTF-8 does no harm in a comment, and in a row it's refused with its line.
+  chart_file.parse(bytes.utf8_lossy())
 }
 
-fn load(chart: cli.FileOrDash) -> ChartFile {
-  // A byte that isn't UTF-8 does no harm in a comment, and in a row it's refused with its line.
-  chart_file.parse(io.reader_or_stdin(chart.path()).read_all().utf8_lossy())
+fn refuse_to_replace(chart: io.Stat?, out: Path?) {
+  if chart is some(drawing)
+      and out is some(path)
+      and io.stat(path) is some(target)
+      and drawing.is_same_file(target) {
+    fail Refusal.overwrites_chart
+  }
 }
 
 fn print_lines(lines: [Text]) {
