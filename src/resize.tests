@@ -103,6 +103,12 @@ test "a resized carpet is the one that its designer would have drawn" (
     == pattern.draw(widths.1, lengths.1)
 }
 
+test "stripes that turn at the middle aren't taken for one motif in each half" {
+  // With the black line at each side, a row can also be read as "krrkrrk" twice.
+  drawn = "kkrrkrrkkrrkrrkk\n".repeat(5)
+  expect resized(drawn, 22, 5) == "kkrrkrrkrrkkrrkrrkrrkk\n".repeat(5).trim()
+}
+
 test "a carpet that was drawn as a quarter keeps its mirror lines" (seed: u64, wanted: (u8, u8)) {
   quarter = Pattern(seed).draw(51, 50).lines()[..25].map(row => row[..26]).join("\n")
   design = design_of("mirror right: shared\nmirror down: doubled\n{quarter}")
