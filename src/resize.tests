@@ -109,6 +109,19 @@ test "stripes that turn at the middle aren't taken for one motif in each half" {
   expect resized(drawn, 22, 5) == "kkrrkrrkrrkkrrkrrkrrkk\n".repeat(5).trim()
 }
 
+// Draws a carpet around a field of this size, and expects a larger one to be the designer's too.
+fn expect_as_designed(pattern: Pattern, field_width: Int, field_length: Int) {
+  borders = 2 * pattern.border_depth()
+  (width, length) = (field_width + borders, field_length + borders)
+  (across, along) = pattern.steps()
+  expect resized(pattern.draw(width, length), width + across, length + along)
+    == pattern.draw(width + across, length + along)
+}
+
+test "a striped carpet grows as its designer would draw it" (seed: u64, extra: (u8, u8)) {
+  expect_as_designed(Pattern.striped(seed), 30 + Int(extra.0) % 16, 30 + Int(extra.1) % 16)
+}
+
 test "a carpet that was drawn as a quarter keeps its mirror lines" (seed: u64, wanted: (u8, u8)) {
   quarter = Pattern(seed).draw(51, 50).lines()[..25].map(row => row[..26]).join("\n")
   design = design_of("mirror right: shared\nmirror down: doubled\n{quarter}")

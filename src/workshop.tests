@@ -35,6 +35,15 @@ pub fn Pattern.new(seed: u64) -> Pattern {
   Pattern { borders, ground, spandrel, medallion: if rng.below(3) > 0 { medallion } else { none } }
 }
 
+// Its stripes turn at the middle, and some are the color of the line around the field.
+pub fn Pattern.striped(seed: u64) -> Pattern {
+  var rng = random.new(seed)
+  period = 2 + rng.below(5)
+  (width, length) = if rng.below(2) == 0 { (period, 1) } else { (1, period) }
+  stripes = random_motif(edit rng, width, length, "aak")
+  Pattern { ..Pattern(seed), ground: Motif { ..stripes, turns_across: true, turns_along: true } }
+}
+
 fn random_motif(edit rng: Rng, width: Int, length: Int, colors: Str) -> Motif {
   var rows: List<Text> = List.filled(length, "")
   for edit row in rows {
