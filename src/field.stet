@@ -176,16 +176,21 @@ pub fn Field.has_room(self, row: Size, left: Int, right: Int) -> Bool {
     and (right < end or right == end == @columns.end)
 }
 
-// Counts the knots of ground beyond the first copy of each. Returns none if part of the tile is
-// never seen, since a larger carpet would then have knots that were made up.
+// Counts the knots of ground beyond the first repeat of each row, and again of each column. So a
+// long repeat costs something in every line, and can't win just by taking in a line of the border.
+// Returns none if part of the tile is never seen, since a larger carpet would then have knots that
+// were made up.
 fn Field.evidence(self, chart: Chart) -> Int? {
   Dimensions { width, length } = chart.size
-  var seen = @ground.tile.map(row => List.filled(row.size, false)), copies = 0
+  var seen = @ground.tile.map(row => List.filled(row.size, false))
+  var in_row = List.filled(length, 0), in_column = List.filled(width, 0)
   for y in @rows.start..@rows.end {
     edit seen_in_row = seen[@ground.along.phase(y, length)]
     for x in @clearing[y].start..@clearing[y].end {
       if chart.medallion[y].has(x) { continue }
-      if replace(edit seen_in_row[@ground.across.phase(x, width)], true) { copies += 1 }
+      seen_in_row[@ground.across.phase(x, width)] = true
+      in_row[y] += 1
+      in_column[x] += 1
     }
   }
 
@@ -195,5 +200,7 @@ fn Field.evidence(self, chart: Chart) -> Int? {
     }
   }
 
-  if is_complete { copies } else { none }
+  if not is_complete { return none }
+  in_row.sum(knots => max(knots - @ground.across.phase_count(width), 0))
+    + in_column.sum(knots => max(knots - @ground.along.phase_count(length), 0))
 }
