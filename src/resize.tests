@@ -122,6 +122,23 @@ test "a striped carpet grows as its designer would draw it" (seed: u64, extra: (
   expect_as_designed(Pattern.striped(seed), 30 + Int(extra.0) % 16, 30 + Int(extra.1) % 16)
 }
 
+test "two corner pieces that nearly meet aren't taken for a border's repeat" {
+  // With the black line at each side, the second row can also be read as "kssss" twice.
+  drawn = """
+    mirror right: shared
+    mirror down: shared
+    kkkkkk
+    kssssk
+    ksssaa
+    kskkkk
+    kaaaaa
+    kkkkkk
+    kaaaaa
+    """
+  wider = resized(drawn, 13, 13) else "refused"
+  expect wider.starts_with("kkkkkkkkkkkkk\nksssskkkssssk\nksssaaaaasssk\n")
+}
+
 test "a carpet that was drawn as a quarter keeps its mirror lines" (seed: u64, wanted: (u8, u8)) {
   quarter = Pattern(seed).draw(51, 50).lines()[..25].map(row => row[..26]).join("\n")
   design = design_of("mirror right: shared\nmirror down: doubled\n{quarter}")
