@@ -139,6 +139,11 @@ test "two corner pieces that nearly meet aren't taken for a border's repeat" {
   expect wider.starts_with("kkkkkkkkkkkkk\nksssskkkssssk\nksssaaaaasssk\n")
 }
 
+test "a carpet whose corner pieces nearly meet grows as designed" (seed: u64, gap: u8) {
+  // At this length the middle row isn't the border's color, so it shows where the field ends.
+  expect_as_designed(Pattern.cornered(seed, 20), 41 + Int(gap) % 8, 51)
+}
+
 test "a carpet that was drawn as a quarter keeps its mirror lines" (seed: u64, wanted: (u8, u8)) {
   quarter = Pattern(seed).draw(51, 50).lines()[..25].map(row => row[..26]).join("\n")
   design = design_of("mirror right: shared\nmirror down: doubled\n{quarter}")

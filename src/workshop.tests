@@ -44,6 +44,18 @@ pub fn Pattern.striped(seed: u64) -> Pattern {
   Pattern { ..Pattern(seed), ground: Motif { ..stripes, turns_across: true, turns_along: true } }
 }
 
+// Its corner pieces are `reach` knots long, and the row of ground between their tips is the color of
+// the border. That row comes again every 2, 3, 4 or 6 rows from each end.
+pub fn Pattern.cornered(seed: u64, reach: Int) -> Pattern {
+  var rng = random.new(seed)
+  (depth, width, length) = (1 + rng.below(4), 1 + rng.below(3), [2, 3, 4, 6][rng.below(4)])
+  band = random_motif(edit rng, 1, depth, "k")
+  var ground = Motif { ..random_motif(edit rng, width, length, "ab"), turns_along: true }
+  ground.rows[depth % length] = "k".repeat(width)
+  spandrel = random_motif(edit rng, 1, reach, "s")
+  Pattern { ..Pattern(seed), borders: [Border { motif: band, corner: band }], ground, spandrel }
+}
+
 fn random_motif(edit rng: Rng, width: Int, length: Int, colors: Str) -> Motif {
   var rows: List<Text> = List.filled(length, "")
   for edit row in rows {
