@@ -114,12 +114,14 @@ fn Survey.field_of(self, take ground: Ground) -> Field? {
 }
 
 // A line of the field can also repeat by chance, with a few knots of a corner piece or a border.
-// So its own repeat only counts if, within the field, it goes a whole period beyond the ground.
+// So its own repeat only counts if, within the field, it goes a whole period beyond the ground and
+// is drawn twice. Two corner pieces with one gap between them fall short of that.
 fn Line.repeats_unlike(self, field: Span, ground: fn(Size) -> Knot) -> Bool {
   run = @run else return false
   extent = @knots.size
   like_ground = Span.middle(extent).grown(extent, at => @knots[at] == ground(at))
-  run.span.overlap(field).size() >= like_ground.size() + run.repeat.phase_count(extent)
+  period = run.repeat.phase_count(extent)
+  run.span.overlap(field).size() >= max(like_ground.size(), period) + period
 }
 
 // For each row, returns the columns that are ground or medallion all the way from the middle.

@@ -44,8 +44,8 @@ pub fn Pattern.striped(seed: u64) -> Pattern {
   Pattern { ..Pattern(seed), ground: Motif { ..stripes, turns_across: true, turns_along: true } }
 }
 
-// Its corner pieces are `reach` knots long, and the row of ground between their tips is the color of
-// the border. That row comes again every 2, 3, 4 or 6 rows from each end.
+// Its corner pieces are `reach` knots long, and the row of ground between their tips is the color
+// of the border. That row comes again every 2, 3, 4 or 6 rows from each end.
 pub fn Pattern.cornered(seed: u64, reach: Int) -> Pattern {
   var rng = random.new(seed)
   (depth, width, length) = (1 + rng.below(4), 1 + rng.below(3), [2, 3, 4, 6][rng.below(4)])
