@@ -144,6 +144,17 @@ test "a carpet whose corner pieces nearly meet grows as designed" (seed: u64, ga
   expect_as_designed(Pattern.cornered(seed, 20), 41 + Int(gap) % 8, 51)
 }
 
+// A square mat with this many flowers each way, 5 knots apart.
+fn flowers(count: Int) -> Text {
+  edge = "k".repeat(5 * count + 2)
+  (bare, flowered) = ("k{"rrrrr".repeat(count)}k\n", "k{"rfrrr".repeat(count)}k\n")
+  "{edge}\n{(bare + bare + flowered + bare + bare).repeat(count)}{edge}"
+}
+
+test "a ground with few flowers isn't taken for a plain one" {
+  expect resized(flowers(2), 17, 17) == flowers(3)
+}
+
 test "a carpet that was drawn as a quarter keeps its mirror lines" (seed: u64, wanted: (u8, u8)) {
   quarter = Pattern(seed).draw(51, 50).lines()[..25].map(row => row[..26]).join("\n")
   design = design_of("mirror right: shared\nmirror down: doubled\n{quarter}")
