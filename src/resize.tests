@@ -155,6 +155,12 @@ test "a ground with few flowers isn't taken for a plain one" {
   expect resized(flowers(2), 17, 17) == flowers(3)
 }
 
+test "a carpet with a few flowers grows as designed" (seed: u64, extra: (u8, u8)) {
+  pattern = Pattern.flowered(seed)
+  (width, length) = (pattern.ground.rows[0].size, pattern.ground.rows.size)
+  expect_as_designed(pattern, 2 * width + Int(extra.0) % 4, 2 * length + Int(extra.1) % 4)
+}
+
 test "a carpet that was drawn as a quarter keeps its mirror lines" (seed: u64, wanted: (u8, u8)) {
   quarter = Pattern(seed).draw(51, 50).lines()[..25].map(row => row[..26]).join("\n")
   design = design_of("mirror right: shared\nmirror down: doubled\n{quarter}")

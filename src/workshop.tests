@@ -56,6 +56,19 @@ pub fn Pattern.cornered(seed: u64, reach: Int) -> Pattern {
   Pattern { ..Pattern(seed), borders: [Border { motif: band, corner: band }], ground, spandrel }
 }
 
+// Its ground is plain, but for one knot of a flower in each repeat. It has no other parts than a
+// line around that.
+pub fn Pattern.flowered(seed: u64) -> Pattern {
+  var rng = random.new(seed)
+  (width, length) = (5 + rng.below(8), 5 + rng.below(8))
+  var ground = Motif { rows: List.filled(length, "a".repeat(width)), turns_across: false, turns_along: false }
+  left = rng.below(width)
+  ground.rows[rng.below(length)] = "a".repeat(left) + "f" + "a".repeat(width - 1 - left)
+  line = random_motif(edit rng, 1, 1, "k")
+  spandrel = random_motif(edit rng, 0, 0, "s")
+  Pattern { borders: [Border { motif: line, corner: line }], ground, spandrel, medallion: none }
+}
+
 fn random_motif(edit rng: Rng, width: Int, length: Int, colors: Str) -> Motif {
   var rows: List<Text> = List.filled(length, "")
   for edit row in rows {
