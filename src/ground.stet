@@ -26,12 +26,13 @@ const periods_to_try = 3
 
 pub fn likely_repeats(lines: [List<Knot>]) -> List<Guess> {
   repeats = all_runs(lines[0]).map(run => run.repeat)
+  running_count = repeats.count(repeat => repeat is :running(_))
   var evidence = List.filled(repeats.size, 0)
   each_line_outward(lines, (_, runs) => {
-    for i, run in runs { evidence[i] += run.evidence }
+    in_line = evidence_for(runs[..running_count]) + evidence_for(runs[running_count..])
+    for i, knots in in_line { evidence[i] += knots }
   })
 
-  running_count = repeats.count(repeat => repeat is :running(_))
   chosen = best_periods(evidence[..running_count]).map(period => period - 1)
     + best_periods(evidence[running_count..]).map(period => running_count + period - 1)
 
@@ -65,6 +66,20 @@ fn cut_down(run: Run, limit: Span) -> Run {
   Run { ..run, span, evidence: max(run.evidence - (run.span.size() - span.size()), 0) }
 }
 
+// Takes a line's run for each period from 1 up. What fits a period fits its multiples as well, so
+// the plain lines between a ground's motifs don't count against its repeat.
+fn evidence_for(runs: [Run]) -> List<Size> {
+  var evidence = runs.map(run => run.evidence)
+  for period in 1..=evidence.size / 2 {
+    for times in 2..=evidence.size / period {
+      i = times * period - 1
+      evidence[i] = max(evidence[i], evidence[period - 1])
+    }
+  }
+
+  evidence
+}
+
 // Takes the evidence for each period from 1 up. A period only earns what its divisors don't.
 fn best_periods(evidence: [Int]) -> List<Int> {
   var gains = copy evidence
@@ -76,7 +91,11 @@ fn best_periods(evidence: [Int]) -> List<Int> {
   }
 
   periods = List.filled_by(gains.size, i => i + 1).filter(period => gains[period - 1] > 0)
-  periods.sorted_by(period => -gains[period - 1]).first_items(periods_to_try)
+  var best = copy periods.sorted_by(period => -gains[period - 1]).first_items(periods_to_try)
+
+  // The one that explains the most can earn less than near misses that have no divisors to pay.
+  if periods.max_by(period => evidence[period - 1]) is some(fullest) { best.push_unique(fullest) }
+  best
 }
 
 // Each knot of the tile is the one that most of its copies have. A vote is needed since the spans

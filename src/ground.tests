@@ -6,6 +6,10 @@ test "a multiple of a period is only tried if it explains more" {
   expect best_periods([5, 50, 0, 48, 0, 70]) == [2, 6, 1]
 }
 
+test "the period that explains the most is tried, however little it earns" {
+  expect best_periods([0, 0, 40, 0, 30, 60, 30]) == [3, 5, 7, 6]
+}
+
 test "finds the tile behind a medallion, corner pieces and a border" {
   chart = chart_file.parse("""
     kkkkkkkkkkk

@@ -61,7 +61,12 @@ pub fn Pattern.cornered(seed: u64, reach: Int) -> Pattern {
 pub fn Pattern.flowered(seed: u64) -> Pattern {
   var rng = random.new(seed)
   (width, length) = (5 + rng.below(8), 5 + rng.below(8))
-  var ground = Motif { rows: List.filled(length, "a".repeat(width)), turns_across: false, turns_along: false }
+  var ground = Motif {
+    rows: List.filled(length, "a".repeat(width)),
+    turns_across: false,
+    turns_along: false,
+  }
+
   left = rng.below(width)
   ground.rows[rng.below(length)] = "a".repeat(left) + "f" + "a".repeat(width - 1 - left)
   line = random_motif(edit rng, 1, 1, "k")
