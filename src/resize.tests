@@ -161,6 +161,35 @@ test "a carpet with a few flowers grows as designed" (seed: u64, extra: (u8, u8)
   expect_as_designed(pattern, 2 * width + Int(extra.0) % 4, 2 * length + Int(extra.1) % 4)
 }
 
+test "the ground is found behind a medallion that reaches the borders" {
+  drawn = """
+    kkkkkkkkkkk
+    kbabaMababk
+    kcacMMMcack
+    kbaMMMMMabk
+    kaMMMMMMMak
+    kMMMMMMMMMk
+    kcMMMMMMMck
+    kbaMMMMMabk
+    kabaMMMabak
+    kbabaMababk
+    kkkkkkkkkkk
+    """
+  expect resized(drawn, 15, 11) == """
+    kkkkkkkkkkkkkkk
+    kbababaMabababk
+    kcacacMMMcacack
+    kbabaMMMMMababk
+    kabaMMMMMMMabak
+    kbaMMMMMMMMMabk
+    kcacMMMMMMMcack
+    kbabaMMMMMababk
+    kababaMMMababak
+    kbababaMabababk
+    kkkkkkkkkkkkkkk
+    """
+}
+
 test "a carpet that was drawn as a quarter keeps its mirror lines" (seed: u64, wanted: (u8, u8)) {
   quarter = Pattern(seed).draw(51, 50).lines()[..25].map(row => row[..26]).join("\n")
   design = design_of("mirror right: shared\nmirror down: doubled\n{quarter}")
