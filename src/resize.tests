@@ -190,6 +190,14 @@ test "the ground is found behind a medallion that reaches the borders" {
     """
 }
 
+test "a carpet whose medallion nearly spans its field grows as designed" (
+  seed: u64,
+  extra: (u8, u8),
+) {
+  pattern = Pattern.with_medallion(seed, 24)
+  expect_as_designed(pattern, 49 + Int(extra.0) % 4, 49 + Int(extra.1) % 4)
+}
+
 test "a carpet that was drawn as a quarter keeps its mirror lines" (seed: u64, wanted: (u8, u8)) {
   quarter = Pattern(seed).draw(51, 50).lines()[..25].map(row => row[..26]).join("\n")
   design = design_of("mirror right: shared\nmirror down: doubled\n{quarter}")

@@ -74,6 +74,14 @@ pub fn Pattern.flowered(seed: u64) -> Pattern {
   Pattern { borders: [Border { motif: line, corner: line }], ground, spandrel, medallion: none }
 }
 
+// Its medallion reaches `radius` knots from the middle, and its ground has a long repeat.
+pub fn Pattern.with_medallion(seed: u64, radius: Int) -> Pattern {
+  var rng = random.new(seed)
+  (width, length) = ([8, 12][rng.below(2)], [8, 12][rng.below(2)])
+  ground = random_motif(edit rng, width, length, "aabc")
+  Pattern { ..Pattern(seed), ground, medallion: random_motif(edit rng, 1, radius, "ABM") }
+}
+
 fn random_motif(edit rng: Rng, width: Int, length: Int, colors: Str) -> Motif {
   var rows: List<Text> = List.filled(length, "")
   for edit row in rows {
