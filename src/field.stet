@@ -2,7 +2,7 @@
 // and a piece in each corner.
 import ./chart { Chart, Knot, marked_span }
 import ./geometry { Dimensions, Extent, Span, halves }
-import ./ground { Ground, Guess, likely_repeats }
+import ./ground { Ground, Guess, likely_grounds, likely_repeats }
 import ./runs { Run, best_run, is_believable }
 
 pub data Field {
@@ -80,11 +80,13 @@ fn Survey.best_field(self, across: [Guess], along: [Guess]) -> Field? {
   var best: Field? = none, best_evidence = 0
   for across_guess in across {
     for along_guess in along {
-      field = @field_of(Ground.voted(@chart, across_guess, along_guess)) else continue
-      if not @is_plausible(field) { continue }
-      if field.evidence(@chart) is some(evidence) and evidence > best_evidence {
-        best = field
-        best_evidence = evidence
+      for ground in likely_grounds(@chart, across_guess, along_guess) {
+        field = @field_of(ground) else continue
+        if not @is_plausible(field) { continue }
+        if field.evidence(@chart) is some(evidence) and evidence > best_evidence {
+          best = field
+          best_evidence = evidence
+        }
       }
     }
   }

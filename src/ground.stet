@@ -98,9 +98,11 @@ fn best_periods(evidence: [Int]) -> List<Int> {
   best
 }
 
-// Each knot of the tile is the one that most of its copies have. A vote is needed since the spans
-// can take in a little of a corner piece or a border.
-pub fn Ground.voted(chart: Chart, across: Guess, along: Guess) -> Ground {
+// Returns one or two likely grounds with these repeats. The spans can take in a little of a corner
+// piece or a border, so each knot of the first tile is the one that most of its copies have. But
+// around a large medallion most of them may lie in the borders, so in the second it's the copy
+// that's farthest from the carpet's edge.
+pub fn likely_grounds(chart: Chart, across: Guess, along: Guess) -> List<Ground> {
   Dimensions { width, length } = chart.size
   var votes = List.filled(
     along.repeat.phase_count(length),
@@ -110,19 +112,28 @@ pub fn Ground.voted(chart: Chart, across: Guess, along: Guess) -> Ground {
     edit tile_row = votes[along.repeat.phase(y, length)]
     for x in across.spans[y].start..across.spans[y].end {
       if along.spans[x].has(y) and not chart.medallion[y].has(x) {
-        tile_row[across.repeat.phase(x, width)].cast(row[x])
+        depth = min(min(x + 1, width - x), min(y + 1, length - y))
+        tile_row[across.repeat.phase(x, width)].cast(row[x], depth)
       }
     }
   }
 
-  tile = votes.map(row => row.map(vote => vote.leader))
-  Ground { across: across.repeat, along: along.repeat, tile }
+  commonest = votes.map(row => row.map(vote => vote.leader))
+  innermost = votes.map(row => row.map(vote => vote.innermost))
+  var tiles: List<List<List<Knot>>> = [commonest]
+  tiles.push_unique(innermost)
+  tiles.map(tile => Ground { across: across.repeat, along: along.repeat, tile })
 }
 
-// The Boyer-Moore majority vote. With no votes its leader is a space, which matches no knot.
-type Vote { leader: Knot = ' ', lead: Int = 0 }
+// The leader is found by the Boyer-Moore majority vote. With no votes both knots are a space, which
+// matches no knot.
+type Vote { leader: Knot = ' ', lead: Int = 0, innermost: Knot = ' ', depth: Int = 0 }
 
-fn Vote.cast(edit self, knot: Knot) {
+fn Vote.cast(edit self, knot: Knot, depth: Int) {
   if @lead == 0 { @leader = knot }
   @lead += if knot == @leader { 1 } else { -1 }
+  if depth > @depth {
+    @innermost = knot
+    @depth = depth
+  }
 }

@@ -22,7 +22,8 @@ test "finds the tile behind a medallion, corner pieces and a border" {
     kxbcabcabxk
     kkkkkkkkkkk
     """).chart
-  ground = Ground.voted(chart, likely_repeats(chart.rows)[0], likely_repeats(chart.columns())[0])
+  (across, along) = (likely_repeats(chart.rows), likely_repeats(chart.columns()))
+  ground = likely_grounds(chart, across[0], along[0])[0]
   expect (ground.across, ground.along) == (:running(3), :running(2))
   expect ground.tile.map(row => letters(row)) == ["fde", "cab"]
 }
