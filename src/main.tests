@@ -91,6 +91,14 @@ test "sizes says why a design can't change" with scenarios {
   })
 }
 
+test "sizes doesn't blame the field for a border's centerpiece" with scenarios {
+  chart = "abababzbababa\nkrrrrrrrrrrrk\nkrrrrrrrrrrrk"
+  with_tool(() => {
+    expect run_command("sizes - 21x5", input: chart).stdout.lines().last()
+      == "The width can't change, because row 1 from the top doesn't repeat."
+  })
+}
+
 test "resize writes the chart at a size that fits" with scenarios {
   with_tool(() => {
     expect run_command("resize mat 13x5").stdout.lines() == [
