@@ -99,6 +99,25 @@ test "sizes doesn't blame the field for a border's centerpiece" with scenarios {
   })
 }
 
+test "sizes names whichever line of a border has a slip" with scenarios {
+  (at, is_row) = (each(0, 1, 2, 12, 13, 14), each(true, false))
+  var rows = List.filled_by(15, y => {
+    List.filled_by(15, x => "kbkr"[min(min(min(x, 14 - x), min(y, 14 - y)), 3)])
+  })
+
+  if is_row { rows[at][7] = 'z' } else { rows[7][at] = 'z' }
+  chart = rows.map(row => row.utf8_lossy()).join("\n")
+  reason = if is_row {
+    "The width can't change, because row {at + 1} from the top doesn't repeat."
+  } else {
+    "The length can't change, because column {at + 1} from the left doesn't repeat."
+  }
+
+  with_tool(() => {
+    expect run_command("sizes - 21x21", input: chart).stdout.lines().last() == reason
+  })
+}
+
 test "resize writes the chart at a size that fits" with scenarios {
   with_tool(() => {
     expect run_command("resize mat 13x5").stdout.lines() == [
