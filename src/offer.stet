@@ -57,7 +57,10 @@ fn obstacles(design: Design) -> List<Text> {
 }
 
 fn obstacle(ground: Repeat, stripes: [Stripe?], line: Str, edge: Str) -> Text? {
-  if ground is :once { return "the field doesn't repeat that way" }
-  at = try stripes.find_where(stripe => stripe?.repeat == :once)
-  "{line} {at + 1} from the {edge} doesn't repeat"
+  // The line comes first, since one that's next to the field also keeps the field from repeating.
+  if stripes.find_where(stripe => stripe?.repeat == :once) is some(at) {
+    return "{line} {at + 1} from the {edge} doesn't repeat"
+  }
+
+  if ground is :once { "the field doesn't repeat that way" } else { none }
 }
