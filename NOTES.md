@@ -5,6 +5,14 @@
   they can follow any outline, pendants included. So `r` and `R` are the same wool.
 - Should a border be able to have a centerpiece, such as a signature or a rosette where its two
   halves meet? Here it can't: such a border doesn't repeat, so it isn't resized.
+- Should the program refuse a chart whose repeats it can only guess at? A mirrored half that shows
+  less than two repeats, such as `aafaaaafa`, is read as one repeat that's drawn twice, so its turn is
+  woven again at each step. About a third of made-up charts with too few repeats were resized in a
+  way that their designer didn't mean. Refusing them would also refuse a carpet that really has just
+  two motifs across. The other cure is a line in the chart that gives the repeat.
+- Should a chart be able to say where its field ends? Here that's always discovered. So a stray knot
+  in the field is kept as the tip of a corner piece, and so are flowers that a large medallion
+  leaves too few of. A band of the field's own color, with no line between them, can be misread too.
 
 ## Rules that must always hold
 1. Asking for the original size gives back my design exactly.
@@ -19,8 +27,10 @@
 ## Other rules
 - A repeat counts if it's drawn twice in a row, crosses the middle and takes up a quarter of its
   line. One that turns at the middle has to be drawn twice in each half.
-- A chart that shows too little of its repeats, as when the medallion hides nearly all of the
-  ground, only comes in its own size. The program says so, and makes up no knots.
+- If no repeat explains the field, as when the medallion hides part of every copy, the chart only
+  comes in its own size. The program says so, and makes up no knots.
+- If several repeats explain it, the one that's used has the most knots beyond the first repeat of
+  each row and column.
 - A repeat that would break one of the chart's mirror lines isn't used. If no other explains the
   field, the chart only comes in its own size. A mirror line has to be exact, capitals included.
 - Corner pieces can take up to two thirds of the field, and can't touch the medallion along a row.

@@ -44,6 +44,7 @@ the command exits with 2. A chart named `-` is read from standard input.
 - Each letter is a knot, and Turkish letters are fine.
 - **Capitals mark the medallion,** with its pendants and any bare patch around it. Everything from a
   row's first capital to its last is medallion, so its outline is enough. The rest is discovered.
+- Draw each repeat at least twice, and twice in each half if it turns at the middle.
 - The `mirror` lines are for a chart that shows only the left half, the top half or the top left
   quarter. With `shared`, the last column or row is the middle one. With `doubled`, it's woven twice.
 - `density` is the knots in 10 cm, across and along. Only sizes in centimeters need it.
@@ -56,7 +57,8 @@ The proofs start from the parts that `inspect` finds, and hold for every such de
 - The medallion keeps every knot, and each side of it gains or loses the same amount.
 - The borders' corners and the field's corner pieces keep every knot, as far from their edges as before.
 - Each border meets its corners at the same points in its repeat, and follows that repeat between them.
-- The rest of the field follows its repeat knot for knot, so no motif is stretched.
+- The rest of the field follows its repeat knot for knot. So no motif is stretched, if the right
+  repeats were found.
 - Every knot is in one of those: the medallion, a corner, a border or the rest of the field.
 - If the chart is mirrored left to right or top to bottom, so is the carpet.
 
@@ -74,14 +76,16 @@ The proofs start from the parts that `inspect` finds, and hold for every such de
 
 Those three are proved of the rows and numbers as they're handed over to be turned into text.
 
-**Checked on every run:** that the parts which were found agree with the chart, knot by knot, and
-have its mirror lines; that the corner pieces never widen toward the middle rows, which have none;
-and that the medallion is clear of them. The program stops if one of those is false.
+**Checked whenever a chart is taken apart:** that the parts which were found agree with the chart,
+knot by knot, and have its mirror lines; that the corner pieces never widen toward the middle rows,
+which have none; and that the medallion is clear of them. The program stops if one of those is false.
 
 **Only tested:**
 - That the parts found are the ones that the designer meant. If a repeat is missed, sizes that the
-  designer would allow are refused. A chart can't always show what was meant: a stray knot in the
-  field looks like the tip of a corner piece. So look over `inspect` for each new chart.
+  designer would allow may be refused. If another is found in its place, motifs are left out or spaced
+  wrongly, **with no warning.** That's likeliest when a chart shows few repeats. A chart can't always
+  show what was meant: a stray knot in the field looks like the tip of a corner piece. So look over
+  `inspect` for each new chart.
 - That all of the ground's repeat was seen in the chart, so that no knot is made up.
 - Reading a chart and an order, and which wool a capital stands for.
 - The text of the counts and of the offer, and that each command passes on the right chart and size.
