@@ -88,6 +88,11 @@ test "a signature in an end border fixes the width, but not the length" {
   expect resized(signed, 11, 12)?.starts_with("kkkayşekkkk\nxabc") == true
 }
 
+test "a centerpiece in a side border isn't stretched into a bar" {
+  side = "krrrrrk\n".repeat(3)
+  expect resized("kkkkkkk\n{side}zrrrrrk\n{side}kkkkkkk", 7, 13) is none
+}
+
 test "a resized carpet is the one that its designer would have drawn" (
   seed: u64,
   extra: (u8, u8),
