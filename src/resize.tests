@@ -93,6 +93,25 @@ test "a centerpiece in a side border isn't stretched into a bar" {
   expect resized("kkkkkkk\n{side}zrrrrrk\n{side}kkkkkkk", 7, 13) is none
 }
 
+test "a centerpiece in any line of any border keeps its size" {
+  (at, is_in_row, knots) = (each(0, 1, 2, 18, 19, 20), each(true, false), each(1, 2, 5))
+  ground = each("r", "rw")
+  var rows = List.filled_by(21, y => {
+    List.filled_by(21, x => {
+      depth = min(min(x, 20 - x), min(y, 20 - y))
+      if depth < 3 { "kbk"[depth] } else { ground[(x + y) % ground.size] }
+    })
+  })
+
+  for place in 10 - knots / 2..=10 + (knots - 1) / 2 {
+    if is_in_row { rows[at][place] = 'z' } else { rows[place][at] = 'z' }
+  }
+
+  design = design_of(rows.map(row => row.utf8_lossy()).join("\n"))
+  woven = nearest_rows(design, Dimensions { width: 41, length: 41 })
+  expect woven.sum(row => row.count(knot => knot == 'z')) == knots
+}
+
 test "a resized carpet is the one that its designer would have drawn" (
   seed: u64,
   extra: (u8, u8),
