@@ -36,7 +36,8 @@
 - Corner pieces can take up to two thirds of the field, and can't touch the medallion along a row.
 - With a medallion, each half of the field gains or loses whole repeats, so that the ground meets
   the medallion as it was drawn.
-- With no medallion, a field that repeats only one way can be resized that way.
+- With no medallion, a field that repeats only one way can be resized that way, if each of its lines
+  shows that repeat between the corner pieces.
 - A border line that doesn't repeat fixes the width or the length that it runs along. If it's next
   to a field that has a medallion, it fixes both, since it may be an unmarked pendant.
 - A smaller carpet keeps a whole repeat of each border and of the field at its very middle, clear of

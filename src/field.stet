@@ -159,10 +159,27 @@ fn Survey.is_plausible(self, field: Field) -> Bool {
     and (can_lengthen or ground.along is :once)
     // With less, the "ground" is only the gaps between a real ground's motifs.
     and 3 * open_knots >= rows.size() * columns.size()
+    and field.shows_each_lines_repeat(@chart.size)
     and field.keeps_mirror_lines(@chart)
     and every y, medallion in @chart.medallion {
       medallion.is_empty() or field.has_room(y, medallion.start, medallion.end)
     }
+}
+
+// In a ground that only repeats one way, each line has knots of its own, so it has to show that
+// they repeat. Otherwise a border's centerpiece passes for ground, and the rest of that border for
+// corner pieces. The field's outermost lines show the least.
+fn Field.shows_each_lines_repeat(self, size: Dimensions) -> Bool {
+  if @ground.across is :once {
+    [@columns.start, @columns.end - 1].all(x => {
+      open = Span.middle(size.length).grown(size.length, y => @rows.has(y) and @clearing[y].has(x))
+      is_believable(@ground.along, open, size.length)
+    })
+  } else if @ground.along is :once {
+    [@rows.start, @rows.end - 1].all(y => is_believable(@ground.across, @clearing[y], size.width))
+  } else {
+    true
+  }
 }
 
 // If the line just outside the field doesn't repeat, it was no border that stopped the ground. It
