@@ -12,7 +12,8 @@
   two motifs across. The other cure is a line in the chart that gives the repeat.
 - Should a chart be able to say where its field ends? Here that's always discovered. So a stray knot
   in the field is kept as the tip of a corner piece, and so are flowers that a large medallion
-  leaves too few of. A band of the field's own color, with no line between them, can be misread too.
+  leaves too few of. Part of a border that's the field's own color and touches it can be taken for
+  field, and then grows with it.
 
 ## Rules that must always hold
 1. Asking for the original size gives back my design exactly.
