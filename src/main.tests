@@ -38,6 +38,41 @@ test "inspect describes a chart" with scenarios {
   })
 }
 
+test "inspect measures a medallion from one pendant to the other" with scenarios {
+  chart = """
+    kkkkkkkkk
+    krrrrrrrk
+    krrrrrrrk
+    krrrYrrrk
+    krrrrrrrk
+    krrrrrrrk
+    krrrWrrrk
+    krrWYWrrk
+    krrrWrrrk
+    krrrrrrrk
+    krrrrrrrk
+    krrrYrrrk
+    krrrrrrrk
+    krrrrrrrk
+    kkkkkkkkk
+    """
+  described = """
+    Size: 9x15 knots
+    Mirror lines: left to right, and top to bottom
+    Medallion: 3x9, 7 knots
+    Field: 7x13
+      across: plain
+      along: plain
+      top corner pieces: none
+      bottom corner pieces: none
+    Borders (top, bottom, left, right), from the outside in:
+      1 deep, plain k
+    """
+  with_tool(() => {
+    expect run_command("inspect -", input: chart) == CommandResult { stdout: "{described}\n" }
+  })
+}
+
 test "a chart that can't be read exits with 2" with scenarios {
   with_tool(() => {
     expect run_command("inspect x")
