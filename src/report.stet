@@ -31,7 +31,9 @@ fn medallion(chart: Chart) -> Text {
   rows = chart.medallion.filter(span => not span.is_empty())
   left = rows.map(span => span.start).min() else return "none marked"
   right = rows.map(span => span.end).max() else panic("it has a left edge")
-  "{right - left}x{rows.size}, {rows.sum(span => span.size()).with_noun("knot")}"
+  top = chart.medallion.find_where(span => not span.is_empty()) else panic("it has a row")
+  bottom = chart.medallion.find_last_where(span => not span.is_empty()) else panic("it has a row")
+  "{right - left}x{bottom - top + 1}, {rows.sum(span => span.size()).with_noun("knot")}"
 }
 
 fn field_lines(field: Field, length: Extent) -> List<Text> {
