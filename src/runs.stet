@@ -2,6 +2,7 @@
 // that's where a carpet is made larger or smaller.
 import ./chart { Knot, marked_span }
 import ./geometry { Extent, Span }
+import ./periods { periodic_spans }
 import ./repeat { Repeat }
 
 // The part of a line that follows a repeat.
@@ -82,28 +83,4 @@ fn reaches_along(knots: [Knot], max_period: Size) -> List<Size> {
   var reaches = periodic_spans(knots, min(max_period, knots.size), _ => 0).map(span => span.end)
   reaches.grow_to(max_period, knots.size)  // Nothing contradicts a period that's too long to fit.
   reaches
-}
-
-// For each period from 1 up, returns the longest span with that period that includes the repeat
-// which begins at `first(period)`.
-fn periodic_spans(line: [Knot], max_period: Size, first: fn(Int) -> Int) -> List<Span> {
-  var spans = List<Span>(), best_period = 1, best = Span { start: 0, end: 0 }
-  for period in 1..=max_period {
-    unit = Span { start: first(period), end: first(period) + period }
-
-    // What has a period also has its multiples. Without this, a plain line takes quadratic time.
-    known = if period % best_period == 0 and best.covers(unit) { best } else { unit }
-    var start = known.start, end = known.end
-    while start > 0 and line[start - 1] == line[start - 1 + period] { start -= 1 }
-    while end < line.size and line[end] == line[end - period] { end += 1 }
-
-    span = Span { start, end }
-    spans.push(span)
-    if span.size() - period > best.size() - best_period {
-      best = span
-      best_period = period
-    }
-  }
-
-  spans
 }

@@ -1,4 +1,5 @@
-import random { Rng }
+import random
+import ./workshop { patchy_line }
 
 fn found(line: Str) -> (Repeat, Int, Int)? {
   run = try best_run(line.char_list())
@@ -64,33 +65,6 @@ test "on every short line, each run follows its repeat as far as it can" {
     }
   }
 }
-
-// Draws a line of repeats within repeats, in up to three stretches and with a few slips.
-fn patchy_line(edit rng: Rng, size: Int) -> List<Knot> {
-  var line = List<Knot>()
-  for stretches_left in reverse 1..=1 + rng.below(3) {
-    var motif: List<Knot> = [any_knot(edit rng)]
-    for _ in 0..rng.below(4) {
-      gap = List.filled_by(1 + rng.below(3), _ => any_knot(edit rng))
-      motif = List.filled_by(motif.size * (1 + rng.below(40)), at => motif[at % motif.size]) + gap
-    }
-
-    for at in 0..(size - line.size) / stretches_left { line.push(motif[at % motif.size]) }
-  }
-
-  for _ in 0..rng.below(4) {
-    line[if rng.below(2) == 0 { size / 2 } else { rng.below(size) }] = 'z'
-  }
-
-  if rng.below(3) == 0 { line[size / 2] = 'M' }
-  if rng.below(2) == 0 {
-    for at in 0..size / 2 { line[size - 1 - at] = line[at] }
-  }
-
-  line
-}
-
-fn any_knot(edit rng: Rng) -> Knot { Char("aab"[rng.below(3)]) }
 
 // A search that takes the square of this length runs out of the steps that stet gives a test.
 test "the time for a long line is in step with its knots, whatever it holds" (seed: u64) {
