@@ -1,19 +1,14 @@
 # Notes
 
 ## Open questions
-- How does the workshop mark a medallion? SPEC.md doesn't say. Here it's written in capitals, since
-  they can follow any outline, pendants included. So `r` and `R` are the same wool.
-- Should a border be able to have a centerpiece, such as a signature or a rosette where its two
-  halves meet? Here it can't: such a border doesn't repeat, so it isn't resized.
-- Should the program refuse a chart whose repeats it can only guess at? A mirrored half that shows
-  less than two repeats, such as `aafaaaafa`, is read as one repeat that's drawn twice, so its turn is
-  woven again at each step. About a third of made-up charts with too few repeats were resized in a
-  way that their designer didn't mean. Refusing them would also refuse a carpet that really has just
-  two motifs across. The other cure is a line in the chart that gives the repeat.
-- Should a chart be able to say where its field ends? Here that's always discovered. So a stray knot
-  in the field is kept as the tip of a corner piece, and so are flowers that a large medallion
-  leaves too few of. Part of a border that's the field's own color and touches it can be taken for
-  field, and then grows with it.
+- Should a stated field lift the rule that a centerpiece next to a field with a medallion fixes both
+  sides? Here it does, and only that line's own direction is fixed. The rule guards against an
+  unmarked pendant, and every knot outside a stated field is the border's.
+- Should a chart be able to say whether its repeat turns? With under two repeats in each half, a
+  turning repeat can take in all or part of the corner pieces, and so seem to fit better. The rule
+  under "A stated field and repeat" settles most such charts, but not all.
+- Should a chart be able to state a border's repeat? It can't, so the warning about a border says to
+  draw more of it, and that there's no way to state it.
 
 ## Rules that must always hold
 1. Asking for the original size gives back my design exactly.
@@ -24,10 +19,12 @@
 6. Every size that I'm offered can be woven, and no nearer size is passed over.
 7. The counts beside a row are the knots of each color in that row.
 8. If my chart has a mirror line, so does every size of it.
+9. If I state a field and a repeat, no carpet is ever made from any other.
+10. A stated design keeps its motifs, medallion, corners and mirror lines, as a discovered one does.
 
 ## Other rules
-- A repeat counts if it's drawn twice in a row, crosses the middle and takes up a quarter of its
-  line. One that turns at the middle has to be drawn twice in each half.
+- A discovered repeat counts if it's drawn twice in a row, crosses the middle and takes up a quarter
+  of its line. One that turns at the middle has to be drawn twice in each half.
 - If no repeat explains the field, as when the medallion hides part of every copy, the chart only
   comes in its own size. The program says so, and makes up no knots.
 - If several repeats explain it, the one that's used has the most knots beyond the first repeat of
@@ -40,7 +37,7 @@
 - With no medallion, a field that repeats only one way can be resized that way, if each of its lines
   shows that repeat between the corner pieces.
 - A border line that doesn't repeat fixes the width or the length that it runs along. If it's next
-  to a field that has a medallion, it fixes both, since it may be an unmarked pendant.
+  to a discovered field that has a medallion, it fixes both, since it may be an unmarked pendant.
 - A smaller carpet keeps a whole repeat of each border and of the field at its very middle, clear of
   both corners, or one in each half if the repeat turns there.
 - In a smaller carpet, no corner piece reaches the middle row or column. The medallion can touch a
@@ -51,7 +48,23 @@
 - Centimeters are rounded to the nearest knot. A side has at most 1,000,000 knots, and `sizes` lists
   at most 1,000 choices.
 - Rows are numbered from the bottom, as they're woven. A written chart can be read again, but
-  doesn't carry the `density` line.
+  doesn't carry the `density`, `field` or `repeat` line.
 - `I` is the capital of `ı` in a chart that has `ı` or `İ`, and otherwise of `i`.
 - `--out` replaces a file whole or not at all, and never the chart, whether that's named or given
   by `< chart`. It can't tell which file a pipe was filled from.
+
+### A stated field and repeat
+- A stated field's ground is looked for in that field alone, however little of the carpet that is.
+  If there's none, the chart only comes in its own size.
+- A stated repeat needs each of its knots to be seen somewhere, though not all in one copy. If the
+  medallion or the corner pieces hide one in every copy, that's a mistake in the `repeat` line.
+- Of the straight and turning readings of a stated repeat, one that needs no corner pieces fits
+  best. Next is one whose corner pieces differ from its ground all along their outlines. Any other
+  fits better the smaller its corner pieces are. A tie runs straight, across before along.
+- `unfold` checks all of both lines, except whether the field follows the repeat.
+
+### The warning
+- A repeat that turns is counted in both halves, which share a middle knot. So a discovered one is
+  never doubtful.
+- Any repeat in `inspect`'s report can be doubtful, even along a side that's fixed or left as drawn.
+- It names the ground's repeat across, then along, then the first row's, then the first column's.
