@@ -5,10 +5,14 @@ import ./geometry { Dimensions, Span }
 // The letter for a knot's color. A capital marks the knot as part of the medallion.
 pub type Knot = Char
 
+// What a designer can say of a chart, so that it needn't be discovered. The field is centered.
+pub data Stated { field: Dimensions }
+
 pub type Chart {
   pub readonly size: Dimensions,
   pub readonly rows: List<List<Knot>>,
   pub readonly medallion: List<Span>,  // The medallion's columns in each row.
+  pub readonly stated: Stated? = none,
 }
   where rows.size == size.length,
     medallion.size == size.length,
@@ -23,6 +27,28 @@ pub fn Chart.new(take rows: List<List<Knot>>) -> Chart {
   size = Dimensions { width: rows[0].size, length: rows.size }
   medallion = rows.map(row => marked_span(row))
   Chart { size, rows, medallion }
+}
+
+pub fn Chart.state(edit self, stated: Stated) {
+  require stated.field.fits_within(@size), stated.field.centers_in(@size)
+  require @has_medallion_within(stated.field)
+
+  @stated = stated
+}
+
+pub fn Chart.has_medallion_within(self, field: Dimensions) -> Bool {
+  rows = Span.centered(field.length, @size.length)
+  columns = Span.centered(field.width, @size.width)
+  every y, span in @medallion { span.is_empty() or (rows.has(y) and columns.covers(span)) }
+}
+
+// Returns the middle of the chart, as a chart of its own.
+pub fn Chart.cropped(self, size: Dimensions) -> Chart {
+  claim result.size == size
+
+  rows = Span.centered(size.length, @size.length)
+  columns = Span.centered(size.width, @size.width)
+  Chart(@rows[rows.start..rows.end].map(row => copy row[columns.start..columns.end]))
 }
 
 pub fn is_marked(knot: Knot) -> Bool { unicode.is_upper(knot) }

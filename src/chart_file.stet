@@ -1,6 +1,6 @@
 // Reads the text form of a chart, which README.md describes.
 import unicode
-import ./chart { Chart, Knot }
+import ./chart { Chart, Knot, Stated }
 import ./fold { Fold, unfolded, unfolded_size }
 import ./geometry { Dimensions, max_extent }
 import ./order { Density }
@@ -11,6 +11,7 @@ pub table Setting | label: Str     | expected: Str {
   mirror_right    | "mirror right" | "shared or doubled"
   mirror_down     | "mirror down"  | "shared or doubled"
   density         | "density"      | "the knots in 10 cm across and along, such as 40x50"
+  field           | "field"        | "the field's width and length in knots, such as 49x73"
 }
 
 pub data Mistake { line_number: Int?, problem: Problem }
@@ -23,6 +24,9 @@ pub type Problem =
   | unknown_setting(name: Text)
   | repeated_setting(Setting)
   | bad_value(Setting)
+  | field_too_large(carpet: Dimensions)
+  | field_off_center(carpet: Dimensions)
+  | capital_outside_field
 
 pub fn Mistake.message(self) -> Text {
   problem: Text = match @problem {
@@ -35,6 +39,10 @@ pub fn Mistake.message(self) -> Text {
       "'{name}' isn't one of the settings: {Setting.all.map(each => each.label).join(", ")}"
     :repeated_setting(setting) => "'{setting.label}' is set twice"
     :bad_value(setting) => "'{setting.label}' has to be {setting.expected}"
+    :field_too_large(carpet) => "the field is larger than the whole carpet, which is {carpet}"
+    :field_off_center(carpet) =>
+      "the field can't be centered in the whole carpet, which is {carpet}"
+    :capital_outside_field => "the field leaves out a capital of the medallion"
   }
 
   if @line_number is some(number) { "line {number}: {problem}" } else { problem }
@@ -43,35 +51,39 @@ pub fn Mistake.message(self) -> Text {
 // What has been read so far.
 type Draft {
   rows: List<List<Knot>> = [],
-  settings: List<Setting> = [],
+  setting_lines: Map<Setting, Int> = Map(),
   fold_right: Fold? = none,
   fold_down: Fold? = none,
   density: Density? = none,
+  field: Dimensions? = none,
 }
 
 pub fn parse(text: Str) -> ChartFile {
   var draft = Draft {}
   for index, line in text.trim_prefix("\u{feff}").lines() {
-    draft.add_line(line) catch problem { fail Mistake { line_number: index + 1, problem } }
+    line_number = index + 1
+    draft.add_line(line, line_number) catch problem { fail Mistake { line_number, problem } }
   }
 
-  draft.finish() catch problem { fail Mistake { line_number: none, problem } }
+  var chart = draft.whole_chart() catch problem { fail Mistake { line_number: none, problem } }
+  if draft.stated(chart) is some(stated) { chart.state(stated) }
+  ChartFile { chart, density: draft.density }
 }
 
-fn Draft.add_line(edit self, line: Str) {
+fn Draft.add_line(edit self, line: Str, line_number: Int) {
   content = line.cut('#').0.trim()
   if content.is_empty() { return }
   match content.cut(':') {
-    (name, some(value)) => @set(name.trim(), value.trim())
+    (name, some(value)) => @set(name.trim(), value.trim(), line_number)
     (letters, none) => @add_row(letters)
   }
 }
 
-fn Draft.set(edit self, name: Str, value: Str) {
+fn Draft.set(edit self, name: Str, value: Str, line_number: Int) {
   setting =
     Setting.all.first_where(each => each.label == name) else fail Problem.unknown_setting(name)
-  if @settings.has(setting) { fail Problem.repeated_setting(setting) }
-  @settings.push(setting)
+  if @setting_lines.has(setting) { fail Problem.repeated_setting(setting) }
+  @setting_lines[setting] = line_number
 
   match setting {
     :mirror_right => @fold_right = Fold.from_name(value) else fail Problem.bad_value(setting)
@@ -80,6 +92,7 @@ fn Draft.set(edit self, name: Str, value: Str) {
       knots = Dimensions.parse(value) else fail Problem.bad_value(setting)
       @density = Density { knots }
     }
+    :field => @field = Dimensions.parse(value) else fail Problem.bad_value(setting)
   }
 }
 
@@ -97,12 +110,24 @@ fn Draft.add_row(edit self, letters: Str) {
   @rows.push(row)
 }
 
-fn Draft.finish(take self) -> ChartFile {
+fn Draft.whole_chart(self) -> Chart {
   if @rows.is_empty() { fail Problem.no_rows }
   width = unfolded_size(@rows[0].size, @fold_right)
   length = unfolded_size(@rows.size, @fold_down)
   if max(width, length) > max_extent { fail Problem.too_large }
 
   whole_rows = @rows.map(row => unfolded(row, @fold_right))
-  ChartFile { chart: Chart(unfolded(whole_rows, @fold_down)), density: @density }
+  Chart(unfolded(whole_rows, @fold_down))
+}
+
+fn Draft.stated(self, chart: Chart) -> Stated? {
+  field = try @field
+  if not field.fits_within(chart.size) { fail @mistake(:field, :field_too_large(chart.size)) }
+  if not field.centers_in(chart.size) { fail @mistake(:field, :field_off_center(chart.size)) }
+  if not chart.has_medallion_within(field) { fail @mistake(:field, :capital_outside_field) }
+  Stated { field }
+}
+
+fn Draft.mistake(self, setting: Setting, take problem: Problem) -> Mistake {
+  Mistake { line_number: @setting_lines.get(setting), problem }
 }

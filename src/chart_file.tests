@@ -42,3 +42,35 @@ test "says what's wrong with a setting" {
 test "the limit on size is for the unfolded chart" {
   expect complaint("mirror right: shared\n" + "a".repeat(500_001)).contains("at most 1,000,000")
 }
+
+test "a stated field is in knots of the unfolded carpet" {
+  expect parse("mirror right: shared\nfield: 3x1\nkkk\nkrR\nkkk").chart.stated?.field
+    == Dimensions { width: 3, length: 1 }
+}
+
+test "a field has to be two whole numbers from 1 up" {
+  value = each("", "3", "3x", "0x3", "3x0", "-1x3", "1.5x3", "3x3x3", "3x3cm", "ax3")
+  expect complaint("rrr\nfield: {value}").starts_with("line 2: 'field' has to be")
+}
+
+test "says why a field doesn't suit its chart" {
+  rows = "kkkkk\nkrrrk\nkrrrk\nkrrrk\nkkkkk"
+  expect complaint("field: 5x5\n{rows}") == "accepted"
+  expect complaint("field: 3x3\n{rows}\nfield: 3x3") == "line 7: 'field' is set twice"
+  expect complaint("\nfield: {each("7x3", "3x7")}\n{rows}")
+    == "line 2: the field is larger than the whole carpet, which is 5x5"
+  expect complaint("{rows}\nfield: {each("2x3", "3x4")}")
+    == "line 6: the field can't be centered in the whole carpet, which is 5x5"
+}
+
+test "a field is refused just if it leaves out a capital" {
+  (x, y) = (each(0..5), each(0..6))
+  var rows = List.filled(6, copy "rrrrr".bytes)
+  rows[y][x] = 'M'
+  expect complaint("field: 3x2\n" + rows.map(row => row.utf8_lossy()).join("\n"))
+    == if x is 1..=3 and y is 2..=3 {
+      "accepted"
+    } else {
+      "line 1: the field leaves out a capital of the medallion"
+    }
+}

@@ -90,7 +90,11 @@ pub fn Design.new(take chart: Chart) -> Design {
   claim result.chart == old chart
 
   survey = Survey(chart)
-  field = survey.find_field() else Field.rigid(survey.chart)
+  field = match survey.chart.stated {
+    some(stated) => Field.stated(survey.chart, stated)
+    none => survey.find_field() else Field.rigid(survey.chart)
+  }
+
   row_stripes = stripes_outside(field.rows, survey.rows)
   column_stripes = stripes_outside(field.columns, survey.columns)
   Design { chart: survey.chart, field, row_stripes, column_stripes }

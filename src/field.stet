@@ -1,6 +1,8 @@
 // Finds a chart's field: the rectangle inside the borders, which holds the ground, the medallion
 // and a piece in each corner.
-import ./chart { Chart, Knot, marked_span }
+part stated_field
+
+import ./chart { Chart, Knot, Stated, marked_span }
 import ./geometry { Dimensions, Extent, Span, halves }
 import ./ground { Ground, Guess, likely_grounds, likely_repeats }
 import ./runs { Run, best_run, is_believable }
@@ -50,7 +52,12 @@ fn Field.is_mirrored_along(self, length: Extent) -> Bool {
 // A row or a column, and its own repeat if it has one.
 pub data Line { knots: List<Knot>, run: Run? }
 
-pub data Survey { chart: Chart, rows: List<Line>, columns: List<Line> }
+pub data Survey {
+  chart: Chart,
+  rows: List<Line>,
+  columns: List<Line>,
+  is_all_field: Bool = false,  // If so, no line can be a border, and none is surveyed.
+}
 
 pub fn Survey.new(take chart: Chart) -> Survey {
   rows = chart.rows.map(row => surveyed(row))
@@ -97,6 +104,8 @@ fn Survey.best_field(self, across: [Guess], along: [Guess]) -> Field? {
 // The field reaches as far from the middle as the ground does. But a border can match the ground
 // there by chance, so it also ends at any line that has a repeat of its own.
 fn Survey.field_of(self, take ground: Ground) -> Field? {
+  if @is_all_field { return Field.filling(@chart, ground) }
+
   size = @chart.size
   reach = ground_reach(@chart, ground)
   middle = Span.middle(size.length)

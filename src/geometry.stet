@@ -20,6 +20,15 @@ pub fn Dimensions.parse(text: Str) -> Dimensions? {
 
 fn parse_extent(digits: Str) -> Extent? { Extent.of(try digits.trim().to_u64()) }
 
+pub fn Dimensions.fits_within(self, outer: Dimensions) -> Bool {
+  @width <= outer.width and @length <= outer.length
+}
+
+// Says whether opposite margins around it would be equal.
+pub fn Dimensions.centers_in(self, outer: Dimensions) -> Bool {
+  (outer.width - @width) % 2 == 0 and (outer.length - @length) % 2 == 0
+}
+
 // How far right and down the middle moves when a carpet changes size.
 pub fn Dimensions.shift_to_middle_of(self, size: Dimensions) -> (Int, Int) {
   ((size.width - @width) / 2, (size.length - @length) / 2)
@@ -59,6 +68,13 @@ pub fn Span.covers(self, other: Span) -> Bool { @start <= other.start and other.
 
 // The middle knot of a line, or its middle two.
 pub fn Span.middle(extent: Extent) -> Span { Span { start: (extent - 1) / 2, end: extent / 2 + 1 } }
+
+// The `size` positions at the middle of a line.
+pub fn Span.centered(size: Size, extent: Extent) -> Span {
+  require size <= extent, (extent - size) % 2 == 0
+
+  Span { start: (extent - size) / 2, end: (extent + size) / 2 }
+}
 
 pub fn Span.is_central(self, extent: Extent) -> Bool {
   @covers(Span.middle(extent)) and @end <= extent

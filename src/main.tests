@@ -134,6 +134,40 @@ test "sizes doesn't blame the field for a border's centerpiece" with scenarios {
   })
 }
 
+test "a patch of the field's color outside a stated field is the border's" with scenarios {
+  chart = "field: 11x9\nkkkkkkkkkkkkkkk\nkbbbbbrrrbbbbbk\n"
+    + "kbrrrrrrrrrrrbk\n".repeat(9)
+    + "kbbbbbbbbbbbbbk\nkkkkkkkkkkkkkkk\n"
+  offer = """
+    21x17 knots doesn't fit. The nearest sizes are:
+      15x17 knots: 6 narrower
+      15x16 knots: 6 narrower, 1 shorter
+    The width can't change, because row 2 from the top doesn't repeat.
+    """
+  with_tool(() => {
+    expect run_command("sizes - 21x17 -n 2", input: chart) == CommandResult { stdout: "{offer}\n" }
+    expect run_command("inspect -", input: chart).stdout.contains("\nField: 11x9\n")
+  })
+}
+
+// A red mat with a black edge, and this many guls across and along. They repeat every 6 knots.
+fn guls(across: Int, along: Int) -> Text {
+  gul = ["rrrrrr", "rrrwrr", "rrwywr", "rwynyw", "rrwywr", "rrrwrr"]
+  rows = List.filled_by(6 * along + 1, y => "k{gul[y % 6].repeat(across)}rk\n")
+  edge = "k".repeat(6 * across + 3)
+  "{edge}\n{rows.join("")}{edge}\n"
+}
+
+test "every command refuses a field that can't be centered, and writes nothing" with scenarios {
+  command = each("inspect -", "sizes - 21x21", "resize - 21x21 -o new", "unfold - -o new")
+  complaint = "carpet: line 2: the field can't be centered in the whole carpet, which is 15x15\n"
+  with_tool(() => {
+    expect run_command(command, input: "# Two guls each way\nfield: 12x13\n{guls(2, 2)}")
+      == CommandResult { exit_code: 2, stderr: complaint }
+    expect read_file("new") is none
+  })
+}
+
 test "sizes names whichever line of a border has a slip" with scenarios {
   (at, is_row) = (each(0, 1, 2, 12, 13, 14), each(true, false))
   var rows = List.filled_by(15, y => {

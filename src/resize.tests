@@ -300,3 +300,51 @@ test "every tiny chart is handled soundly" {
     expect_sound(knots.chunks(width).map(row => letters(row)).join("\n"))
   }
 }
+
+test "a carpet with a stated field grows as its designer would draw it" (
+  seed: u64,
+  extra: (u8, u8),
+) {
+  pattern = Pattern(seed)
+  (field_width, field_length) = (30 + Int(extra.0) % 16, 30 + Int(extra.1) % 16)
+  borders = 2 * pattern.border_depth()
+  (width, length) = (field_width + borders, field_length + borders)
+  (across, along) = pattern.steps()
+  chart = "field: {field_width}x{field_length}\n{pattern.draw(width, length)}"
+  expect resized(chart, width + across, length + along)
+    == pattern.draw(width + across, length + along)
+}
+
+test "a border in the field's own color keeps its depth if the field is stated" {
+  chart = "field: 5x5\n" + "rrrrrrrrr\n".repeat(9)
+  expect report.describe(design_of(chart), none).has("  2 deep, plain r")
+  expect resized(chart, 5, 5) is not none and resized(chart, 4, 5) is none
+}
+
+test "a stated field can be a small part of the carpet" {
+  border = "k".repeat(10)
+  chart = "field: 4x2\n" + "{border}abab{border}\n".repeat(2)
+  expect resized(chart, 26, 1) == "{border}ababab{border}"
+}
+
+test "a stated field that only repeats one way is resized that way" {
+  end = "kkkkkkk"
+  motif = "arrwrra\nbrwywrb\narrwrra\nbrrrrrb\n"
+  runner = "field: 5x12\n{end}\n{motif.repeat(3)}{end}"
+  expect resized(runner, 7, 22) == "{end}\n{motif.repeat(5)}{end}"
+  expect every width in 8..40 { resized(runner, width, 14) is none }
+}
+
+test "a centerpiece next to a stated field only fixes its own direction" {
+  signed = mat.replace("xabcabcabcy", "xabcazcabcy")
+  expect resized(signed, 11, 11) is none
+  expect resized("field: 9x7\n{signed}", 11, 11)
+    == resized(mat, 11, 11)?.replace("xabcabcabcy", "xabcazcabcy")
+  expect resized("field: 9x7\n{signed}", 17, 9) is none
+}
+
+test "if a stated field has no ground, no other field is tried" {
+  design = design_of("field: 11x9\n{mat}")
+  expect report.describe(design, none).last() == "Field: none found"
+  expect nearest(design, Dimensions { width: 17, length: 11 }, 5) == [design.chart.size]
+}
