@@ -6,7 +6,7 @@ import ./geometry { Dimensions, Span }
 pub type Knot = Char
 
 // What a designer can say of a chart, so that it needn't be discovered. The field is centered.
-pub data Stated { field: Dimensions }
+pub data Stated { field: Dimensions, repeat: Dimensions? }
 
 pub type Chart {
   pub readonly size: Dimensions,
@@ -32,6 +32,7 @@ pub fn Chart.new(take rows: List<List<Knot>>) -> Chart {
 pub fn Chart.state(edit self, stated: Stated) {
   require stated.field.fits_within(@size), stated.field.centers_in(@size)
   require @has_medallion_within(stated.field)
+  require if stated.repeat is some(periods) { periods.fits_within(stated.field) }
 
   @stated = stated
 }

@@ -1,17 +1,19 @@
 // Reads the text form of a chart, which README.md describes.
 import unicode
 import ./chart { Chart, Knot, Stated }
+import ./design { Design }
 import ./fold { Fold, unfolded, unfolded_size }
 import ./geometry { Dimensions, max_extent }
 import ./order { Density }
 
-pub data ChartFile { chart: Chart, density: Density? }
+pub data ChartFile { chart: Chart, density: Density?, repeat_line: Int? }
 
 pub table Setting | label: Str     | expected: Str {
   mirror_right    | "mirror right" | "shared or doubled"
   mirror_down     | "mirror down"  | "shared or doubled"
   density         | "density"      | "the knots in 10 cm across and along, such as 40x50"
   field           | "field"        | "the field's width and length in knots, such as 49x73"
+  repeat          | "repeat"       | "the ground's repeat across and along in knots, such as 6x6"
 }
 
 pub data Mistake { line_number: Int?, problem: Problem }
@@ -27,6 +29,9 @@ pub type Problem =
   | field_too_large(carpet: Dimensions)
   | field_off_center(carpet: Dimensions)
   | capital_outside_field
+  | repeat_without_field
+  | repeat_too_large(field: Dimensions)
+  | unfollowed_repeat
 
 pub fn Mistake.message(self) -> Text {
   problem: Text = match @problem {
@@ -43,6 +48,9 @@ pub fn Mistake.message(self) -> Text {
     :field_off_center(carpet) =>
       "the field can't be centered in the whole carpet, which is {carpet}"
     :capital_outside_field => "the field leaves out a capital of the medallion"
+    :repeat_without_field => "'repeat' needs a 'field' line too"
+    :repeat_too_large(field) => "the repeat is larger than the field, which is {field}"
+    :unfollowed_repeat => "the field doesn't follow this repeat, or doesn't show all of it"
   }
 
   if @line_number is some(number) { "line {number}: {problem}" } else { problem }
@@ -56,6 +64,7 @@ type Draft {
   fold_down: Fold? = none,
   density: Density? = none,
   field: Dimensions? = none,
+  repeat: Dimensions? = none,
 }
 
 pub fn parse(text: Str) -> ChartFile {
@@ -67,7 +76,13 @@ pub fn parse(text: Str) -> ChartFile {
 
   var chart = draft.whole_chart() catch problem { fail Mistake { line_number: none, problem } }
   if draft.stated(chart) is some(stated) { chart.state(stated) }
-  ChartFile { chart, density: draft.density }
+  ChartFile { chart, density: draft.density, repeat_line: draft.setting_lines.get(:repeat) }
+}
+
+// Only taking the chart apart can show that its field doesn't follow a stated repeat.
+pub fn ChartFile.design(take self) -> Design {
+  line_number = @repeat_line
+  Design(@chart) catch _ { fail Mistake { line_number, problem: :unfollowed_repeat } }
 }
 
 fn Draft.add_line(edit self, line: Str, line_number: Int) {
@@ -93,6 +108,7 @@ fn Draft.set(edit self, name: Str, value: Str, line_number: Int) {
       @density = Density { knots }
     }
     :field => @field = Dimensions.parse(value) else fail Problem.bad_value(setting)
+    :repeat => @repeat = Dimensions.parse(value) else fail Problem.bad_value(setting)
   }
 }
 
@@ -121,11 +137,17 @@ fn Draft.whole_chart(self) -> Chart {
 }
 
 fn Draft.stated(self, chart: Chart) -> Stated? {
+  if @field is none and @repeat is not none { fail @mistake(:repeat, :repeat_without_field) }
+
   field = try @field
   if not field.fits_within(chart.size) { fail @mistake(:field, :field_too_large(chart.size)) }
   if not field.centers_in(chart.size) { fail @mistake(:field, :field_off_center(chart.size)) }
   if not chart.has_medallion_within(field) { fail @mistake(:field, :capital_outside_field) }
-  Stated { field }
+  if @repeat is some(periods) and not periods.fits_within(field) {
+    fail @mistake(:repeat, :repeat_too_large(field))
+  }
+
+  Stated { field, repeat: @repeat }
 }
 
 fn Draft.mistake(self, setting: Setting, take problem: Problem) -> Mistake {

@@ -48,9 +48,10 @@ test "a stated field is in knots of the unfolded carpet" {
     == Dimensions { width: 3, length: 1 }
 }
 
-test "a field has to be two whole numbers from 1 up" {
+test "a field or a repeat has to be two whole numbers from 1 up" {
+  name = each("field", "repeat")
   value = each("", "3", "3x", "0x3", "3x0", "-1x3", "1.5x3", "3x3x3", "3x3cm", "ax3")
-  expect complaint("rrr\nfield: {value}").starts_with("line 2: 'field' has to be")
+  expect complaint("rrr\n{name}: {value}").starts_with("line 2: '{name}' has to be")
 }
 
 test "says why a field doesn't suit its chart" {
@@ -73,4 +74,14 @@ test "a field is refused just if it leaves out a capital" {
     } else {
       "line 1: the field leaves out a capital of the medallion"
     }
+}
+
+test "says why a repeat doesn't suit its field" {
+  rows = "kkkkk\nkrrrk\nkrrrk\nkrrrk\nkkkkk"
+  expect complaint("repeat: 3x3\nfield: 3x3\n{rows}") == "accepted"
+  expect complaint("\nrepeat: 1x1\n{rows}") == "line 2: 'repeat' needs a 'field' line too"
+  expect complaint("field: 3x3\nrepeat: 1x1\nrepeat: 1x1\n{rows}")
+    == "line 3: 'repeat' is set twice"
+  expect complaint("field: 3x3\nrepeat: {each("4x1", "1x4")}\n{rows}")
+    == "line 2: the repeat is larger than the field, which is 3x3"
 }

@@ -87,7 +87,7 @@ pub type Design {
     not chart.is_mirrored_along() or are_mirrored(column_stripes, row_stripes, chart.size.length)
 
 pub fn Design.new(take chart: Chart) -> Design {
-  claim result.chart == old chart
+  claim if succeeds { result.chart == old chart }
 
   survey = Survey(chart)
   field = match survey.chart.stated {

@@ -3,8 +3,10 @@
 part stated_field
 
 import ./chart { Chart, Knot, Stated, marked_span }
+import ./copies { each_copy }
 import ./geometry { Dimensions, Extent, Span, halves }
 import ./ground { Ground, Guess, likely_grounds, likely_repeats }
+import ./repeat { Repeat }
 import ./runs { Run, best_run, is_believable }
 
 pub data Field {
@@ -158,22 +160,29 @@ fn is_open(chart: Chart, ground: Ground, x: Size, y: Size) -> Bool {
 }
 
 fn Survey.is_plausible(self, field: Field) -> Bool {
-  Field { rows, columns, ground, clearing } = field
-  open_knots = clearing[rows.start..rows.end].sum(span => span.size())
+  Field { rows, columns, ground, .. } = field
   can_widen = is_believable(ground.across, columns, @chart.size.width) and is_framed(@rows, rows)
   can_lengthen =
     is_believable(ground.along, rows, @chart.size.length) and is_framed(@columns, columns)
 
   (can_widen or ground.across is :once)
     and (can_lengthen or ground.along is :once)
-    // With less, the "ground" is only the gaps between a real ground's motifs.
-    and 3 * open_knots >= rows.size() * columns.size()
     and field.shows_each_lines_repeat(@chart.size)
-    and field.keeps_mirror_lines(@chart)
-    and every y, medallion in @chart.medallion {
-      medallion.is_empty() or field.has_room(y, medallion.start, medallion.end)
+    and field.is_sound(@chart)
+}
+
+// The rules on corner pieces and mirror lines, which a stated repeat has to keep too.
+fn Field.is_sound(self, chart: Chart) -> Bool {
+  // With less, the "ground" is only the gaps between a real ground's motifs.
+  3 * @open_knots() >= @rows.size() * @columns.size()
+    and @keeps_mirror_lines(chart)
+    and every y, medallion in chart.medallion {
+      medallion.is_empty() or @has_room(y, medallion.start, medallion.end)
     }
 }
+
+// Counts the knots that aren't in a corner piece.
+fn Field.open_knots(self) -> Int { @clearing[@rows.start..@rows.end].sum(span => span.size()) }
 
 // In a ground that only repeats one way, each line has knots of its own, so it has to show that
 // they repeat. Otherwise a border's centerpiece passes for ground, and the rest of that border for

@@ -3,7 +3,6 @@ import cli
 import io
 import system
 import ./chart_file { ChartFile }
-import ./design { Design }
 import ./offer
 import ./order { Order, OrderProblem, measured }
 import ./report
@@ -68,22 +67,25 @@ fn run(command: Command) {
 }
 
 fn inspect(source: cli.FileOrDash) {
-  ChartFile { chart, density } = load(source)
-  print_lines(report.describe(Design(chart), density))
+  file = load(source)
+  density = file.density
+  print_lines(report.describe(file.design(), density))
 }
 
 fn list_sizes(source: cli.FileOrDash, order: Order, options: Sizes) {
-  ChartFile { chart, density } = load(source)
+  file = load(source)
+  density = file.density
   wanted = order.in_knots(density)
-  design = Design(chart)
+  design = file.design()
   print_lines(offer.lines(design, wanted, options.count, density))
 }
 
 fn write_resized(source: cli.FileOrDash, order: Order, options: Resize) {
   out = options.out?.path()
-  ChartFile { chart, density } = load(source, out)
+  file = load(source, out)
+  density = file.density
   wanted = order.in_knots(density)
-  design = Design(chart)
+  design = file.design()
   size = if options.nearest { nearest(design, wanted, 1)[0] } else { wanted }
   carpet = Resized.of(design, size)
     else fail Refusal.does_not_fit(offer.lines(design, wanted, usual_choices, density))

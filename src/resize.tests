@@ -2,7 +2,7 @@ import ./chart_file
 import ./report
 import ./sizes { nearest }
 import ./weaving { letters }
-import ./workshop { Pattern, untidy_chart }
+import ./workshop { Pattern, one_clear_copy, untidy_chart }
 
 fn design_of(text: Str) -> Design { Design(chart_file.parse(text).chart) }
 
@@ -257,11 +257,11 @@ test "no knot is made up for a part of the ground that the medallion hides" {
 
 // Whatever is made of an odd chart, nothing panics, no knot is invented, and no medallion or mirror
 // line is lost.
-fn expect_sound(text: Str) {
-  design = design_of(text)
+fn expect_sound(text: Str, settings: Str = "") {
+  design = design_of(settings + text)
   _ = report.describe(design, none)
   Dimensions { width, length } = design.chart.size
-  expect resized(text, width, length) == text
+  expect resized(settings + text, width, length) == text
 
   for order in [
     Dimensions { width: 1, length: 1 },
@@ -347,4 +347,120 @@ test "if a stated field has no ground, no other field is tried" {
   design = design_of("field: 11x9\n{mat}")
   expect report.describe(design, none).last() == "Field: none found"
   expect nearest(design, Dimensions { width: 17, length: 11 }, 5) == [design.chart.size]
+}
+
+// Draws a carpet with its field and repeat stated, and expects a larger one to be the designer's.
+fn expect_as_stated(pattern: Pattern, field_width: Int, field_length: Int) {
+  borders = 2 * pattern.border_depth()
+  (width, length) = (field_width + borders, field_length + borders)
+  (across, along) = pattern.steps()
+  chart = "field: {field_width}x{field_length}\n"
+    + "repeat: {pattern.ground.rows[0].size}x{pattern.ground.rows.size}\n"
+    + pattern.draw(width, length)
+  expect resized(chart, width + across, length + along)
+    == pattern.draw(width + across, length + along)
+}
+
+test "a carpet with a stated repeat grows as designed" (seed: u64, extra: (u8, u8)) {
+  expect_as_stated(Pattern(seed), 30 + Int(extra.0) % 16, 30 + Int(extra.1) % 16)
+}
+
+test "one clear copy of a stated repeat is enough" (seed: u64) {
+  (pattern, width, length) = one_clear_copy(seed)
+  expect_as_stated(pattern, width, length)
+}
+
+test "a stated repeat is pieced together around a medallion that nearly spans the field" (
+  seed: u64,
+  extra: (u8, u8),
+) {
+  expect_as_stated(Pattern.with_medallion(seed, 24), 49 + Int(extra.0) % 4, 49 + Int(extra.1) % 4)
+}
+
+test "the clear copy can lie below corner pieces that are only at the top" {
+  niche = """
+    field: 5x8
+    repeat: 5x4
+    sscss
+    sshss
+    slmns
+    pqrqp
+    abcde
+    fghij
+    klmno
+    pqrqp
+    """
+  expect resized(niche, 10, 8) == """
+    sscdeabcss
+    sshijfghss
+    slmnoklmns
+    pqrqppqrqp
+    abcdeabcde
+    fghijfghij
+    klmnoklmno
+    pqrqppqrqp
+    """
+}
+
+test "just the stated periods are used, though shorter ones would do" {
+  chart = "field: 8x6\nrepeat: 4x3\n" + "abababab\n".repeat(6)
+  expect resized(chart, 12, 9) == "abababababab\n".repeat(9).trim()
+  expect resized(chart, 10, 9) is none and resized(chart, 12, 8) is none
+}
+
+test "a stated repeat runs straight through if turning fits no better" {
+  chart = "field: 7x7\nrepeat: 3x3\n" + "abbabba\n".repeat(7)
+  expect resized(chart, 10, 10) == "abbabbabba\n".repeat(10).trim()
+}
+
+test "a stated repeat turns if running straight would take its motifs for corner pieces" {
+  flags = "rrrrrrrr\nwwrrrrww\nrwrrrrwr\nrrrrrrrr"
+  chart = "field: 8x8\nrepeat: 4x4\nmirror down: doubled\n{flags}"
+  expect resized(chart, 16, 8)?.lines().get(2) == "rwrrrwrrrrwrrrwr"
+}
+
+test "a stated repeat has to keep the rules on corner pieces" {
+  chart = each(
+    // The medallion hides a knot of the only copy.
+    "field: 3x3\nrepeat: 3x3\naba\nbMb\naba",
+    // The corner pieces would reach the middle row,
+    "field: 5x3\nrepeat: 1x1\nrrrrr\nsrrrr\nrrrrr",
+    // or the middle column,
+    "field: 5x3\nrepeat: 1x1\nrrsrr\nrrrrr\nrrrrr",
+    // or touch the medallion,
+    "field: 5x3\nrepeat: 1x1\nssMrr\nrrMrr\nrrrrr",
+    // or take up over two thirds of the field.
+    "field: 7x7\nrepeat: 1x1\nmirror right: shared\nmirror down: shared\nsssr\nsssr\nsssr\nrrrr",
+  )
+  expect design_of(chart) fails _
+}
+
+test "whatever is stated of an untidy chart, it's used soundly or refused" (
+  seed: u64,
+  depths: (u8, u8),
+  periods: (u8, u8)?,
+) {
+  text = untidy_chart(seed)
+  Dimensions { width, length } = chart_file.parse(text).chart.size
+  (left, top) = (Int(depths.0) % ((width + 1) / 2), Int(depths.1) % ((length + 1) / 2))
+  repeat = periods.map(drawn => (1 + Int(drawn.0) % 12, 1 + Int(drawn.1) % 12))
+  var settings = "field: {width - 2 * left}x{length - 2 * top}\n"
+  if repeat is some((across, along)) { settings += "repeat: {across}x{along}\n" }
+
+  field = design_of(settings + text).field catch _ { return }
+  expect_sound(text, settings)
+  if repeat is none and field.ground.is_rigid() { return }
+  expect (field.columns.start, field.columns.end) == (left, width - left)
+  expect (field.rows.start, field.rows.end) == (top, length - top)
+  if repeat is some(stated) {
+    expect (field.ground.tile[0].size, field.ground.tile.size) == stated
+  }
+}
+
+test "a stated repeat isn't read in a way that would break a mirror line" {
+  // Around the medallion, these rows can also be read as "bba" again and again.
+  expect_sound(
+    "kkkk\nkbbk\nkaak\nkbbk\nkMMk\nkMMk\nkbbk\nkaak\nkbbk\nkkkk",
+    "field: 2x8\nrepeat: 1x3\n",
+  )
 }

@@ -2,11 +2,52 @@
 // so the borders have no say in it.
 part of field
 
+pub data UnfollowedRepeat {}
+
 pub fn Field.stated(chart: Chart, stated: Stated) -> Field {
   inside = chart.cropped(stated.field)
-  survey = Survey { chart: inside, rows: [], columns: [], is_all_field: true }
-  field = survey.find_field() else return Field.rigid(chart)
+  field = match stated.repeat {
+    some(periods) => best_reading(inside, periods) else fail UnfollowedRepeat {}
+    none => {
+      survey = Survey { chart: inside, rows: [], columns: [], is_all_field: true }
+      survey.find_field() else return Field.rigid(chart)
+    }
+  }
+
   field.centered_in(chart.size)
+}
+
+// Finds out whether a stated repeat turns at the middle. A tie goes to the one that runs straight.
+fn best_reading(chart: Chart, periods: Dimensions) -> Field? {
+  var fields = List<Field>()
+  for across in readings(periods.width, chart.size.width) {
+    for along in readings(periods.length, chart.size.length) {
+      if field_with(chart, across, along) is some(field) { fields.push(field) }
+    }
+  }
+
+  fields.min_by(field => -field.open_knots())
+}
+
+// A repeat can only turn if each half has room for a whole one.
+fn readings(period: Extent, extent: Extent) -> List<Repeat> {
+  if period <= (extent + 1) / 2 {
+    [:running(period), :mirrored(period)]
+  } else {
+    [:running(period)]
+  }
+}
+
+// Of the grounds with these repeats, keeps the one that leaves the smallest corner pieces.
+fn field_with(chart: Chart, across: Repeat, along: Repeat) -> Field? {
+  var best: Field? = none
+  each_copy(chart, across, along, ground => {
+    field = Field.filling(chart, ground) else return
+    if best is some(other) and other.open_knots() >= field.open_knots() { return }
+    if field.is_sound(chart) and field.evidence(chart) is not none { best = field }
+  })
+
+  best
 }
 
 // Returns the whole chart as a field, if all but its corners are this ground or the medallion.

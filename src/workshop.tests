@@ -82,6 +82,28 @@ pub fn Pattern.with_medallion(seed: u64, radius: Int) -> Pattern {
   Pattern { ..Pattern(seed), ground, medallion: random_motif(edit rng, 1, radius, "ABM") }
 }
 
+// Returns a pattern with a large ground, and the width and length of a field that has little more
+// than one clear copy of it, or one in each half. The corner pieces reach right up to that copy.
+pub fn one_clear_copy(seed: u64) -> (Pattern, Int, Int) {
+  var rng = random.new(seed)
+  (across, along, radius) = (6 + rng.below(7), 6 + rng.below(7), [0, 0, 2, 3][rng.below(4)])
+  ground = random_motif(edit rng, across, along, "abcdefgh")
+  (left, top) = (rng.below(across), rng.below(along))  // Where the copy begins.
+  width = 2 * left + if ground.turns_across { 2 * across } else { across }
+  length = 2 * top + if radius > 0 or ground.turns_along { 2 * (along + radius) } else { along }
+
+  reach = min(left + top, (min(width, length) - 1) / 2)
+  line = random_motif(edit rng, 1, 1, "k")
+  pattern = Pattern {
+    borders: [Border { motif: line, corner: line }],
+    ground,
+    spandrel: random_motif(edit rng, reach, reach, "stu"),
+    medallion: random_motif(edit rng, radius, radius, "M"),
+  }
+
+  (pattern, width, length)
+}
+
 fn random_motif(edit rng: Rng, width: Int, length: Int, colors: Str) -> Motif {
   var rows: List<Text> = List.filled(length, "")
   for edit row in rows {
