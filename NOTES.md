@@ -6,7 +6,7 @@
   unmarked pendant, and every knot outside a stated field is the border's.
 - Should a chart be able to say whether its repeat turns? With under two repeats in each half, a
   turning repeat can take in all or part of the corner pieces, and so seem to fit better. The rule
-  under "A stated field and repeat" settles most such charts, but not all.
+  on outlines below settles most such charts. It doesn't if the turn takes in the whole piece.
 - Should a chart be able to state a border's repeat? It can't, so the warning about a border says to
   draw more of it, and that there's no way to state it.
 
@@ -58,9 +58,10 @@
   If there's none, the chart only comes in its own size.
 - A stated repeat needs each of its knots to be seen somewhere, though not all in one copy. If the
   medallion or the corner pieces hide one in every copy, that's a mistake in the `repeat` line.
-- Of the straight and turning readings of a stated repeat, one that needs no corner pieces fits
-  best. Next is one whose corner pieces differ from its ground all along their outlines. Any other
-  fits better the smaller its corner pieces are. A tie runs straight, across before along.
+- Of the straight and turning readings of a stated repeat, the one with the smallest corner pieces
+  is used. A tie runs straight, across before along.
+- But if each needs corner pieces, and the field is under four repeats each way, the straightest one
+  whose corner pieces differ from its ground all along their outlines is used first.
 - `unfold` checks all of both lines, except whether the field follows the repeat.
 
 ### The warning

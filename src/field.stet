@@ -4,7 +4,7 @@ part stated_field
 
 import ./chart { Chart, Knot, Stated, marked_span }
 import ./copies { each_copy }
-import ./geometry { Dimensions, Extent, Span, halves }
+import ./geometry { Dimensions, Extent, Span, halves, toward_middle }
 import ./ground { Ground, Guess, likely_grounds, likely_repeats }
 import ./repeat { Repeat }
 import ./runs { Run, best_run, is_believable }

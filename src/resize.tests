@@ -377,6 +377,10 @@ test "a stated repeat is pieced together around a medallion that nearly spans th
   expect_as_stated(Pattern.with_medallion(seed, 24), 49 + Int(extra.0) % 4, 49 + Int(extra.1) % 4)
 }
 
+test "with many repeats, a chance outline doesn't make a turning repeat run straight" {
+  expect_as_stated(Pattern.with_medallion(12434619794847745893, 24), 51, 51)
+}
+
 test "the clear copy can lie below corner pieces that are only at the top" {
   niche = """
     field: 5x8
@@ -417,6 +421,17 @@ test "a stated repeat turns if running straight would take its motifs for corner
   flags = "rrrrrrrr\nwwrrrrww\nrwrrrrwr\nrrrrrrrr"
   chart = "field: 8x8\nrepeat: 4x4\nmirror down: doubled\n{flags}"
   expect resized(chart, 16, 8)?.lines().get(2) == "rwrrrwrrrrwrrrwr"
+}
+
+test "a corner piece isn't woven into the ground of a quarter that shows one repeat" (
+  seed: u64,
+  sizes: (u8, u8, u8),
+) {
+  // A turning repeat would take in the part of each corner piece that has no copy in its quarter.
+  period = 5 + Int(sizes.0) % 8
+  field = 2 * period + 1 + Int(sizes.1) % period
+  pattern = Pattern.with_guls(seed, period, field, Int(sizes.2) % (period + 1))
+  expect_as_stated(pattern, field, field)
 }
 
 test "a stated repeat has to keep the rules on corner pieces" {

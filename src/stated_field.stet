@@ -26,7 +26,29 @@ fn best_reading(chart: Chart, periods: Dimensions) -> Field? {
     }
   }
 
-  fields.min_by(field => -field.open_knots())
+  Dimensions { width, length } = chart.size
+  fullest = try fields.min_by(field => -field.open_knots())
+  has_corners = fullest.open_knots() < width * length
+
+  // Where each half shows under two repeats, a turning one can take in part of a corner piece, and
+  // so seem to explain more. But a corner piece that stands out all along its outline is a real
+  // one.
+  if has_corners and width < 4 * periods.width and length < 4 * periods.length {
+    fields.first_where(field => field.has_outlined_corners(chart)) else fullest
+  } else {
+    fullest
+  }
+}
+
+// Says whether each knot of a corner piece that touches the ground differs from the ground there.
+fn Field.has_outlined_corners(self, chart: Chart) -> Bool {
+  every y, open in @clearing {
+    inner = @clearing[toward_middle(y, chart.size.length)]
+    every x in 0..chart.size.width {
+      is_outline = not open.has(x) and (inner.has(x) or open.has(x - 1) or open.has(x + 1))
+      not is_outline or chart.rows[y][x] != @ground.knot(chart.size, x, y)
+    }
+  }
 }
 
 // A repeat can only turn if each half has room for a whole one.

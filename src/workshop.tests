@@ -104,6 +104,22 @@ pub fn one_clear_copy(seed: u64) -> (Pattern, Int, Int) {
   (pattern, width, length)
 }
 
+// Its ground has a gul that's the same both ways in a field of this size, so it needn't turn. Its
+// corner pieces are `reach` knots long.
+pub fn Pattern.with_guls(seed: u64, period: Int, field: Int, reach: Int) -> Pattern {
+  var rng = random.new(seed)
+  gul = random_motif(edit rng, period, period, "abcdefgh")
+  folded = List.filled_by(period, at => min(at, (field + 1 - at).floor_mod(period)))
+  rows = folded.map(y => folded.map(x => gul.at(x, y)).utf8_lossy())
+  line = random_motif(edit rng, 1, 1, "k")
+  Pattern {
+    borders: [Border { motif: line, corner: line }],
+    ground: Motif { rows, turns_across: false, turns_along: false },
+    spandrel: random_motif(edit rng, reach, reach, "stu"),
+    medallion: none,
+  }
+}
+
 fn random_motif(edit rng: Rng, width: Int, length: Int, colors: Str) -> Motif {
   var rows: List<Text> = List.filled(length, "")
   for edit row in rows {
