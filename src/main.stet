@@ -3,6 +3,8 @@ import cli
 import io
 import system
 import ./chart_file { ChartFile }
+import ./design { Design }
+import ./doubt
 import ./offer
 import ./order { Order, OrderProblem, measured }
 import ./report
@@ -69,14 +71,14 @@ fn run(command: Command) {
 fn inspect(source: cli.FileOrDash) {
   file = load(source)
   density = file.density
-  print_lines(report.describe(file.design(), density))
+  print_lines(report.describe(take_apart(file), density))
 }
 
 fn list_sizes(source: cli.FileOrDash, order: Order, options: Sizes) {
   file = load(source)
   density = file.density
   wanted = order.in_knots(density)
-  design = file.design()
+  design = take_apart(file)
   print_lines(offer.lines(design, wanted, options.count, density))
 }
 
@@ -85,7 +87,7 @@ fn write_resized(source: cli.FileOrDash, order: Order, options: Resize) {
   file = load(source, out)
   density = file.density
   wanted = order.in_knots(density)
-  design = file.design()
+  design = take_apart(file)
   size = if options.nearest { nearest(design, wanted, 1)[0] } else { wanted }
   carpet = Resized.of(design, size)
     else fail Refusal.does_not_fit(offer.lines(design, wanted, usual_choices, density))
@@ -105,6 +107,12 @@ fn write_unfolded(source: cli.FileOrDash, options: Unfold) {
   io.save_or_print(out, add => {
     weaving.write(chart.size, Palette.of_chart(chart), y => chart.rows[y], add)
   })
+}
+
+fn take_apart(take file: ChartFile) -> Design {
+  design = file.design()
+  if doubt.warning(design) is some(warning) { io.print_error("carpet: warning: {warning}") }
+  design
 }
 
 // Refuses a chart that `out` would replace.

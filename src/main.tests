@@ -14,6 +14,11 @@ const mat = """
   kababababak
   """
 
+const mat_warning =
+  "carpet: warning: the border's repeat in column 1 from the left, every 2 knots, "
+    + "is a guess, since it's drawn fewer than four times. "
+    + "Please draw more of it, as a chart has no way to state it.\n"
+
 fn with_tool(scene: fn()) {
   scenarios.run(main, autostart: false, files: [("mat", mat)], scene)
 }
@@ -175,6 +180,22 @@ test "one gul across is enough if its repeat is stated" with scenarios {
   })
 }
 
+test "a guess gets one warning, and the same answer as if it were stated" with scenarios {
+  command = each("inspect -", "sizes - 20x20", "resize - 21x15", "resize - 20x20")
+  warning = "carpet: warning: the ground's repeat across, every 6 knots, is a guess, "
+    + "since it's drawn fewer than four times. "
+    + "Please state it in 'field' and 'repeat' lines, or draw more of it.\n"
+  with_tool(() => {
+    stated = run_command(command, input: "field: 13x13\nrepeat: 6x6\n{guls(2, 2)}")
+    expect not stated.stderr.contains("guess")
+    expect run_command(command, input: guls(2, 2))
+      == CommandResult { ..stated, stderr: warning + stated.stderr }
+    expect run_command("resize - 21x15", input: guls(2, 2)).stdout
+      == run_command("unfold -", input: guls(3, 2)).stdout
+    expect run_command("unfold -", input: guls(2, 2)).stderr == ""
+  })
+}
+
 test "a stated repeat can turn at the middle of a quarter" with scenarios {
   quarter = """
     mirror right: shared
@@ -244,7 +265,8 @@ test "resize writes the chart at a size that fits" with scenarios {
       "kabababababak  # row 1: a 6, b 5, k 2",
       "# total: a 12, b 10, c 4, d 2, k 4, r 28, w 4, y 1",
     ]
-    expect run_command("resize mat 11x9") == run_command("unfold mat")
+    expect run_command("resize mat 11x9")
+      == CommandResult { ..run_command("unfold mat"), stderr: mat_warning }
   })
 }
 
@@ -303,7 +325,7 @@ test "resize only uses another size if it's told to" with scenarios {
     expect read_file("new") is none
 
     expect run_command("resize mat 20x31 --nearest -o new")
-      == CommandResult { stderr: "carpet: using the nearest size, 19x31 knots\n" }
+      == CommandResult { stderr: "{mat_warning}carpet: using the nearest size, 19x31 knots\n" }
     expect read_file("new") == run_command("resize mat 19x31").stdout
   })
 }

@@ -41,6 +41,15 @@ pub fn Repeat.opposite(self, phase: Size, extent: Extent) -> Size {
   }
 }
 
+// Counts the whole copies in a span. The halves of one that turns share a middle knot.
+pub fn Repeat.times_drawn(self, span: Span) -> Size {
+  match self {
+    :once => 1
+    :running(period) => span.size() / period
+    :mirrored(period) => 2 * ((span.size() + 1) / 2 / period)
+  }
+}
+
 // The fewest knots that a line can gain or lose.
 pub fn Repeat.step(self) -> Int? {
   match self {
