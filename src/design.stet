@@ -85,9 +85,12 @@ pub type Design {
     field.keeps_mirror_lines(chart),
     not chart.is_mirrored_across() or are_mirrored(row_stripes, column_stripes, chart.size.width),
     not chart.is_mirrored_along() or are_mirrored(column_stripes, row_stripes, chart.size.length)
+  // Every carpet is made from a Design, so none has any field or repeat but the stated ones.
+  claim if @chart.stated is some(stated) { @field.is_as_stated(stated, @chart.size) }
 
 pub fn Design.new(take chart: Chart) -> Design {
   claim if succeeds { result.chart == old chart }
+  claim if fails { (old chart).stated?.repeat is not none }
 
   survey = Survey(chart)
   field = match survey.chart.stated {

@@ -74,6 +74,8 @@ fn surveyed(knots: [Knot]) -> Line {
 
 // Tries each likely ground, and keeps the one that accounts for the most knots.
 pub fn Survey.find_field(self) -> Field? {
+  claim if @is_all_field and result is some(field) { field.is_whole(@chart.size) }
+
   columns = @chart.columns()
   (across, along) = (likely_repeats(@chart.rows), likely_repeats(columns))
   if @best_field(across, along) is some(field) { return field }
@@ -86,6 +88,8 @@ pub fn Survey.find_field(self) -> Field? {
 }
 
 fn Survey.best_field(self, across: [Guess], along: [Guess]) -> Field? {
+  claim if @is_all_field and result is some(field) { field.is_whole(@chart.size) }
+
   var best: Field? = none, best_evidence = 0
   for across_guess in across {
     for along_guess in along {

@@ -4,7 +4,31 @@ part of field
 
 pub data UnfollowedRepeat {}
 
+// A field that's stated without a repeat may have no ground, and then the chart isn't resized.
+pub spec fn Field.is_as_stated(self, stated: Stated, carpet: Dimensions) -> Bool {
+  is_in_place = @columns.size() == stated.field.width
+    and @rows.size() == stated.field.length
+    and @columns.is_symmetric(carpet.width)
+    and @rows.is_symmetric(carpet.length)
+
+  match stated.repeat {
+    some(periods) => is_in_place and has_periods(@ground, periods)
+    none => is_in_place or @ground.is_rigid()
+  }
+}
+
+spec fn Field.is_whole(self, size: Dimensions) -> Bool {
+  @rows == Span.whole(size.length) and @columns == Span.whole(size.width)
+}
+
+pub spec fn has_periods(ground: Ground, periods: Dimensions) -> Bool {
+  (ground.across == :running(periods.width) or ground.across == :mirrored(periods.width))
+    and (ground.along == :running(periods.length) or ground.along == :mirrored(periods.length))
+}
+
 pub fn Field.stated(chart: Chart, stated: Stated) -> Field {
+  claim if succeeds { result.is_as_stated(stated, chart.size) } else { stated.repeat is not none }
+
   inside = chart.cropped(stated.field)
   field = match stated.repeat {
     some(periods) => best_reading(inside, periods) else fail UnfollowedRepeat {}
@@ -19,6 +43,10 @@ pub fn Field.stated(chart: Chart, stated: Stated) -> Field {
 
 // Finds out whether a stated repeat turns at the middle. A tie goes to the one that runs straight.
 fn best_reading(chart: Chart, periods: Dimensions) -> Field? {
+  claim if result is some(field) {
+    field.is_whole(chart.size) and has_periods(field.ground, periods)
+  }
+
   var fields = List<Field>()
   for across in readings(periods.width, chart.size.width) {
     for along in readings(periods.length, chart.size.length) {
@@ -62,6 +90,10 @@ fn readings(period: Extent, extent: Extent) -> List<Repeat> {
 
 // Of the grounds with these repeats, keeps the one that leaves the smallest corner pieces.
 fn field_with(chart: Chart, across: Repeat, along: Repeat) -> Field? {
+  claim if result is some(field) {
+    field.is_whole(chart.size) and field.ground.across == across and field.ground.along == along
+  }
+
   var best: Field? = none
   each_copy(chart, across, along, ground => {
     field = Field.filling(chart, ground) else return
