@@ -65,3 +65,8 @@ written < wanted > expected
 cmp expected resized
 "$PROGRAM" unfold - < wanted > unfolded
 cmp expected unfolded
+
+printf 'field: 2601x3601\n' >> drawn
+"$PROGRAM" resize drawn 2401x5001 | cmp expected -
+printf 'repeat: 100x100\n' >> drawn
+"$PROGRAM" resize drawn 2401x5001 | cmp expected -
