@@ -44,13 +44,47 @@ the command exits with 2. A chart named `-` is read from standard input.
 - Each letter is a knot, and Turkish letters are fine.
 - **Capitals mark the medallion,** with its pendants and any bare patch around it. Everything from a
   row's first capital to its last is medallion, so its outline is enough. The rest is discovered.
-- Draw each repeat at least twice, and twice in each half if it turns at the middle.
+- Draw each repeat at least twice, and twice in each half if it turns at the middle. The ground's
+  can be stated instead, as below.
 - The `mirror` lines are for a chart that shows only the left half, the top half or the top left
   quarter. With `shared`, the last column or row is the middle one. With `doubled`, it's woven twice.
 - `density` is the knots in 10 cm, across and along. Only sizes in centimeters need it.
 
+### Stating the field and the repeat
+Both lines are optional, and count knots of the whole, unfolded carpet. A written chart has neither.
+
+    field: 49x73
+    repeat: 6x6
+
+- `field` is the field's width and length. It's centered, and has to hold every capital. Every knot
+  outside it belongs to a border or a border's corner, whatever its color. `inspect` reports that
+  field, if a ground is found in it.
+- `repeat` is the ground's repeat, across and along, and needs `field` too. Just those periods are
+  used. One whole copy is then enough, clear of the medallion and the corner pieces, or one in each
+  half if it turns at the middle. Whether it turns is discovered, and if both readings fit equally,
+  it runs straight through.
+
+A field or a repeat that doesn't suit the chart is a mistake, which names the setting's line. So is a
+repeat that the field doesn't follow, though `unfold` doesn't check that. No other is tried.
+
+### The warning
+A discovered repeat that's longer than one knot is doubtful if it's drawn fewer than four times: the
+ground's within the field, or a border line's between its corners. `inspect`, `sizes` and `resize`
+then print one warning on standard error, and otherwise go on as usual:
+
+    carpet: warning: the ground's repeat across, every 6 knots, is a guess, since it's drawn fewer
+    than four times. Please state it in 'field' and 'repeat' lines, or draw more of it.
+
+A stated repeat is never doubtful. **A guess can still be wrong without a warning,** as when a ground
+with few motifs is taken for a plain one.
+
 ## What's proved
-The proofs start from the parts that `inspect` finds, and hold for every such design.
+The proofs start from the parts that `inspect` finds, and hold for every such design, whether its
+field and repeat were stated or discovered.
+
+**A stated field and repeat** (src/design.stet, src/stated_field.stet):
+- If a chart states both, it's either refused, or taken apart with just that field and those periods.
+- If it states only a field, it's taken apart with just that field, or only comes in its own size.
 
 **The carpet,** at every size that fits (src/guarantees.stet, src/mirror_lines.stet):
 - The chart's own size always fits, and gives back every knot as it was.
@@ -83,11 +117,17 @@ which have none; and that the medallion is clear of them. The program stops if o
 **Only tested:**
 - That the parts found are the ones that the designer meant. If a repeat is missed, sizes that the
   designer would allow may be refused. If another is found in its place, motifs are left out or spaced
-  wrongly, **with no warning.** That's likeliest when a chart shows few repeats. A chart can't always
-  show what was meant: a stray knot in the field looks like the tip of a corner piece. So look over
-  `inspect` for each new chart.
+  wrongly, **perhaps with no warning.** That's likeliest when a chart shows few repeats. Corner pieces
+  and turns are discovered even in a stated field, and a chart can't always show what was meant. A
+  stray knot in the field looks like the tip of a corner piece. In a quarter that shows just one
+  repeat, a corner piece can look like part of a repeat that turns. So look over `inspect` for each
+  new chart.
+- That a stated repeat is accepted when the field shows a clear copy of it, and refused when it breaks
+  a rule on corner pieces.
+- Which repeats get the warning.
+- That the time to take a chart apart grows about in step with its knots.
 - That all of the ground's repeat was seen in the chart, so that no knot is made up.
-- Reading a chart and an order, and which wool a capital stands for.
+- Reading a chart, its settings and an order, and which wool a capital stands for.
 - The text of the counts and of the offer, and that each command passes on the right chart and size.
   Whole outputs are compared with counts made without the program, up to 12 million knots.
 - That `--out` replaces a file whole or not at all, and never the chart, unless that came by a pipe.
