@@ -1,26 +1,27 @@
 # Notes
 
 ## Open questions
-- Should a stated field lift the rule that a centerpiece next to a field with a medallion fixes both
-  sides? Here it does, and only that line's own direction is fixed. The rule guards against an
-  unmarked pendant, and every knot outside a stated field is the border's.
-- Should a chart be able to say whether its repeat turns? With under two repeats in each half, a
-  turning repeat can take in all or part of the corner pieces, and so seem to fit better. The rule
-  on outlines below settles most such charts. It doesn't if the turn takes in the whole piece.
-- Should a chart be able to state a border's repeat? It can't, so the warning about a border says to
-  draw more of it, and that there's no way to state it.
+- Should a chart be able to mark its corner pieces? A knot on a piece's outline that matches the
+  ground behind it is taken for ground. That never showed before, but under `--cut` it moves with the
+  ground. Here it does, since the chart can't tell the two apart.
+- Should `centerpiece` limit a dimension that has no border lines along it? Here it marks no knots,
+  so it limits nothing.
 
 ## Rules that must always hold
 1. Asking for the original size gives back my design exactly.
 2. The medallion keeps every knot, and stays in the middle.
 3. The corners keep every knot.
 4. Each border meets its corner at the same point in its repeat as in my chart.
-5. Motifs are never stretched: a carpet only gains or loses whole repeats.
+5. Motifs are never stretched: a carpet only gains or loses whole repeats. With `--cut`, a motif can
+   be cut at a border's middle, beside its centerpiece or at the ground's edge, and nowhere else.
 6. Every size that I'm offered can be woven, and no nearer size is passed over.
 7. The counts beside a row are the knots of each color in that row.
 8. If my chart has a mirror line, so does every size of it.
 9. If I state a field and a repeat, no carpet is ever made from any other.
 10. A stated design keeps its motifs, medallion, corners and mirror lines, as a discovered one does.
+11. The ground meets the medallion as drawn.
+12. A size that fits without `--cut` gives the very same carpet with it.
+13. A centerpiece keeps every knot and stays in the middle, at every size.
 
 ## Other rules
 - A discovered repeat counts if it's drawn twice in a row, crosses the middle and takes up a quarter
@@ -38,6 +39,7 @@
   shows that repeat between the corner pieces.
 - A border line that doesn't repeat fixes the width or the length that it runs along. If it's next
   to a discovered field that has a medallion, it fixes both, since it may be an unmarked pendant.
+  A stated field lifts that.
 - A smaller carpet keeps a whole repeat of each border and of the field at its very middle, clear of
   both corners, or one in each half if the repeat turns there.
 - In a smaller carpet, no corner piece reaches the middle row or column. The medallion can touch a
@@ -48,7 +50,7 @@
 - Centimeters are rounded to the nearest knot. A side has at most 1,000,000 knots, and `sizes` lists
   at most 1,000 choices.
 - Rows are numbered from the bottom, as they're woven. A written chart can be read again, but
-  doesn't carry the `density`, `field` or `repeat` line.
+  doesn't carry the `density`, `field`, `repeat` or `centerpiece` line.
 - `I` is the capital of `ı` in a chart that has `ı` or `İ`, and otherwise of `i`.
 - `--out` replaces a file whole or not at all, and never the chart, whether that's named or given
   by `< chart`. It can't tell which file a pipe was filled from.
@@ -64,8 +66,27 @@
   whose corner pieces differ from its ground all along their outlines is used first.
 - `unfold` checks all of both lines, except whether the field follows the repeat.
 
+### Cutting to measure
+- Each half of a border line starts as drawn at its corner, and follows its repeat to the middle. A
+  middle knot goes with the left or top half.
+- Each way, the ground changes by whole repeats as above, leaving the even remainder that's nearest
+  zero. On a tie, it's the one that adds knots. Half is added or trimmed at each edge. With no even
+  remainder the size doesn't fit, and a field that repeats only one way can't have any but zero.
+- The room that a smaller carpet needs is measured on the finished carpet, after the remainder.
+- `--nearest` doesn't mark the size that it uses with `(cut)`, and only a refusal names `--cut`.
+
+### Centerpieces
+- A half of a line runs from the carpet's edge to the centerpiece. Both halves have to draw the same
+  period twice in a row, up to the centerpiece and over a quarter of the half, but their knots can
+  differ. If several periods do, the one that draws the most knots from the fewest is used.
+- Without `--cut`, each half gains or loses whole repeats. With it, the line changes by any even number.
+- A smaller carpet keeps a whole repeat between each corner and the centerpiece, and a field at least
+  as long as the centerpiece beside it. A line's corner is the part of it beyond its repeat.
+- `inspect` gives the setting whenever the chart has it, even as `0x0`. It describes a border by its
+  knots outside the centerpiece.
+
 ### The warning
 - A repeat that turns is counted in both halves, which share a middle knot. So a discovered one is
-  never doubtful.
+  never doubtful. Nor is one beside a centerpiece, which is drawn twice in each half.
 - Any repeat in `inspect`'s report can be doubtful, even along a side that's fixed or left as drawn.
 - It names the ground's repeat across, then along, then the first row's, then the first column's.
