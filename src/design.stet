@@ -2,7 +2,7 @@
 import ./chart { Chart, Knot }
 import ./field { Field, Line, Survey }
 import ./geometry { Extent, Span, toward_middle }
-import ./repeat { Repeat }
+import ./repeat { Cuts, Repeat }
 
 // One row or column of a border. The knots outside its span belong to the corners.
 pub data Stripe { repeat: Repeat, span: Span, unit: List<Knot> }
@@ -16,6 +16,24 @@ fn Stripe.new(line: Line) -> Stripe {
 }
 
 pub fn Stripe.knot(self, at: Size, extent: Extent) -> Knot { @unit[@repeat.phase(at, extent)] }
+
+// The same, on a line that's laid from both ends. A middle knot goes with the first half.
+pub fn Stripe.laid_knot(self, at: Size, drawn: Extent, wanted: Extent) -> Knot {
+  if @repeat is :running(period) and 2 * at >= wanted {
+    @unit[(at + drawn - wanted).floor_mod(period)]
+  } else {
+    @knot(at, wanted)
+  }
+}
+
+// The fewest knots that the line can gain or lose.
+pub fn Stripe.step(self, cuts: Cuts) -> Int? {
+  whole = try @repeat.step()
+  match cuts {
+    :forbidden => whole
+    :allowed => 1
+  }
+}
 
 fn Stripe.is_symmetric(self, extent: Extent) -> Bool {
   every phase in 0..@repeat.phase_count(extent) {

@@ -3,31 +3,40 @@ part allowed_sizes, larger_sizes
 
 import ./design { Design, Stripe }
 import ./geometry { Dimensions, Extent, Span, anchored, from_edge }
-import ./repeat { Repeat }
+import ./repeat { Cuts, Repeat }
 import ./resize { is_corner, is_in_corner, is_in_field }
 
-pub fn fits(design: Design, size: Dimensions) -> Bool {
+pub fn fits(design: Design, size: Dimensions, cuts: Cuts = :forbidden) -> Bool {
   drawn = design.chart.size
   size == drawn
-    or (stripes_fit(design.row_stripes, drawn.width, size.width)
-      and stripes_fit(design.column_stripes, drawn.length, size.length)
+    or (stripes_fit(design.row_stripes, drawn.width, size.width, cuts)
+      and stripes_fit(design.column_stripes, drawn.length, size.length, cuts)
       and repeat_fits(design.field.ground.across, design.field.columns, drawn.width, size.width)
       and repeat_fits(design.field.ground.along, design.field.rows, drawn.length, size.length)
       and corner_pieces_fit(design, size)
       and medallion_fits(design, size))
 }
 
-fn stripes_fit(stripes: [Stripe?], drawn: Extent, wanted: Extent) -> Bool {
+fn stripes_fit(stripes: [Stripe?], drawn: Extent, wanted: Extent, cuts: Cuts) -> Bool {
   stripes.all(entry => {
     stripe = entry else return true
-    repeat_fits(stripe.repeat, stripe.span, drawn, wanted)
+    is_multiple(wanted - drawn, stripe.step(cuts))
+      and keeps_repeat(stripe.repeat, stripe.span, drawn, wanted)
   })
 }
 
-// A line changes by whole repeats, and always keeps one between its corners.
 fn repeat_fits(repeat: Repeat, span: Span, drawn: Extent, wanted: Extent) -> Bool {
-  step = repeat.step() else return wanted == drawn
-  (wanted - drawn) % step == 0 and leaves_room(span.margin(drawn), step, drawn, wanted)
+  is_multiple(wanted - drawn, repeat.step()) and keeps_repeat(repeat, span, drawn, wanted)
+}
+
+fn is_multiple(growth: Int, step: Int?) -> Bool {
+  if step is some(knots) { growth % knots == 0 } else { growth == 0 }
+}
+
+// A line always keeps a whole repeat between its corners.
+fn keeps_repeat(repeat: Repeat, span: Span, drawn: Extent, wanted: Extent) -> Bool {
+  whole = repeat.step() else return wanted >= drawn
+  leaves_room(span.margin(drawn), whole, drawn, wanted)
 }
 
 fn corner_pieces_fit(design: Design, size: Dimensions) -> Bool {

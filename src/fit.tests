@@ -2,9 +2,9 @@
 import ./chart_file
 
 // Returns the widths up to 20 that fit a chart at this length.
-fn widths(text: Str, length: Extent) -> List<Int> {
+fn widths(text: Str, length: Extent, cuts: Cuts = :forbidden) -> List<Int> {
   design = Design(chart_file.parse(text).chart)
-  List.filled_by(20, i => i + 1).filter(width => fits(design, Dimensions { width, length }))
+  List.filled_by(20, i => i + 1).filter(width => fits(design, Dimensions { width, length }, cuts))
 }
 
 test "a smaller carpet keeps a whole repeat between its corners" {
@@ -46,3 +46,14 @@ test "a medallion needs a knot of ground between it and a corner piece in its ro
   expect widths(tall, 7).first() == 7
   expect widths(tall, 5).first() == 11
 }
+
+test "a cut border needs the same room as a whole one" {
+  expect widths("xxxabcabcabcy\nkrrrrrrrrrrrk\nkrrrrrrrrrrrk", 3, :allowed) == from(9)
+  expect widths("xabcabccbacbax\nkrrrrrrrrrrrrk\nkrrrrrrrrrrrrk", 3, :allowed) == from(8)
+}
+
+test "a border that doesn't repeat can't be cut" {
+  expect widths("kkkayşekkkk\n{cornered}", 10, :allowed) == [11]
+}
+
+fn from(least: Int) -> List<Int> { List.filled_by(21 - least, i => least + i) }

@@ -7,6 +7,7 @@ import ./design { Design }
 import ./doubt
 import ./offer
 import ./order { Order, OrderProblem, measured }
+import ./repeat { Cuts }
 import ./report
 import ./resize { Resized }
 import ./sizes { ChoiceCount, nearest }
@@ -27,6 +28,7 @@ data Sizes {
 
 data Resize {
   nearest: Bool,   // if the size doesn't fit, use the nearest one that does
+  cut: Bool,       // cut motifs at the borders' middles and the ground's edge, to fit more sizes
   out: cli.File?,  // write to this file
 }
 
@@ -88,8 +90,9 @@ fn write_resized(source: cli.FileOrDash, order: Order, options: Resize) {
   density = file.density
   wanted = order.in_knots(density)
   design = take_apart(file)
+  cuts = cuts_if(options.cut)
   size = if options.nearest { nearest(design, wanted, 1)[0] } else { wanted }
-  carpet = Resized.of(design, size)
+  carpet = Resized.of(design, size, cuts)
     else fail Refusal.does_not_fit(offer.lines(design, wanted, usual_choices, density))
 
   if size != wanted {
@@ -107,6 +110,10 @@ fn write_unfolded(source: cli.FileOrDash, options: Unfold) {
   io.save_or_print(out, add => {
     weaving.write(chart.size, Palette.of_chart(chart), y => chart.rows[y], add)
   })
+}
+
+fn cuts_if(is_asked: Bool) -> Cuts {
+  if is_asked { :allowed } else { :forbidden }
 }
 
 fn take_apart(take file: ChartFile) -> Design {

@@ -6,6 +6,9 @@ pub type Repeat =
   | running(period: Extent)   // It runs the same way from end to end.
   | mirrored(period: Extent)  // It runs in from both ends, and turns at the middle.
 
+// Whether motifs can be cut at a border's middle and at the ground's edge, to fit more sizes.
+pub type Cuts = forbidden | allowed
+
 // Returns the point in the repeat that falls at this position, on a line of `extent` knots.
 pub fn Repeat.phase(self, at: Size, extent: Extent) -> Size {
   require at < extent

@@ -6,17 +6,17 @@ import ./chart { Knot, marked_span }
 import ./design { Design, Stripe }
 import ./fit { fits }
 import ./geometry { Dimensions, Extent, anchored, max_extent }
-import ./repeat { Repeat }
+import ./repeat { Cuts, Repeat }
 
 // A design at a size that fits it.
 pub type Resized { design: read Design, pub readonly size: Dimensions }
-  claim fits(@design, @size)
+  claim fits(@design, @size, :allowed)
 
-pub fn Resized.of(design: Design, size: Dimensions) -> Resized? {
-  claim (result is none) == not fits(design, size)
+pub fn Resized.of(design: Design, size: Dimensions, cuts: Cuts) -> Resized? {
+  claim (result is none) == not fits(design, size, cuts)
   claim if result is some(carpet) { identical(carpet.design, design) and carpet.size == size }
 
-  if fits(design, size) { Resized { design, size } } else { none }
+  if fits(design, size, cuts) { Resized { design, size } } else { none }
 }
 
 pub fn Resized.row(self, y: Size) -> List<Knot> {
@@ -37,9 +37,9 @@ fn knot_at(design: Design, size: Dimensions, x: Size, y: Size) -> Knot {
   if old_x is some(column) and old_y is some(row) and not chart.medallion[row].has(column) {
     chart.rows[row][column]
   } else if old_y is some(row) and design.row_stripes[row] is some(stripe) {
-    stripe.knot(x, size.width)
+    stripe.laid_knot(x, chart.size.width, size.width)
   } else if old_x is some(column) and design.column_stripes[column] is some(stripe) {
-    stripe.knot(y, size.length)
+    stripe.laid_knot(y, chart.size.length, size.length)
   } else {
     design.field.ground.knot(size, x, y)
   }

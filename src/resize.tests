@@ -6,14 +6,15 @@ import ./workshop { Pattern, one_clear_copy, untidy_chart }
 
 fn design_of(text: Str) -> Design { Design(chart_file.parse(text).chart) }
 
-fn resized(text: Str, width: Int, length: Int) -> Text? {
+fn resized(text: Str, width: Int, length: Int, cuts: Cuts = :forbidden) -> Text? {
   design = design_of(text)
-  carpet = try Resized.of(design, Dimensions { width, length })
+  carpet = try Resized.of(design, Dimensions { width, length }, cuts)
   List.filled_by(length, y => letters(carpet.row(y))).join("\n")
 }
 
 fn nearest_rows(design: Design, order: Dimensions) -> List<List<Knot>> {
-  carpet = Resized.of(design, nearest(design, order, 1)[0]) else panic("what's offered fits")
+  carpet =
+    Resized.of(design, nearest(design, order, 1)[0], :forbidden) else panic("what's offered fits")
   List.filled_by(carpet.size.length, y => carpet.row(y))
 }
 
@@ -478,4 +479,32 @@ test "a stated repeat isn't read in a way that would break a mirror line" {
     "kkkk\nkbbk\nkaak\nkbbk\nkMMk\nkMMk\nkbbk\nkaak\nkbbk\nkkkk",
     "field: 2x8\nrepeat: 1x3\n",
   )
+}
+
+test "a cut border is laid from both ends, and its middle knot goes with the left or top half" {
+  framed = "kkkkkkkkkkkkkkkkkk\nknybwybwybwybwybnk\nkykkkkkkkkkkkkkkyk\n"
+    + "kbkrrrrrrrrrrrrkbk\nkwkrrrrrrrrrrrrkwk\nkykrrrrrrrrrrrrkyk\n".repeat(4)
+    + "kbkkkkkkkkkkkkkkbk\nknybwybwybwybwybnk\nkkkkkkkkkkkkkkkkkk"
+  expect resized(framed, 19, 13) is none
+  expect resized(framed, 19, 13, :allowed) == """
+    kkkkkkkkkkkkkkkkkkk
+    knybwybwybbwybwybnk
+    kykkkkkkkkkkkkkkkyk
+    kbkrrrrrrrrrrrrrkbk
+    kwkrrrrrrrrrrrrrkwk
+    kykrrrrrrrrrrrrrkyk
+    kbkrrrrrrrrrrrrrkbk
+    kbkrrrrrrrrrrrrrkbk
+    kwkrrrrrrrrrrrrrkwk
+    kykrrrrrrrrrrrrrkyk
+    kbkkkkkkkkkkkkkkkbk
+    knybwybwybbwybwybnk
+    kkkkkkkkkkkkkkkkkkk
+    """
+}
+
+test "a border that turns can be cut to an odd or an even length" {
+  chart = "xabcabccbacbax\nkrrrrrrrrrrrrk\nkrrrrrrrrrrrrk"
+  (width, line) = each((9, "xabcacbax"), (15, "xabcabcacbacbax"), (18, "xabcabcabbacbacbax"))
+  expect resized(chart, width, 3, :allowed)?.lines().first() == line
 }
