@@ -125,16 +125,10 @@ pub spec fn is_in_corner_piece(design: Design, size: Dimensions, x: Int, y: Int)
 
 proof fn repeats_agree(design: Design, size: Dimensions) {
   spec drawn = design.chart.size
-  spec ground = design.field.ground
   claim (changes_by_whole_repeats(design, size) and keeps_a_repeat_of_each(design, size))
     == (stripes_fit(design.row_stripes, drawn.width, size.width, :forbidden)
       and stripes_fit(design.column_stripes, drawn.length, size.length, :forbidden)
-      and repeat_fits(ground.across, design.field.columns, drawn.width, size.width)
-      and repeat_fits(ground.along, design.field.rows, drawn.length, size.length)
-      and if design.chart.has_medallion() {
-        halves_fit(ground.across, size.width - drawn.width)
-          and halves_fit(ground.along, size.length - drawn.length)
-      })
+      and ground_fits(design, size, :forbidden))
 }
 
 proof fn corner_pieces_agree(design: Design, size: Dimensions) {

@@ -121,6 +121,19 @@ pub fn Design.new(take chart: Chart) -> Design {
   Design { chart: survey.chart, field, row_stripes, column_stripes }
 }
 
+// The fewest knots that the ground can gain or lose in whole repeats, given its repeat one way.
+// Around a medallion that goes for each half, so the ground meets it as it did before.
+pub fn Design.whole_step(self, repeat: Repeat) -> Int? {
+  if @chart.has_medallion() { repeat.step_in_halves() } else { repeat.step() }
+}
+
+// The same, if cuts may add an even remainder.
+pub fn Design.ground_step(self, repeat: Repeat, cuts: Cuts) -> Int? {
+  whole = try @whole_step(repeat)
+  if cuts is :forbidden or not @field.ground.repeats_both_ways() { return whole }
+  if whole % 2 == 0 { 2 } else { 1 }
+}
+
 fn stripes_outside(field: Span, lines: [Line]) -> List<Stripe?> {
   List.filled_by(lines.size, at => if field.has(at) { none } else { some(Stripe(lines[at])) })
 }

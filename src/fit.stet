@@ -2,6 +2,7 @@
 part allowed_sizes, larger_sizes
 
 import ./design { Design, Stripe }
+import ./field { Field }
 import ./geometry { Dimensions, Extent, Span, anchored, from_edge }
 import ./repeat { Cuts, Repeat }
 import ./resize { is_corner, is_in_corner, is_in_field }
@@ -11,8 +12,7 @@ pub fn fits(design: Design, size: Dimensions, cuts: Cuts = :forbidden) -> Bool {
   size == drawn
     or (stripes_fit(design.row_stripes, drawn.width, size.width, cuts)
       and stripes_fit(design.column_stripes, drawn.length, size.length, cuts)
-      and repeat_fits(design.field.ground.across, design.field.columns, drawn.width, size.width)
-      and repeat_fits(design.field.ground.along, design.field.rows, drawn.length, size.length)
+      and ground_fits(design, size, cuts)
       and corner_pieces_fit(design, size)
       and medallion_fits(design, size))
 }
@@ -25,8 +25,13 @@ fn stripes_fit(stripes: [Stripe?], drawn: Extent, wanted: Extent, cuts: Cuts) ->
   })
 }
 
-fn repeat_fits(repeat: Repeat, span: Span, drawn: Extent, wanted: Extent) -> Bool {
-  is_multiple(wanted - drawn, repeat.step()) and keeps_repeat(repeat, span, drawn, wanted)
+fn ground_fits(design: Design, size: Dimensions, cuts: Cuts) -> Bool {
+  drawn = design.chart.size
+  Field { rows, columns, ground, .. } = design.field
+  is_multiple(size.width - drawn.width, design.ground_step(ground.across, cuts))
+    and is_multiple(size.length - drawn.length, design.ground_step(ground.along, cuts))
+    and keeps_repeat(ground.across, columns, drawn.width, size.width)
+    and keeps_repeat(ground.along, rows, drawn.length, size.length)
 }
 
 fn is_multiple(growth: Int, step: Int?) -> Bool {
@@ -54,21 +59,8 @@ fn leaves_room(margin: Size, gap: Size, drawn: Extent, wanted: Extent) -> Bool {
   wanted >= min(drawn, 2 * margin + gap)
 }
 
-// Each half gains or loses whole repeats, so the ground meets the medallion as it did before.
 fn medallion_fits(design: Design, size: Dimensions) -> Bool {
-  drawn = design.chart.size
-  ground = design.field.ground
-  every y, span in design.chart.medallion {
-    span.is_empty()
-      or (halves_fit(ground.across, size.width - drawn.width)
-        and halves_fit(ground.along, size.length - drawn.length)
-        and medallion_row_fits(design, size, y))
-  }
-}
-
-fn halves_fit(repeat: Repeat, growth: Int) -> Bool {
-  step = repeat.step_in_halves() else return growth == 0
-  growth % step == 0
+  every y, span in design.chart.medallion { span.is_empty() or medallion_row_fits(design, size, y) }
 }
 
 // In a smaller carpet, the borders and the corner pieces close in on the medallion.

@@ -11,6 +11,16 @@ pub fn Ground.knot(self, size: Dimensions, x: Size, y: Size) -> Knot {
   @tile[@along.phase(y, size.length)][@across.phase(x, size.width)]
 }
 
+// The knots that a cut ground gains at each side and at each end, or if negative, that it loses.
+pub data Edges { across: Int, along: Int }
+
+pub fn Ground.cut_knot(self, size: Dimensions, edges: Edges, x: Size, y: Size) -> Knot {
+  row = @tile[@along.shifted_phase(y, size.length, edges.along)]
+  row[@across.shifted_phase(x, size.width, edges.across)]
+}
+
+pub fn Ground.repeats_both_ways(self) -> Bool { @across is not :once and @along is not :once }
+
 pub fn Ground.is_rigid(self) -> Bool { @across is :once and @along is :once }
 
 // A repeat that the ground may have in one direction, and the part of each line that follows it.

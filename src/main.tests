@@ -357,3 +357,109 @@ test "an order in centimeters needs a density that suits it" with scenarios {
     expect refused.exit_code == 2 and refused.stderr.contains(complaint)
   })
 }
+
+const medallion_quarter = """
+  field: 21x21
+  repeat: 4x4
+  mirror right: shared
+  mirror down: shared
+  kkkkkkkkkkkkkk
+  kybwwbwwbwwbww
+  kbkkkkkkkkkkkk
+  kwkgkrrrrrrrrr
+  kwkkwbrrwbrrwb
+  kbkrrwrrrwrrrw
+  kwkrrrrrrrrrrr
+  kwkrrrrrrrrrrr
+  kbkrwbrrwbrrwb
+  kwkrrwrrrwrrrw
+  kwkrrrrrrrrrrr
+  kbkrrrrrrrrrrr
+  kwkrwbrrwbrrwN
+  kwkrrwrrrwrrNY
+  """
+
+test "a cut ground runs on under the corner pieces, and meets the medallion as drawn"
+    with scenarios {
+  wanted = """
+    mirror right: shared
+    mirror down: shared
+    kkkkkkkkkkkkkkkkkkk
+    kybwwbwwbwwbwwbwwbw
+    kbkkkkkkkkkkkkkkkkk
+    kwkgkwbrrwbrrwbrrwb
+    kwkkrrwrrrwrrrwrrrw
+    kbkrrrrrrrrrrrrrrrr
+    kwkrrrrrrrrrrrrrrrr
+    kwkrrwbrrwbrrwbrrwb
+    kbkrrrwrrrwrrrwrrrw
+    kwkrrrrrrrrrrrrrrrr
+    kwkrrrrrrrrrrrrrrrr
+    kbkrrwbrrwbrrwbrrwb
+    kwkrrrwrrrwrrrwrrrw
+    kwkrrrrrrrrrrrrrrrr
+    kbkrrrrrrrrrrrrrrrr
+    kwkrrwbrrwbrrwbrrwN
+    kwkrrrwrrrwrrrwrrNY
+    """
+  with_tool(() => {
+    expect run_command("resize - 37x33 --cut", input: medallion_quarter)
+      == CommandResult { stdout: run_command("unfold -", input: wanted).stdout }
+  })
+}
+
+const running_rug = """
+  field: 12x18
+  repeat: 4x6
+  kkkkkkkkkkkkkkkk
+  knybwybwybwybwnk
+  kyrrrwrrrwrrrwyk
+  kbgrrwgrrwgrrwbk
+  kwrrrrrrrrrrrrwk
+  kyrrrrrrrrrrrryk
+  kbrrrrrrrrrrrrbk
+  kwrrrrrrrrrrrrwk
+  kyrrrwrrrwrrrwyk
+  kbgrrwgrrwgrrwbk
+  kwrrrrrrrrrrrrwk
+  kyrrrrrrrrrrrryk
+  kbrrrrrrrrrrrrbk
+  kwrrrrrrrrrrrrwk
+  kyrrrwrrrwrrrwyk
+  kbgrrwgrrwgrrwbk
+  kwrrrrrrrrrrrrwk
+  kyrrrrrrrrrrrryk
+  kbrrrrrrrrrrrrbk
+  kwrrrrrrrrrrrrwk
+  knybwybwybwybwnk
+  kkkkkkkkkkkkkkkk
+  """
+
+test "on a tie, a cut ground gains knots at its edges" with scenarios {
+  wanted = """
+    kkkkkkkkkkkkkkkkkk
+    knybwybwywybwybwnk
+    kywgrrwgrrwgrrwgyk
+    kbrrrrrrrrrrrrrrbk
+    kwrrrrrrrrrrrrrrwk
+    kyrrrrrrrrrrrrrryk
+    kbrrrrrrrrrrrrrrbk
+    kwwrrrwrrrwrrrwrwk
+    kywgrrwgrrwgrrwgyk
+    kbrrrrrrrrrrrrrrbk
+    kbrrrrrrrrrrrrrrbk
+    kwrrrrrrrrrrrrrrwk
+    kyrrrrrrrrrrrrrryk
+    kbwrrrwrrrwrrrwrbk
+    kwwgrrwgrrwgrrwgwk
+    kyrrrrrrrrrrrrrryk
+    kbrrrrrrrrrrrrrrbk
+    kwrrrrrrrrrrrrrrwk
+    knybwybwywybwybwnk
+    kkkkkkkkkkkkkkkkkk
+    """
+  with_tool(() => {
+    expect run_command("resize - 18x20 --cut", input: running_rug)
+      == CommandResult { stdout: run_command("unfold -", input: wanted).stdout }
+  })
+}

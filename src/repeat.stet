@@ -20,6 +20,17 @@ pub fn Repeat.phase(self, at: Size, extent: Extent) -> Size {
   }
 }
 
+// The same, if `added` knots have been put in at each end. If it's negative, they were trimmed.
+pub fn Repeat.shifted_phase(self, at: Size, extent: Extent, added: Int) -> Size {
+  require at < extent
+
+  match self {
+    :once => at
+    :running(period) => (at - added).floor_mod(period)
+    :mirrored(period) => (min(at, extent - 1 - at) - added).floor_mod(period)
+  }
+}
+
 pub fn Repeat.phase_count(self, extent: Extent) -> Extent {
   match self {
     :once => extent

@@ -508,3 +508,38 @@ test "a border that turns can be cut to an odd or an even length" {
   (width, line) = each((9, "xabcacbax"), (15, "xabcabcacbacbax"), (18, "xabcabcabbacbacbax"))
   expect resized(chart, width, 3, :allowed)?.lines().first() == line
 }
+
+test "a running repeat of 6 grows by 10 by gaining two repeats and losing a knot at each edge" {
+  chart = "kabcdefabcdefk\n".repeat(4)
+  expect resized(chart, 24, 4, :allowed) == "kbcdefabcdefabcdefabcdek\n".repeat(4).trim()
+}
+
+test "a field that repeats only one way isn't cut, though its borders are" {
+  runner = "kkkkkkk\n{"arrwrra\nbrwywrb\narrwrra\nbrrrrrb\n".repeat(3)}kkkkkkk"
+  expect every length in 6..30 {
+    (resized(runner, 7, length, :allowed) is not none) == (length % 4 == 2)
+  }
+
+  band = "field: 9x2\nababababa\ncdccdccdc\nefeefeefe\nababababa"
+  expect resized(band, 11, 4, :allowed) is none
+  expect resized(band, 12, 4, :allowed) == "abababbababa\ncdccdccdccdc\nefeefeefeefe\nabababbababa"
+}
+
+type Change = Int where -16 <= it <= 40
+
+test "a cut carpet is the one that its designer would have drawn" (
+  seed: u64,
+  extra: (u8, u8),
+  wider: Change,
+  longer: Change,
+  is_stated: Bool,
+) {
+  pattern = Pattern.clear(seed)
+  borders = 2 * pattern.border_depth()
+  (width, length) = (borders + 40 + Int(extra.0) % 16, borders + 40 + Int(extra.1) % 16)
+  settings = if is_stated { "field: {width - borders}x{length - borders}\n" } else { "" }
+  chart = settings + pattern.draw(width, length)
+  designed = pattern.ground_edges(wider, longer)
+    .map(_ => pattern.cut(width + wider, length + longer, wider, longer))
+  expect resized(chart, width + wider, length + longer, :allowed) == designed
+}

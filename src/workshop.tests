@@ -120,6 +120,16 @@ pub fn Pattern.with_guls(seed: u64, period: Int, field: Int, reach: Int) -> Patt
   }
 }
 
+// Its ground can only be read one way, and no corner piece matches it by chance. A cut would show
+// either, since the ground then moves by what's left over from whole repeats.
+pub fn Pattern.clear(seed: u64) -> Pattern {
+  var rng = random.new(seed)
+  (width, length, reach) = (3 + rng.below(5), 3 + rng.below(5), rng.below(6))
+  rows = List.filled_by(length, y => copy "abcdefghijlmn"[y..y + width])
+  ground = Motif { rows, turns_across: rng.below(2) == 0, turns_along: rng.below(2) == 0 }
+  Pattern { ..Pattern(seed), ground, spandrel: random_motif(edit rng, reach, reach, "stu") }
+}
+
 fn random_motif(edit rng: Rng, width: Int, length: Int, colors: Str) -> Motif {
   var rows: List<Text> = List.filled(length, "")
   for edit row in rows {
@@ -140,16 +150,49 @@ fn Pattern.step(self, ground_period: Int) -> Int {
   2 * half
 }
 
-pub fn Pattern.draw(self, width: Int, length: Int) -> Text {
+pub fn Pattern.draw(self, width: Int, length: Int) -> Text { @cut(width, length, 0, 0) }
+
+// Draws a carpet that has been cut to this size, from one that was `wider` and `longer` knots less.
+pub fn Pattern.cut(self, width: Int, length: Int, wider: Int, longer: Int) -> Text {
+  edges = @ground_edges(wider, longer) else panic("the ground can be cut to this size")
   var rows: List<Text> = List.filled(length, "")
   for y in 0..length {
-    for x in 0..width { rows[y].push(@knot(x, y, width, length)) }
+    for x in 0..width {
+      rows[y].push(@knot(x, y, width, length, (wider, longer), edges))
+    }
   }
 
   rows.join("\n")
 }
 
-fn Pattern.knot(self, x: Int, y: Int, width: Int, length: Int) -> u8 {
+// The knots that the ground gains at each side and each end, if it can change by this much.
+pub fn Pattern.ground_edges(self, wider: Int, longer: Int) -> (Int, Int)? {
+  Motif { rows, turns_across, turns_along } = @ground
+  (try @edge(wider, rows[0].size, turns_across), try @edge(longer, rows.size, turns_along))
+}
+
+fn Pattern.edge(self, growth: Int, period: Int, turns: Bool) -> Int? {
+  whole = if turns or @medallion is not none { 2 * period } else { period }
+  for knots in 0..=whole {
+    if (growth - 2 * knots) % whole == 0 { return knots }
+    if (growth + 2 * knots) % whole == 0 { return -knots }
+  }
+
+  none
+}
+
+fn Pattern.knot(
+  self,
+  x: Int,
+  y: Int,
+  width: Int,
+  length: Int,
+  growth: (Int, Int),
+  edges: (Int, Int),
+) -> u8 {
+  // A border's second half starts from its own corner.
+  border_x = if x > (width - 1) / 2 { x - growth.0 } else { x }
+  border_y = if y > (length - 1) / 2 { y - growth.1 } else { y }
   from_side = min(x, width - 1 - x)
   from_end = min(y, length - 1 - y)
   var inset = 0
@@ -158,11 +201,11 @@ fn Pattern.knot(self, x: Int, y: Int, width: Int, length: Int) -> u8 {
     depth = motif.rows.size
     if u < depth and v < depth { return corner.at(u, v) }
     if v < depth {
-      return motif.at(if motif.turns_across { u } else { x }, v)
+      return motif.at(if motif.turns_across { u } else { border_x }, v)
     }
 
     if u < depth {
-      return motif.at(if motif.turns_along { v } else { y }, u)
+      return motif.at(if motif.turns_along { v } else { border_y }, u)
     }
 
     inset += depth
@@ -178,8 +221,8 @@ fn Pattern.knot(self, x: Int, y: Int, width: Int, length: Int) -> u8 {
   }
 
   @ground.at(
-    if @ground.turns_across { from_side } else { x },
-    if @ground.turns_along { from_end } else { y },
+    (if @ground.turns_across { from_side } else { x }) - edges.0,
+    (if @ground.turns_along { from_end } else { y }) - edges.1,
   )
 }
 
