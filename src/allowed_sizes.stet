@@ -2,45 +2,68 @@
 // go knot by knot, and share no helper with `fits`.
 part of fit
 
-pub spec fn is_allowed(design: Design, size: Dimensions) -> Bool {
-  changes_by_whole_repeats(design, size)
+pub spec fn is_allowed(design: Design, size: Dimensions, cuts: Cuts) -> Bool {
+  changes_in_steps(design, size, cuts)
     and keeps_a_repeat_of_each(design, size)
     and corner_pieces_stay_apart(design, size)
     and medallion_stays_clear(design, size)
 }
 
-pub proof fn fits_just_the_allowed_sizes(design: Design, size: Dimensions) {
-  claim fits(design, size) == is_allowed(design, size)
+pub proof fn fits_just_the_allowed_sizes(design: Design, size: Dimensions, cuts: Cuts) {
+  claim fits(design, size, cuts) == is_allowed(design, size, cuts)
 
-  repeats_agree(design, size)
-  if changes_by_whole_repeats(design, size) and keeps_a_repeat_of_each(design, size) {
+  repeats_agree(design, size, cuts)
+  if changes_in_steps(design, size, cuts) and keeps_a_repeat_of_each(design, size) {
     corner_pieces_agree(design, size)
-    if corner_pieces_stay_apart(design, size) { medallion_agrees(design, size) }
+    if corner_pieces_stay_apart(design, size) { medallion_agrees(design, size, cuts) }
   }
 }
 
-pub spec fn changes_by_whole_repeats(design: Design, size: Dimensions) -> Bool {
+pub spec fn changes_in_steps(design: Design, size: Dimensions, cuts: Cuts) -> Bool {
   ground = design.field.ground
-  is_whole_for_all(design, ground.across, design.row_stripes, size.width - design.chart.size.width)
-    and is_whole_for_all(
+  suits_every_line(
+    design,
+    ground.across,
+    design.row_stripes,
+    size.width - design.chart.size.width,
+    cuts,
+  )
+    and suits_every_line(
       design,
       ground.along,
       design.column_stripes,
       size.length - design.chart.size.length,
+      cuts,
     )
 }
 
 // Takes the ground's repeat in one direction, and the stripes that run that way.
-pub spec fn is_whole_for_all(
+pub spec fn suits_every_line(
   design: Design,
   ground: Repeat,
   stripes: [Stripe?],
   growth: Int,
+  cuts: Cuts,
 ) -> Bool {
-  has_medallion = any span in design.chart.medallion { span.start < span.end }
-  is_whole(ground, growth, has_medallion) and every entry in stripes {
-    if entry is some(stripe) { is_whole(stripe.repeat, growth, false) }
+  suits_ground(design, ground, growth, cuts) and every entry in stripes {
+    if entry is some(stripe) { suits_stripe(stripe, growth, cuts) }
   }
+}
+
+// A cut ground can have an even remainder too, if it repeats both ways. Two steps are always even,
+// so if there's any such remainder, there's one that's less than that.
+pub spec fn suits_ground(design: Design, ground: Repeat, growth: Int, cuts: Cuts) -> Bool {
+  has_medallion = any span in design.chart.medallion { span.start < span.end }
+  Ground { across, along, .. } = design.field.ground
+  if cuts is :allowed and across is not :once and along is not :once {
+    any half in 0..2 * max_extent { is_whole(ground, growth - 2 * half, has_medallion) }
+  } else {
+    is_whole(ground, growth, has_medallion)
+  }
+}
+
+pub spec fn suits_stripe(stripe: Stripe, growth: Int, cuts: Cuts) -> Bool {
+  is_whole(stripe.repeat, growth, false) or (cuts is :allowed and stripe.repeat is not :once)
 }
 
 // Each half of a line changes by whole repeats if it turns at the middle, or has a medallion there.
@@ -123,12 +146,12 @@ pub spec fn is_in_corner_piece(design: Design, size: Dimensions, x: Int, y: Int)
   is_in_field(design, size, x, y) and is_in_corner(design, size, x, y)
 }
 
-proof fn repeats_agree(design: Design, size: Dimensions) {
+proof fn repeats_agree(design: Design, size: Dimensions, cuts: Cuts) {
   spec drawn = design.chart.size
-  claim (changes_by_whole_repeats(design, size) and keeps_a_repeat_of_each(design, size))
-    == (stripes_fit(design.row_stripes, drawn.width, size.width, :forbidden)
-      and stripes_fit(design.column_stripes, drawn.length, size.length, :forbidden)
-      and ground_fits(design, size, :forbidden))
+  claim (changes_in_steps(design, size, cuts) and keeps_a_repeat_of_each(design, size))
+    == (stripes_fit(design.row_stripes, drawn.width, size.width, cuts)
+      and stripes_fit(design.column_stripes, drawn.length, size.length, cuts)
+      and ground_fits(design, size, cuts))
 }
 
 proof fn corner_pieces_agree(design: Design, size: Dimensions) {
@@ -144,8 +167,8 @@ proof fn corner_pieces_agree(design: Design, size: Dimensions) {
   }
 }
 
-proof fn medallion_agrees(design: Design, size: Dimensions) {
-  require changes_by_whole_repeats(design, size), keeps_a_repeat_of_each(design, size)
+proof fn medallion_agrees(design: Design, size: Dimensions, cuts: Cuts) {
+  require changes_in_steps(design, size, cuts), keeps_a_repeat_of_each(design, size)
   require corner_pieces_fit(design, size)
   claim medallion_fits(design, size) == medallion_stays_clear(design, size)
 

@@ -6,38 +6,39 @@ fn possible_extents(
   design: Design,
   order: Dimensions,
   count: ChoiceCount,
+  cuts: Cuts,
 ) -> (List<Extent>, List<Extent>) {
-  claim are_possible(design, result.0, result.1, order, count)
+  claim are_possible(design, result.0, result.1, order, count, cuts)
 
   drawn = design.chart.size
-  across = common_step(design, design.field.ground.across, design.row_stripes)
-  along = common_step(design, design.field.ground.along, design.column_stripes)
+  across = common_step(design, design.field.ground.across, design.row_stripes, cuts)
+  along = common_step(design, design.field.ground.along, design.column_stripes, cuts)
   widths = ladder(drawn.width, across, order.width, count)
   lengths = ladder(drawn.length, along, order.length, count)
   prove every size: Dimensions {
-    if fits(design, size) {
+    if fits(design, size, cuts) {
       reaches(widths, size.width, drawn.width, order.width, count)
         and reaches(lengths, size.length, drawn.length, order.length, count)
     }
   } by {
-    fits_just_the_allowed_sizes(design, size)
+    fits_just_the_allowed_sizes(design, size, cuts)
   }
 
   (widest, longest) = (widths[widths.size - 1], lengths[lengths.size - 1])
   prove every size: Dimensions {
-    if fits(design, size) {
-      fits(design, Dimensions { ..size, width: widest })
-        and fits(design, Dimensions { ..size, length: longest })
+    if fits(design, size, cuts) {
+      fits(design, Dimensions { ..size, width: widest }, cuts)
+        and fits(design, Dimensions { ..size, length: longest }, cuts)
     }
   } by {
-    fits_just_the_allowed_sizes(design, size)
-    larger_sizes_fit_too(design, size, Dimensions { ..size, width: widest })
-    larger_sizes_fit_too(design, size, Dimensions { ..size, length: longest })
+    fits_just_the_allowed_sizes(design, size, cuts)
+    larger_sizes_fit_too(design, size, Dimensions { ..size, width: widest }, cuts)
+    larger_sizes_fit_too(design, size, Dimensions { ..size, length: longest }, cuts)
   }
 
   (
-    fitting_widths(design, widths, longest, order, count),
-    fitting_lengths(design, widest, lengths, order, count),
+    fitting_widths(design, widths, longest, order, count, cuts),
+    fitting_lengths(design, widest, lengths, order, count, cuts),
   )
 }
 
@@ -48,23 +49,25 @@ fn fitting_widths(
   length: Extent,
   order: Dimensions,
   count: ChoiceCount,
+  cuts: Cuts,
 ) -> [Extent] {
-  proved require are_possible_widths(design, widths, order, count), is_whole_length(design, length)
-  claim is_rising(result) and every width in result { is_whole_width(design, width) }
+  proved require are_possible_widths(design, widths, order, count, cuts),
+    is_length_in_step(design, length, cuts)
+  claim is_rising(result) and every width in result { is_width_in_step(design, width, cuts) }
   claim every size: Dimensions {
-    if fits(design, size) and size.length == length {
+    if fits(design, size, cuts) and size.length == length {
       reaches(result, size.width, design.chart.size.width, order.width, count)
     }
   }
 
-  narrowest = widths.partition_point(width => not fits(design, Dimensions { width, length }))
+  narrowest = widths.partition_point(width => not fits(design, Dimensions { width, length }, cuts))
   prove every size: Dimensions {
-    if fits(design, size) and size.length == length {
+    if fits(design, size, cuts) and size.length == length {
       reaches(widths[narrowest..], size.width, design.chart.size.width, order.width, count)
     }
   } by {
     if narrowest > 0 and widths[narrowest - 1] >= min(size.width, 2 * design.chart.size.width) {
-      larger_sizes_fit_too(design, size, Dimensions { width: widths[narrowest - 1], length })
+      larger_sizes_fit_too(design, size, Dimensions { width: widths[narrowest - 1], length }, cuts)
     }
   }
 
@@ -78,57 +81,59 @@ fn fitting_lengths(
   lengths: [Extent],
   order: Dimensions,
   count: ChoiceCount,
+  cuts: Cuts,
 ) -> [Extent] {
-  proved require is_whole_width(design, width), are_possible_lengths(design, lengths, order, count)
+  proved require is_width_in_step(design, width, cuts),
+    are_possible_lengths(design, lengths, order, count, cuts)
   claim is_rising(result) and every length in result {
-    is_whole_length(design, length) and fits(design, Dimensions { width, length })
+    is_length_in_step(design, length, cuts) and fits(design, Dimensions { width, length }, cuts)
   }
 
   claim every size: Dimensions {
-    if fits(design, size) and size.width == width {
+    if fits(design, size, cuts) and size.width == width {
       reaches(result, size.length, design.chart.size.length, order.length, count)
     }
   }
 
-  shortest = lengths.partition_point(length => not fits(design, Dimensions { width, length }))
+  shortest = lengths.partition_point(length => not fits(design, Dimensions { width, length }, cuts))
   prove every at in shortest..lengths.size {
-    fits(design, Dimensions { width, length: lengths[at] })
+    fits(design, Dimensions { width, length: lengths[at] }, cuts)
   } by {
     larger_sizes_fit_too(
       design,
       Dimensions { width, length: lengths[shortest] },
       Dimensions { width, length: lengths[at] },
+      cuts,
     )
   }
 
   prove every size: Dimensions {
-    if fits(design, size) and size.width == width {
+    if fits(design, size, cuts) and size.width == width {
       reaches(lengths[shortest..], size.length, design.chart.size.length, order.length, count)
     }
   } by {
     if shortest > 0 and lengths[shortest - 1] >= min(size.length, 2 * design.chart.size.length) {
-      larger_sizes_fit_too(design, size, Dimensions { width, length: lengths[shortest - 1] })
+      larger_sizes_fit_too(design, size, Dimensions { width, length: lengths[shortest - 1] }, cuts)
     }
   }
 
   lengths[shortest..]
 }
 
-// The smallest change in one direction that's a whole number of every repeat, if there is one.
-fn common_step(design: Design, ground: Repeat, stripes: [Stripe?]) -> Extent? {
+// The smallest change in one direction that suits the ground and every stripe, if there is one.
+fn common_step(design: Design, ground: Repeat, stripes: [Stripe?], cuts: Cuts) -> Extent? {
   claim every growth in 1 - max_extent..max_extent {
-    is_in_steps(growth, result) == is_whole_for_all(design, ground, stripes, growth)
+    is_in_steps(growth, result) == suits_every_line(design, ground, stripes, growth, cuts)
   }
 
-  ground_step = if design.chart.has_medallion() { ground.step_in_halves() } else { ground.step() }
-  var common = try Extent.of(try ground_step)
+  var common = try Extent.of(try design.ground_step(ground, cuts))
   for at, entry in stripes {
     invariant every growth in 1 - max_extent..max_extent {
-      (growth % common == 0) == is_whole_for_all(design, ground, stripes[..at], growth)
+      (growth % common == 0) == suits_every_line(design, ground, stripes[..at], growth, cuts)
     }
 
     stripe = entry else continue
-    step = try stripe.repeat.step()
+    step = try stripe.step(cuts)
     common = try Extent.of(least_common_multiple(common, step))
   }
 

@@ -3,11 +3,12 @@ part allowed_sizes, larger_sizes
 
 import ./design { Design, Stripe }
 import ./field { Field }
-import ./geometry { Dimensions, Extent, Span, anchored, from_edge }
+import ./geometry { Dimensions, Extent, Span, anchored, from_edge, max_extent }
+import ./ground { Ground }
 import ./repeat { Cuts, Repeat }
 import ./resize { is_corner, is_in_corner, is_in_field }
 
-pub fn fits(design: Design, size: Dimensions, cuts: Cuts = :forbidden) -> Bool {
+pub fn fits(design: Design, size: Dimensions, cuts: Cuts) -> Bool {
   drawn = design.chart.size
   size == drawn
     or (stripes_fit(design.row_stripes, drawn.width, size.width, cuts)

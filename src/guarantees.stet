@@ -3,12 +3,14 @@ part of resize
 
 pub proof fn original_size_gives_the_original(design: Design, x: Size, y: Size) {
   require x < design.chart.size.width, y < design.chart.size.length
-  claim fits(design, design.chart.size)
+  claim fits(design, design.chart.size, :forbidden)
   claim knot_at(design, design.chart.size, x, y) == design.chart.rows[y][x]
 }
 
 pub proof fn medallion_keeps_every_knot(design: Design, size: Dimensions, x: Size, y: Size) {
-  require fits(design, size), y < design.chart.size.length, design.chart.medallion[y].has(x)
+  require fits(design, size, :forbidden),
+    y < design.chart.size.length,
+    design.chart.medallion[y].has(x)
 
   spec wider = size.width - design.chart.size.width
   spec longer = size.length - design.chart.size.length
@@ -35,7 +37,7 @@ pub spec fn is_corner(design: Design, x: Size, y: Size) -> Bool {
 
 pub proof fn corners_keep_every_knot(design: Design, size: Dimensions, x: Size, y: Size) {
   require x < design.chart.size.width, y < design.chart.size.length
-  require fits(design, size), is_corner(design, x, y)
+  require fits(design, size, :forbidden), is_corner(design, x, y)
 
   spec new_x = moved(x, design.chart.size.width, size.width)
   spec new_y = moved(y, design.chart.size.length, size.length)
@@ -57,7 +59,9 @@ pub proof fn end_borders_repeat_from_corner_to_corner(
   y: Size,
   stripe: Stripe,
 ) {
-  require fits(design, size), y < design.chart.size.length, design.row_stripes[y] == some(stripe)
+  require fits(design, size, :forbidden),
+    y < design.chart.size.length,
+    design.row_stripes[y] == some(stripe)
 
   spec drawn = design.chart.size
   spec new_y = moved(y, drawn.length, size.length)
@@ -76,7 +80,9 @@ pub proof fn side_borders_repeat_from_corner_to_corner(
   x: Size,
   stripe: Stripe,
 ) {
-  require fits(design, size), x < design.chart.size.width, design.column_stripes[x] == some(stripe)
+  require fits(design, size, :forbidden),
+    x < design.chart.size.width,
+    design.column_stripes[x] == some(stripe)
 
   spec drawn = design.chart.size
   spec new_x = moved(x, drawn.width, size.width)
@@ -141,7 +147,10 @@ pub spec fn is_ground(design: Design, size: Dimensions, x: Int, y: Int) -> Bool 
 }
 
 pub proof fn ground_repeats_without_a_seam(design: Design, size: Dimensions, x: Size, y: Size) {
-  require fits(design, size), x < size.width, y < size.length, is_ground(design, size, x, y)
+  require fits(design, size, :forbidden),
+    x < size.width,
+    y < size.length,
+    is_ground(design, size, x, y)
   claim knot_at(design, size, x, y) == design.field.ground.knot(size, x, y)
 
   if anchored(x, design.chart.size.width, size.width) is some(column)
@@ -158,7 +167,7 @@ pub proof fn ground_repeats_without_a_seam(design: Design, size: Dimensions, x: 
 
 // So the claims above leave no knot of a resized carpet open.
 pub proof fn every_knot_is_in_a_part(design: Design, size: Dimensions, x: Size, y: Size) {
-  require fits(design, size), x < size.width, y < size.length
+  require fits(design, size, :forbidden), x < size.width, y < size.length
   claim is_in_medallion(design, size, x, y)
     or is_in_corner(design, size, x, y)
     or is_in_end_border(design, size, x, y)

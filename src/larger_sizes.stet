@@ -1,17 +1,22 @@
 // What the search for sizes relies on.
 part of fit
 
-// If a size fits, so does any larger one that's whole repeats from it. And twice the drawn extent
-// is as good as any more, since the medallion is then clear of the corners whatever the other side
-// is.
-pub proof fn larger_sizes_fit_too(design: Design, size: Dimensions, larger: Dimensions) {
-  require fits(design, size), changes_by_whole_repeats(design, larger)
+// If a size fits, so does any larger one that's in step with the repeats. And twice the drawn
+// extent is as good as any more, since the medallion is then clear of the corners whatever the
+// other side is.
+pub proof fn larger_sizes_fit_too(
+  design: Design,
+  size: Dimensions,
+  larger: Dimensions,
+  cuts: Cuts,
+) {
+  require fits(design, size, cuts), changes_in_steps(design, larger, cuts)
   require larger.width >= min(size.width, 2 * design.chart.size.width)
   require larger.length >= min(size.length, 2 * design.chart.size.length)
-  claim fits(design, larger)
+  claim fits(design, larger, cuts)
 
-  repeats_agree(design, size)
-  repeats_agree(design, larger)
+  repeats_agree(design, size, cuts)
+  repeats_agree(design, larger, cuts)
   prove keeps_a_repeat_of_each(design, size)
   prove keeps_a_repeat_of_each(design, larger)
   prove corner_pieces_fit(design, size)

@@ -24,6 +24,7 @@ type Command =
 
 data Sizes {
   count: ChoiceCount = usual_choices,  // how many sizes to list
+  cut: Bool,                           // also list the sizes that fit if motifs are cut
 }
 
 data Resize {
@@ -81,7 +82,7 @@ fn list_sizes(source: cli.FileOrDash, order: Order, options: Sizes) {
   density = file.density
   wanted = order.in_knots(density)
   design = take_apart(file)
-  print_lines(offer.lines(design, wanted, options.count, density))
+  print_lines(offer.lines(design, wanted, options.count, density, cuts_if(options.cut)))
 }
 
 fn write_resized(source: cli.FileOrDash, order: Order, options: Resize) {
@@ -91,9 +92,11 @@ fn write_resized(source: cli.FileOrDash, order: Order, options: Resize) {
   wanted = order.in_knots(density)
   design = take_apart(file)
   cuts = cuts_if(options.cut)
-  size = if options.nearest { nearest(design, wanted, 1)[0] } else { wanted }
-  carpet = Resized.of(design, size, cuts)
-    else fail Refusal.does_not_fit(offer.lines(design, wanted, usual_choices, density))
+  size = if options.nearest { nearest(design, wanted, 1, cuts)[0] } else { wanted }
+  carpet = Resized.of(design, size, cuts) else {
+    choices = offer.lines(design, wanted, usual_choices, density, cuts)
+    fail Refusal.does_not_fit(choices + offer.advice(design, wanted))
+  }
 
   if size != wanted {
     io.print_error("carpet: using the nearest size, {measured(size, density)}")

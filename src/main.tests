@@ -463,3 +463,51 @@ test "on a tie, a cut ground gains knots at its edges" with scenarios {
       == CommandResult { stdout: run_command("unfold -", input: wanted).stdout }
   })
 }
+
+test "sizes --cut marks the sizes that only fit with it" with scenarios {
+  offer = """
+    50x28 knots doesn't fit. The nearest sizes are:
+      49x27 knots: 1 narrower, 1 shorter (cut)
+      49x29 knots: 1 narrower, 1 longer (cut)
+      51x27 knots: 1 wider, 1 shorter
+      51x29 knots: 1 wider, 1 longer (cut)
+    """
+  with_tool(() => {
+    expect run_command("sizes - 50x28 --cut -n 4", input: medallion_quarter)
+      == CommandResult { stdout: "{offer}\n" }
+    expect run_command("sizes - 49x27 --cut -n 1", input: medallion_quarter).stdout
+      == "49x27 knots fits. The nearest sizes are:\n  49x27 knots: as ordered (cut)\n"
+  })
+}
+
+test "a refusal names --cut just if that would allow the size" with scenarios {
+  with_tool(() => {
+    refused = run_command("resize - 18x20", input: running_rug)
+    expect refused.exit_code == 1 and refused.stdout == ""
+    expect refused.stderr.contains("\nIt fits with --cut,") and not refused.stderr.contains("(cut)")
+
+    hopeless = run_command("resize - 17x20 {each("", "--cut")}", input: running_rug)
+    expect hopeless.exit_code == 1 and not hopeless.stderr.contains("--cut")
+  })
+}
+
+test "with --cut, the offer and --nearest choose among the cut sizes too" with scenarios {
+  with_tool(() => {
+    expect run_command("resize - 19x20 --cut", input: running_rug).stderr.lines()[1]
+      == "  18x20 knots: 1 narrower (cut)"
+    expect run_command("resize - 19x20 --cut --nearest", input: running_rug) == CommandResult {
+      stdout: run_command("resize - 18x20 --cut", input: running_rug).stdout,
+      stderr: "carpet: using the nearest size, 18x20 knots\n",
+    }
+  })
+}
+
+test "a size that fits without --cut is the same carpet with it" (seed: u64) with scenarios {
+  pattern = Pattern(seed)
+  (across, along) = pattern.steps()
+  chart = pattern.draw(50, 51)
+  command = "resize - {50 + across}x{51 + along}"
+  with_tool(() => {
+    expect run_command("{command} --cut", input: chart) == run_command(command, input: chart)
+  })
+}

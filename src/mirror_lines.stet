@@ -2,7 +2,7 @@
 part of resize
 
 pub proof fn left_and_right_stay_mirrored(design: Design, size: Dimensions, x: Size, y: Size) {
-  require fits(design, size), x < size.width, y < size.length
+  require fits(design, size, :forbidden), x < size.width, y < size.length
   require every row in design.chart.rows {
     every at, knot in row { knot == row[row.size - 1 - at] }
   }
@@ -26,7 +26,7 @@ pub proof fn left_and_right_stay_mirrored(design: Design, size: Dimensions, x: S
 }
 
 pub proof fn top_and_bottom_stay_mirrored(design: Design, size: Dimensions, x: Size, y: Size) {
-  require fits(design, size), x < size.width, y < size.length
+  require fits(design, size, :forbidden), x < size.width, y < size.length
   require design.chart.rows == design.chart.rows.reversed()
   claim knot_at(design, size, x, y) == knot_at(design, size, x, size.length - 1 - y)
 

@@ -3,7 +3,7 @@ import ./design { Design, Stripe }
 import ./fit { fits }
 import ./geometry { Dimensions }
 import ./order { Density, measured }
-import ./repeat { Repeat }
+import ./repeat { Cuts, Repeat }
 import ./sizes { ChoiceCount, nearest }
 
 pub fn lines(
@@ -11,14 +11,22 @@ pub fn lines(
   wanted: Dimensions,
   count: ChoiceCount,
   density: Density?,
+  cuts: Cuts,
 ) -> List<Text> {
-  verdict = if fits(design, wanted) { "fits" } else { "doesn't fit" }
+  verdict = if fits(design, wanted, cuts) { "fits" } else { "doesn't fit" }
   var offer: List<Text> = ["{measured(wanted, density)} {verdict}. The nearest sizes are:"]
-  for size in nearest(design, wanted, count) {
-    offer.push("  {measured(size, density)}: {difference(size, wanted)}")
+  for size in nearest(design, wanted, count, cuts) {
+    mark = if fits(design, size, :forbidden) { "" } else { " (cut)" }
+    offer.push("  {measured(size, density)}: {difference(size, wanted)}{mark}")
   }
 
   offer + obstacles(design)
+}
+
+// Ends the offer for a size that was refused.
+pub fn advice(design: Design, wanted: Dimensions) -> List<Text> {
+  if not fits(design, wanted, :allowed) { return [] }
+  ["It fits with --cut, which cuts motifs at the borders' middles and the ground's edge."]
 }
 
 fn difference(size: Dimensions, wanted: Dimensions) -> Text {

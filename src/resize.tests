@@ -12,9 +12,9 @@ fn resized(text: Str, width: Int, length: Int, cuts: Cuts = :forbidden) -> Text?
   List.filled_by(length, y => letters(carpet.row(y))).join("\n")
 }
 
-fn nearest_rows(design: Design, order: Dimensions) -> List<List<Knot>> {
+fn nearest_rows(design: Design, order: Dimensions, cuts: Cuts = :forbidden) -> List<List<Knot>> {
   carpet =
-    Resized.of(design, nearest(design, order, 1)[0], :forbidden) else panic("what's offered fits")
+    Resized.of(design, nearest(design, order, 1, cuts)[0], cuts) else panic("what's offered fits")
   List.filled_by(carpet.size.length, y => carpet.row(y))
 }
 
@@ -264,12 +264,17 @@ fn expect_sound(text: Str, settings: Str = "") {
   Dimensions { width, length } = design.chart.size
   expect resized(settings + text, width, length) == text
 
-  for order in [
-    Dimensions { width: 1, length: 1 },
-    Dimensions { width: width + 9, length: length + 9 },
-    Dimensions { width: 2 * width, length: 2 * length },
+  small = Dimensions { width: 1, length: 1 }
+  larger = Dimensions { width: width + 9, length: length + 9 }
+  double = Dimensions { width: 2 * width, length: 2 * length }
+  for (order, cuts) in [
+    (small, Cuts.forbidden),
+    (larger, Cuts.forbidden),
+    (double, Cuts.forbidden),
+    (small, Cuts.allowed),
+    (larger, Cuts.allowed),
   ] {
-    rows = nearest_rows(design, order)
+    rows = nearest_rows(design, order, cuts)
     drawn = design.chart.rows
     if drawn == drawn.reversed() { expect rows == rows.reversed() }
     if drawn.all(row => row == row.reversed()) { expect rows.all(row => row == row.reversed()) }
@@ -347,7 +352,7 @@ test "a centerpiece next to a stated field only fixes its own direction" {
 test "if a stated field has no ground, no other field is tried" {
   design = design_of("field: 11x9\n{mat}")
   expect report.describe(design, none).last() == "Field: none found"
-  expect nearest(design, Dimensions { width: 17, length: 11 }, 5) == [design.chart.size]
+  expect nearest(design, Dimensions { width: 17, length: 11 }, 5, :forbidden) == [design.chart.size]
 }
 
 // Draws a carpet with its field and repeat stated, and expects a larger one to be the designer's.

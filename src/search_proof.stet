@@ -30,21 +30,23 @@ spec fn reaches(
   extents.has(extent) or ends_between(extents, max(ordered, 2 * drawn), extent, count)
 }
 
-spec fn is_whole_width(design: Design, width: Int) -> Bool {
-  is_whole_for_all(
+spec fn is_width_in_step(design: Design, width: Int, cuts: Cuts) -> Bool {
+  suits_every_line(
     design,
     design.field.ground.across,
     design.row_stripes,
     width - design.chart.size.width,
+    cuts,
   )
 }
 
-spec fn is_whole_length(design: Design, length: Int) -> Bool {
-  is_whole_for_all(
+spec fn is_length_in_step(design: Design, length: Int, cuts: Cuts) -> Bool {
+  suits_every_line(
     design,
     design.field.ground.along,
     design.column_stripes,
     length - design.chart.size.length,
+    cuts,
   )
 }
 
@@ -53,11 +55,12 @@ spec fn are_possible_widths(
   widths: [Extent],
   order: Dimensions,
   count: ChoiceCount,
+  cuts: Cuts,
 ) -> Bool {
   is_rising(widths)
-    and every width in widths { is_whole_width(design, width) }
+    and every width in widths { is_width_in_step(design, width, cuts) }
     and every size: Dimensions {
-      if fits(design, size) {
+      if fits(design, size, cuts) {
         reaches(widths, size.width, design.chart.size.width, order.width, count)
       }
     }
@@ -68,11 +71,12 @@ spec fn are_possible_lengths(
   lengths: [Extent],
   order: Dimensions,
   count: ChoiceCount,
+  cuts: Cuts,
 ) -> Bool {
   is_rising(lengths)
-    and every length in lengths { is_whole_length(design, length) }
+    and every length in lengths { is_length_in_step(design, length, cuts) }
     and every size: Dimensions {
-      if fits(design, size) {
+      if fits(design, size, cuts) {
         reaches(lengths, size.length, design.chart.size.length, order.length, count)
       }
     }
@@ -84,9 +88,10 @@ spec fn are_possible(
   lengths: [Extent],
   order: Dimensions,
   count: ChoiceCount,
+  cuts: Cuts,
 ) -> Bool {
-  are_possible_widths(design, widths, order, count)
-    and are_possible_lengths(design, lengths, order, count)
+  are_possible_widths(design, widths, order, count, cuts)
+    and are_possible_lengths(design, lengths, order, count, cuts)
 }
 
 proof fn misses_add_up(a: Dimensions, b: Dimensions, order: Dimensions) {
@@ -141,10 +146,11 @@ proof fn wider_sizes_are_farther(
   size: Dimensions,
   order: Dimensions,
   count: ChoiceCount,
+  cuts: Cuts,
 ) {
-  require fits(design, size), are_possible_widths(design, widths, order, count)
+  require fits(design, size, cuts), are_possible_widths(design, widths, order, count, cuts)
   require every other: Dimensions {
-    if fits(design, other) and widths.has(other.width) {
+    if fits(design, other, cuts) and widths.has(other.width) {
       accounts_for(choices, other, order, count)
     }
   }
@@ -153,11 +159,11 @@ proof fn wider_sizes_are_farther(
 
   if not widths.has(size.width) {
     spec rivals = widths[widths.size - count..].map(width => Dimensions { ..size, width })
-    fits_just_the_allowed_sizes(design, size)
+    fits_just_the_allowed_sizes(design, size, cuts)
     prove every rival in rivals {
       is_nearer(rival, size, order) and accounts_for(choices, rival, order, count)
     } by {
-      larger_sizes_fit_too(design, size, rival)
+      larger_sizes_fit_too(design, size, rival, cuts)
     }
 
     nearer_rivals_account_for(rivals, choices, size, order, count)

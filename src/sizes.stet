@@ -2,36 +2,41 @@
 part extents, search_proof
 
 import ./design { Design, Stripe }
-import ./fit { fits, fits_just_the_allowed_sizes, is_whole_for_all, larger_sizes_fit_too }
+import ./fit { fits, fits_just_the_allowed_sizes, suits_every_line, larger_sizes_fit_too }
 import ./geometry { Dimensions, Extent, max_extent }
 import ./multiples { least_common_multiple }
-import ./repeat { Repeat }
+import ./repeat { Cuts, Repeat }
 
 pub type ChoiceCount = Int where 1 <= it <= 1000
 
 // Returns the nearest sizes first, and fewer than `count` only if the design has no more.
-pub fn nearest(design: Design, order: Dimensions, count: ChoiceCount) -> List<Dimensions> {
+pub fn nearest(
+  design: Design,
+  order: Dimensions,
+  count: ChoiceCount,
+  cuts: Cuts,
+) -> List<Dimensions> {
   claim never panics
   claim 1 <= result.size <= count
-  claim every size in result { fits(design, size) }
+  claim every size in result { fits(design, size, cuts) }
   claim is_ranked(result, order)
 
   // A size that fits is only left out of a full list of nearer ones.
   claim every size: Dimensions {
-    if fits(design, size) and not result.has(size) {
+    if fits(design, size, cuts) and not result.has(size) {
       result.size == count and every choice in result { is_nearer(choice, size, order) }
     }
   }
 
-  (widths, lengths) = possible_extents(design, order, count)
-  choices = nearest_among(design, widths, lengths, order, count)
+  (widths, lengths) = possible_extents(design, order, count, cuts)
+  choices = nearest_among(design, widths, lengths, order, count, cuts)
   prove every size: Dimensions {
-    if fits(design, size) { accounts_for(choices, size, order, count) }
+    if fits(design, size, cuts) { accounts_for(choices, size, order, count) }
   } by {
-    wider_sizes_are_farther(design, widths, choices, size, order, count)
+    wider_sizes_are_farther(design, widths, choices, size, order, count, cuts)
   }
 
-  prove fits(design, design.chart.size)
+  prove fits(design, design.chart.size, cuts)
   choices
 }
 
@@ -65,12 +70,15 @@ fn nearest_among(
   lengths: [Extent],
   order: Dimensions,
   count: ChoiceCount,
+  cuts: Cuts,
 ) -> List<Dimensions> {
-  proved require are_possible(design, widths, lengths, order, count)
+  proved require are_possible(design, widths, lengths, order, count, cuts)
   claim result.size <= count and is_ranked(result, order)
-  claim every size in result { fits(design, size) }
+  claim every size in result { fits(design, size, cuts) }
   claim every size: Dimensions {
-    if fits(design, size) and widths.has(size.width) { accounts_for(result, size, order, count) }
+    if fits(design, size, cuts) and widths.has(size.width) {
+      accounts_for(result, size, order, count)
+    }
   }
 
   best_length = lengths.min_by(length => (length - order.length).abs())
@@ -81,9 +89,12 @@ fn nearest_among(
   prove by_distance.all_distinct(width => width)
   for at, width in by_distance {
     invariant choices.size <= count and is_ranked(choices, order)
-    invariant every size in choices { fits(design, size) and by_distance[..at].has(size.width) }
+    invariant every size in choices {
+      fits(design, size, cuts) and by_distance[..at].has(size.width)
+    }
+
     invariant every size: Dimensions {
-      if fits(design, size) and by_distance[..at].has(size.width) {
+      if fits(design, size, cuts) and by_distance[..at].has(size.width) {
         accounts_for(choices, size, order, count)
       }
     }
@@ -91,7 +102,7 @@ fn nearest_among(
     least_miss = miss(Dimensions { width, length: best_length }, order)
     if choices.get(count - 1) is some(last) and miss(last, order) < least_miss {
       prove every size: Dimensions {
-        if fits(design, size) and by_distance[at..].has(size.width) {
+        if fits(design, size, cuts) and by_distance[at..].has(size.width) {
           accounts_for(choices, size, order, count)
         }
       } by {
@@ -102,7 +113,12 @@ fn nearest_among(
       break
     }
 
-    keep_nearest(edit choices, sizes_of_width(design, width, lengths, order, count), order, count)
+    keep_nearest(
+      edit choices,
+      sizes_of_width(design, width, lengths, order, count, cuts),
+      order,
+      count,
+    )
   }
 
   choices
@@ -115,20 +131,22 @@ fn sizes_of_width(
   lengths: [Extent],
   order: Dimensions,
   count: ChoiceCount,
+  cuts: Cuts,
 ) -> List<Dimensions> {
-  proved require is_whole_width(design, width), are_possible_lengths(design, lengths, order, count)
-  claim every size in result { fits(design, size) and size.width == width }
+  proved require is_width_in_step(design, width, cuts),
+    are_possible_lengths(design, lengths, order, count, cuts)
+  claim every size in result { fits(design, size, cuts) and size.width == width }
   claim result.all_distinct(size => size)
   claim every size: Dimensions {
-    if fits(design, size) and size.width == width { accounts_for(result, size, order, count) }
+    if fits(design, size, cuts) and size.width == width { accounts_for(result, size, order, count) }
   }
 
   // A narrow carpet has to be longer, to keep its corner pieces clear of the medallion.
-  fitting = fitting_lengths(design, width, lengths, order, count)
+  fitting = fitting_lengths(design, width, lengths, order, count, cuts)
   near = around(fitting, order.length, count)
   sizes = near.map(length => Dimensions { width, length })
   prove every size: Dimensions {
-    if fits(design, size) and size.width == width { accounts_for(sizes, size, order, count) }
+    if fits(design, size, cuts) and size.width == width { accounts_for(sizes, size, order, count) }
   } by {
     nearer_lengths_account_for(near, sizes, size, order, count)
   }

@@ -3,9 +3,9 @@ import ./workshop { Pattern }
 
 const rug: Str = embed "../charts/medallion.txt"
 
-fn offered(text: Str, width: Int, length: Int) -> Text {
+fn offered(text: Str, width: Int, length: Int, cuts: Cuts = :forbidden) -> Text {
   design = Design(chart_file.parse(text).chart)
-  nearest(design, Dimensions { width, length }, 3).map(size => "{size}").join(" ")
+  nearest(design, Dimensions { width, length }, 3, cuts).map(size => "{size}").join(" ")
 }
 
 test "offers the nearest sizes first, and the smaller of two that tie" {
@@ -18,8 +18,14 @@ test "an order that's far too small or large gets the nearest sizes that there a
   expect offered(rug, 1_000_000, 1_000_000) == "999997x999997 999985x999997 999997x999985"
 }
 
+test "with cuts, a medallion rug comes in every odd size that has room" {
+  expect offered(rug, 100, 150, :allowed) == "99x149 99x151 101x149"
+  expect offered(rug, 1_000_000, 1_000_000, :allowed) == "999999x999999 999997x999999 999999x999997"
+}
+
 test "a chart with no repeats only comes in its own size" {
   expect offered("abc\ndef", 30, 20) == "3x2"
+  expect offered("abc\ndef", 30, 20, :allowed) == "3x2"
 }
 
 // The designer knows the repeats, so this doesn't rest on `fits`, or on the parts that were found.
@@ -28,7 +34,7 @@ test "no size that the designer would draw is passed over" (seed: u64, wanted: (
   (across, along) = pattern.steps()
   design = Design(chart_file.parse(pattern.draw(50 + across, 51 + along)).chart)
   order = Dimensions { width: 1 + Int(wanted.0), length: 1 + Int(wanted.1) }
-  choices = nearest(design, order, 5)
+  choices = nearest(design, order, 5, :forbidden)
   for width in 50..400 by across {
     for length in 51..400 by along {
       size = Dimensions { width, length }
@@ -37,17 +43,17 @@ test "no size that the designer would draw is passed over" (seed: u64, wanted: (
   }
 }
 
-test "agrees with trying every size" (seed: u64, wanted: (u8, u8), more_choices: u8) {
+test "agrees with trying every size" (seed: u64, wanted: (u8, u8), more_choices: u8, cuts: Cuts) {
   pattern = Pattern(seed)
   extent = 2 * pattern.border_depth() + 25
   design = Design(chart_file.parse(pattern.draw(extent, extent + 1)).chart)
   order = Dimensions { width: 1 + Int(wanted.0) % 70, length: 1 + Int(wanted.1) % 70 }
-  choices = nearest(design, order, 1 + Int(more_choices) % 4)
+  choices = nearest(design, order, 1 + Int(more_choices) % 4, cuts)
 
   var all = copy choices
   for width in 1..100 {
     for length in 1..100 {
-      if fits(design, Dimensions { width, length }) {
+      if fits(design, Dimensions { width, length }, cuts) {
         all.push_unique(Dimensions { width, length })
       }
     }
