@@ -1,12 +1,35 @@
 // A whole carpet's knots.
 import unicode
-import ./geometry { Dimensions, Span }
+import ./geometry { Dimensions, Extent, Span, max_extent, parse_pair }
 
 // The letter for a knot's color. A capital marks the knot as part of the medallion.
 pub type Knot = Char
 
 // What a designer can say of a chart, so that it needn't be discovered. The field is centered.
-pub data Stated { field: Dimensions, repeat: Dimensions? }
+pub data Stated { field: Dimensions, repeat: Dimensions?, centerpieces: Centerpieces? }
+
+pub type CenterpieceSize = Int where 0 <= it <= max_extent
+
+// How many knots stay as drawn at the middle of each top and bottom border line, and of each side
+// line. With 0, those lines have no centerpiece.
+pub data Centerpieces { across: CenterpieceSize, along: CenterpieceSize }
+
+pub fn Centerpieces.parse(text: Str) -> Centerpieces? {
+  (across, along) = try parse_pair(text)
+  Centerpieces { across: try CenterpieceSize.of(across), along: try CenterpieceSize.of(along) }
+}
+
+pub fn Centerpieces.fit_beside(self, field: Dimensions) -> Bool {
+  @across <= field.width and @along <= field.length
+}
+
+pub fn Centerpieces.center_in(self, carpet: Dimensions) -> Bool {
+  can_center(@across, carpet.width) and can_center(@along, carpet.length)
+}
+
+fn can_center(size: CenterpieceSize, extent: Extent) -> Bool {
+  size == 0 or (extent - size) % 2 == 0
+}
 
 pub type Chart {
   pub readonly size: Dimensions,
@@ -33,6 +56,9 @@ pub fn Chart.state(edit self, stated: Stated) {
   require stated.field.fits_within(@size), stated.field.centers_in(@size)
   require @has_medallion_within(stated.field)
   require if stated.repeat is some(periods) { periods.fits_within(stated.field) }
+  require if stated.centerpieces is some(pieces) {
+    pieces.fit_beside(stated.field) and pieces.center_in(@size)
+  }
 
   @stated = stated
 }

@@ -1,6 +1,6 @@
 // Reads the text form of a chart, which README.md describes.
 import unicode
-import ./chart { Chart, Knot, Stated }
+import ./chart { Centerpieces, Chart, Knot, Stated }
 import ./design { Design }
 import ./fold { Fold, unfolded, unfolded_size }
 import ./geometry { Dimensions, max_extent }
@@ -14,6 +14,7 @@ pub table Setting | label: Str     | expected: Str {
   density         | "density"      | "the knots in 10 cm across and along, such as 40x50"
   field           | "field"        | "the field's width and length in knots, such as 49x73"
   repeat          | "repeat"       | "the ground's repeat across and along in knots, such as 6x6"
+  centerpiece     | "centerpiece"  | "its knots in the end and the side borders, such as 9x5 or 9x0"
 }
 
 pub data Mistake { line_number: Int?, problem: Problem }
@@ -29,9 +30,11 @@ pub type Problem =
   | field_too_large(carpet: Dimensions)
   | field_off_center(carpet: Dimensions)
   | capital_outside_field
-  | repeat_without_field
+  | needs_field(Setting)
   | repeat_too_large(field: Dimensions)
   | unfollowed_repeat
+  | centerpiece_too_large(field: Dimensions)
+  | centerpiece_off_center(carpet: Dimensions)
 
 pub fn Mistake.message(self) -> Text {
   problem: Text = match @problem {
@@ -48,9 +51,12 @@ pub fn Mistake.message(self) -> Text {
     :field_off_center(carpet) =>
       "the field can't be centered in the whole carpet, which is {carpet}"
     :capital_outside_field => "the field leaves out a capital of the medallion"
-    :repeat_without_field => "'repeat' needs a 'field' line too"
+    :needs_field(setting) => "'{setting.label}' needs a 'field' line too"
     :repeat_too_large(field) => "the repeat is larger than the field, which is {field}"
     :unfollowed_repeat => "the field doesn't follow this repeat, or doesn't show all of it"
+    :centerpiece_too_large(field) => "the centerpiece is longer than the field, which is {field}"
+    :centerpiece_off_center(carpet) =>
+      "the centerpiece can't be centered in the whole carpet, which is {carpet}"
   }
 
   if @line_number is some(number) { "line {number}: {problem}" } else { problem }
@@ -65,6 +71,7 @@ type Draft {
   density: Density? = none,
   field: Dimensions? = none,
   repeat: Dimensions? = none,
+  centerpieces: Centerpieces? = none,
 }
 
 pub fn parse(text: Str) -> ChartFile {
@@ -109,6 +116,7 @@ fn Draft.set(edit self, name: Str, value: Str, line_number: Int) {
     }
     :field => @field = Dimensions.parse(value) else fail Problem.bad_value(setting)
     :repeat => @repeat = Dimensions.parse(value) else fail Problem.bad_value(setting)
+    :centerpiece => @centerpieces = Centerpieces.parse(value) else fail Problem.bad_value(setting)
   }
 }
 
@@ -137,7 +145,11 @@ fn Draft.whole_chart(self) -> Chart {
 }
 
 fn Draft.stated(self, chart: Chart) -> Stated? {
-  if @field is none and @repeat is not none { fail @mistake(:repeat, :repeat_without_field) }
+  for setting in [Setting.repeat, Setting.centerpiece] {
+    if @field is none and @setting_lines.has(setting) {
+      fail @mistake(setting, :needs_field(setting))
+    }
+  }
 
   field = try @field
   if not field.fits_within(chart.size) { fail @mistake(:field, :field_too_large(chart.size)) }
@@ -147,7 +159,14 @@ fn Draft.stated(self, chart: Chart) -> Stated? {
     fail @mistake(:repeat, :repeat_too_large(field))
   }
 
-  Stated { field, repeat: @repeat }
+  if @centerpieces is some(pieces) {
+    if not pieces.fit_beside(field) { fail @mistake(:centerpiece, :centerpiece_too_large(field)) }
+    if not pieces.center_in(chart.size) {
+      fail @mistake(:centerpiece, :centerpiece_off_center(chart.size))
+    }
+  }
+
+  Stated { field, repeat: @repeat, centerpieces: @centerpieces }
 }
 
 fn Draft.mistake(self, setting: Setting, take problem: Problem) -> Mistake {

@@ -85,3 +85,22 @@ test "says why a repeat doesn't suit its field" {
   expect complaint("field: 3x3\nrepeat: {each("4x1", "1x4")}\n{rows}")
     == "line 2: the repeat is larger than the field, which is 3x3"
 }
+
+test "a centerpiece has to be two whole numbers" {
+  value = each("", "3", "3x", "-1x3", "1.5x3", "3x3x3", "3x3cm", "ax3", "99999999999999999999x1")
+  expect complaint("field: 3x1\nrrr\ncenterpiece: {value}")
+    .starts_with("line 3: 'centerpiece' has to be")
+}
+
+test "says why a centerpiece doesn't suit its chart" {
+  chart = "mirror right: shared\nkkk\nkrr\nkrr\nkkk"
+  stated = "field: 3x2\n{chart}"
+  expect complaint("centerpiece: {each("3x2", "1x0", "0x2", "0x0")}\n{stated}") == "accepted"
+  expect complaint("\ncenterpiece: {each("1x2", "0x0")}\n{chart}")
+    == "line 2: 'centerpiece' needs a 'field' line too"
+  expect complaint("centerpiece: 0x0\n".repeat(2) + stated) == "line 2: 'centerpiece' is set twice"
+  expect complaint("centerpiece: {each("5x2", "3x4")}\n{stated}")
+    == "line 1: the centerpiece is longer than the field, which is 3x2"
+  expect complaint("centerpiece: {each("2x2", "3x1")}\n{stated}")
+    == "line 1: the centerpiece can't be centered in the whole carpet, which is 5x4"
+}

@@ -14,11 +14,14 @@ pub Dimensions is Shown {
 
 // Reads a width and a length, as in 120x180.
 pub fn Dimensions.parse(text: Str) -> Dimensions? {
-  (width, length) = text.cut('x')
-  Dimensions { width: try parse_extent(width), length: try parse_extent(try length) }
+  (width, length) = try parse_pair(text)
+  Dimensions { width: try Extent.of(width), length: try Extent.of(length) }
 }
 
-fn parse_extent(digits: Str) -> Extent? { Extent.of(try digits.trim().to_u64()) }
+pub fn parse_pair(text: Str) -> (u64, u64)? {
+  (first, second) = text.cut('x')
+  (try first.trim().to_u64(), try (try second).trim().to_u64())
+}
 
 pub fn Dimensions.fits_within(self, outer: Dimensions) -> Bool {
   @width <= outer.width and @length <= outer.length

@@ -511,3 +511,44 @@ test "a size that fits without --cut is the same carpet with it" (seed: u64) wit
     expect run_command("{command} --cut", input: chart) == run_command(command, input: chart)
   })
 }
+
+const signed_rug = """
+  field: 17x15
+  centerpiece: 3x1
+  kkkkkkkkkkkkkkkkkkkkk
+  knybwybwyggnbwybwybnk
+  kyrrrrrrrrrrrrrrrrryk
+  kbrrrrrrrrrrrrrrrrrbk
+  kwrrrrrrrrrrrrrrrrrwk
+  kyrrrrrrrrrrrrrrrrryk
+  kbrrrrrrrrrrrrrrrrrbk
+  kwrrrrrrrrrrrrrrrrrwk
+  kyrrrrrrrrrrrrrrrrryk
+  kgrrrrrrrrrrrrrrrrrgk
+  kwrrrrrrrrrrrrrrrrrwk
+  kyrrrrrrrrrrrrrrrrryk
+  kbrrrrrrrrrrrrrrrrrbk
+  kwrrrrrrrrrrrrrrrrrwk
+  kyrrrrrrrrrrrrrrrrryk
+  kbrrrrrrrrrrrrrrrrrbk
+  kwrrrrrrrrrrrrrrrrrwk
+  knybwybwybwybwybwybnk
+  kkkkkkkkkkkkkkkkkkkkk
+  """
+
+test "every command refuses a centerpiece that can't be centered" with scenarios {
+  command = each("inspect -", "sizes - 27x19", "resize - 27x19", "unfold -")
+  complaint = "line 2: the centerpiece can't be centered in the whole carpet, which is 21x19"
+  with_tool(() => {
+    expect run_command(command, input: signed_rug.replace("3x1", "4x1"))
+      == CommandResult { exit_code: 2, stderr: "carpet: {complaint}\n" }
+  })
+}
+
+test "inspect gives the centerpiece, and a written chart doesn't" with scenarios {
+  with_tool(() => {
+    expect run_command("inspect -", input: signed_rug).stdout
+      .contains("\nMedallion: none marked\nCenterpiece: 3x1\nField: 17x15\n")
+    expect not run_command("unfold -", input: signed_rug).stdout.contains("centerpiece")
+  })
+}

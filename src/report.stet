@@ -9,11 +9,15 @@ import ./repeat { Repeat }
 
 pub fn describe(design: Design, density: Density?) -> List<Text> {
   chart = design.chart
-  overview: List<Text> = [
+  var overview: List<Text> = [
     "Size: {measured(chart.size, density)}",
     "Mirror lines: {mirror_lines(chart)}",
     "Medallion: {medallion(chart)}",
   ]
+
+  if chart.stated?.centerpieces is some(pieces) {
+    overview.push("Centerpiece: {pieces.across}x{pieces.along}")
+  }
 
   overview + field_lines(design.field, chart.size.length) + border_lines(design)
 }
