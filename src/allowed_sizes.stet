@@ -63,7 +63,10 @@ pub spec fn suits_ground(design: Design, ground: Repeat, growth: Int, cuts: Cuts
 }
 
 pub spec fn suits_stripe(stripe: Stripe, growth: Int, cuts: Cuts) -> Bool {
-  is_whole(stripe.repeat, growth, false) or (cuts is :allowed and stripe.repeat is not :once)
+  is_whole(stripe.repeat, growth, false)
+    or (cuts is :allowed
+      and stripe.repeat is not :once
+      and (stripe.centerpiece is none or growth % 2 == 0))
 }
 
 // Each half of a line changes by whole repeats if it turns at the middle, or has a medallion there.
@@ -87,11 +90,13 @@ pub spec fn keeps_a_repeat_of_each(design: Design, size: Dimensions) -> Bool {
     and every entry in design.row_stripes {
       if entry is some(stripe) {
         keeps_a_repeat(stripe.repeat, stripe.span, drawn.width, size.width)
+          and keeps_its_centerpiece(stripe, field.columns, drawn.width, size.width)
       }
     }
     and every entry in design.column_stripes {
       if entry is some(stripe) {
         keeps_a_repeat(stripe.repeat, stripe.span, drawn.length, size.length)
+          and keeps_its_centerpiece(stripe, field.rows, drawn.length, size.length)
       }
     }
 }
@@ -106,6 +111,18 @@ pub spec fn keeps_a_repeat(repeat: Repeat, span: Span, drawn: Int, wanted: Int) 
   }
 
   wanted >= drawn or (2 * span.start + kept <= wanted and 2 * (drawn - span.end) + kept <= wanted)
+}
+
+// There's a whole repeat between each corner and the centerpiece, and the field reaches as far as
+// the centerpiece does.
+pub spec fn keeps_its_centerpiece(stripe: Stripe, field: Span, drawn: Int, wanted: Int) -> Bool {
+  piece = stripe.centerpiece else return true
+  half = (wanted - piece.knots.size) / 2
+  period = stripe.unit.size
+  stripe.span.start + period <= half
+    and drawn - stripe.span.end + period <= half
+    and field.start <= half
+    and drawn - field.end <= half
 }
 
 // No knot of a corner piece reaches the carpet's middle column or its middle row.
@@ -149,8 +166,8 @@ pub spec fn is_in_corner_piece(design: Design, size: Dimensions, x: Int, y: Int)
 proof fn repeats_agree(design: Design, size: Dimensions, cuts: Cuts) {
   spec drawn = design.chart.size
   claim (changes_in_steps(design, size, cuts) and keeps_a_repeat_of_each(design, size))
-    == (stripes_fit(design.row_stripes, drawn.width, size.width, cuts)
-      and stripes_fit(design.column_stripes, drawn.length, size.length, cuts)
+    == (stripes_fit(design.row_stripes, design.field.columns, drawn.width, size.width, cuts)
+      and stripes_fit(design.column_stripes, design.field.rows, drawn.length, size.length, cuts)
       and ground_fits(design, size, cuts))
 }
 

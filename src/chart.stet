@@ -63,6 +63,10 @@ pub fn Chart.state(edit self, stated: Stated) {
   @stated = stated
 }
 
+pub fn Chart.centerpieces(self) -> Centerpieces {
+  @stated?.centerpieces else Centerpieces { across: 0, along: 0 }
+}
+
 pub fn Chart.has_medallion_within(self, field: Dimensions) -> Bool {
   rows = Span.centered(field.length, @size.length)
   columns = Span.centered(field.width, @size.width)

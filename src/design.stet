@@ -1,21 +1,58 @@
 // A chart, taken apart into its borders and its field.
-import ./chart { Chart, Knot }
+import ./chart { CenterpieceSize, Chart, Knot }
 import ./field { Field, Line, Survey }
 import ./geometry { Extent, Span, toward_middle }
 import ./repeat { Cuts, Repeat }
+import ./runs { Run, best_run_beside }
 
 // One row or column of a border. The knots outside its span belong to the corners.
-pub data Stripe { repeat: Repeat, span: Span, unit: List<Knot> }
+pub data Stripe { repeat: Repeat, span: Span, unit: List<Knot>, centerpiece: Centerpiece? = none }
+  where if centerpiece is some(piece) {
+    repeat is :mirrored(_) and piece.far_unit.size == unit.size
+  }
 
-fn Stripe.new(line: Line) -> Stripe {
-  extent = line.knots.size
-  run = line.run else return Stripe { repeat: :once, span: Span.whole(extent), unit: line.knots }
-  var unit = copy line.knots[..run.repeat.phase_count(extent)]
-  for at in run.span.start..run.span.end { unit[run.repeat.phase(at, extent)] = line.knots[at] }
-  Stripe { repeat: run.repeat, span: run.span, unit }
+// The knots at the middle of a stripe. The half beyond them has a unit of its own.
+pub data Centerpiece { knots: List<Knot>, far_unit: List<Knot> }
+
+fn Stripe.new(line: Line, centerpiece: CenterpieceSize) -> Stripe {
+  knots = line.knots
+  once = Stripe { repeat: :once, span: Span.whole(knots.size), unit: knots }
+  if centerpiece == 0 {
+    Run { repeat, span, .. } = line.run else return once
+    return Stripe { repeat, span, unit: unit_of(knots, repeat, span.start, span.end) }
+  }
+
+  middle = Span.centered(centerpiece, knots.size)
+  Run { repeat, span, .. } = best_run_beside(knots, middle) else return once
+  Stripe {
+    repeat,
+    span,
+    unit: unit_of(knots, repeat, span.start, middle.start),
+    centerpiece: Centerpiece {
+      knots: knots[middle.start..middle.end],
+      far_unit: unit_of(knots, repeat, middle.end, span.end),
+    },
+  }
 }
 
-pub fn Stripe.knot(self, at: Size, extent: Extent) -> Knot { @unit[@repeat.phase(at, extent)] }
+// Returns one repeat, as it's drawn in `start..end` of a line.
+fn unit_of(line: [Knot], repeat: Repeat, start: Size, end: Size) -> List<Knot> {
+  var unit = copy line[..repeat.phase_count(line.size)]
+  for at in start..end { unit[repeat.phase(at, line.size)] = line[at] }
+  unit
+}
+
+pub fn Stripe.centerpiece_size(self) -> Size { @centerpiece?.knots.size else 0 }
+
+pub fn Stripe.knot(self, at: Size, extent: Extent) -> Knot {
+  if @centerpiece is some(piece) {
+    offset = at - (extent - piece.knots.size) / 2
+    if offset >= piece.knots.size { return piece.far_unit[@repeat.phase(at, extent)] }
+    if offset >= 0 { return piece.knots[offset] }
+  }
+
+  @unit[@repeat.phase(at, extent)]
+}
 
 // The same, on a line that's laid from both ends. A middle knot goes with the first half.
 pub fn Stripe.laid_knot(self, at: Size, drawn: Extent, wanted: Extent) -> Knot {
@@ -31,11 +68,15 @@ pub fn Stripe.step(self, cuts: Cuts) -> Int? {
   whole = try @repeat.step()
   match cuts {
     :forbidden => whole
-    :allowed => 1
+    :allowed => if @centerpiece is none { 1 } else { 2 }
   }
 }
 
 fn Stripe.is_symmetric(self, extent: Extent) -> Bool {
+  if @centerpiece is some(piece) {
+    return piece.far_unit == @unit and piece.knots == piece.knots.reversed()
+  }
+
   every phase in 0..@repeat.phase_count(extent) {
     @unit[phase] == @unit[@repeat.opposite(phase, extent)]
   }
@@ -45,6 +86,24 @@ fn Stripe.is_symmetric(self, extent: Extent) -> Bool {
 fn are_mirrored(crossing: [Stripe?], beside: [Stripe?], extent: Extent) -> Bool {
   crossing.all(entry => not (entry is some(stripe) and not stripe.is_symmetric(extent)))
     and every at, entry in beside { entry == beside[extent - 1 - at] }
+}
+
+// Says whether each stripe that repeats has a centerpiece of this size, beside the field and with a
+// whole repeat on both sides of it.
+fn have_centerpieces(
+  stripes: [Stripe?],
+  size: CenterpieceSize,
+  field: Span,
+  extent: Extent,
+) -> Bool {
+  stripes.all(entry => {
+    stripe = entry else return true
+    piece = stripe.centerpiece else return size == 0 or stripe.repeat is :once
+    piece.knots.size == size > 0
+      and (extent - size) % 2 == 0
+      and 2 * field.margin(extent) + size <= extent
+      and 2 * (stripe.span.margin(extent) + stripe.unit.size) + size <= extent
+  })
 }
 
 // The search that finds these parts isn't proved. So the clauses check, knot by knot, that they
@@ -100,6 +159,8 @@ pub type Design {
       field.clearing[toward_middle(y, chart.size.length)].covers(field.clearing[y])
     },
     every y, span in chart.medallion { span.is_empty() or field.has_room(y, span.start, span.end) },
+    have_centerpieces(row_stripes, chart.centerpieces().across, field.columns, chart.size.width),
+    have_centerpieces(column_stripes, chart.centerpieces().along, field.rows, chart.size.length),
     field.keeps_mirror_lines(chart),
     not chart.is_mirrored_across() or are_mirrored(row_stripes, column_stripes, chart.size.width),
     not chart.is_mirrored_along() or are_mirrored(column_stripes, row_stripes, chart.size.length)
@@ -116,8 +177,9 @@ pub fn Design.new(take chart: Chart) -> Design {
     none => survey.find_field() else Field.rigid(survey.chart)
   }
 
-  row_stripes = stripes_outside(field.rows, survey.rows)
-  column_stripes = stripes_outside(field.columns, survey.columns)
+  centerpieces = survey.chart.centerpieces()
+  row_stripes = stripes_outside(field.rows, survey.rows, centerpieces.across)
+  column_stripes = stripes_outside(field.columns, survey.columns, centerpieces.along)
   Design { chart: survey.chart, field, row_stripes, column_stripes }
 }
 
@@ -134,6 +196,10 @@ pub fn Design.ground_step(self, repeat: Repeat, cuts: Cuts) -> Int? {
   if whole % 2 == 0 { 2 } else { 1 }
 }
 
-fn stripes_outside(field: Span, lines: [Line]) -> List<Stripe?> {
-  List.filled_by(lines.size, at => if field.has(at) { none } else { some(Stripe(lines[at])) })
+fn stripes_outside(field: Span, lines: [Line], centerpiece: CenterpieceSize) -> List<Stripe?> {
+  List.filled_by(lines.size, at => if field.has(at) {
+    none
+  } else {
+    some(Stripe(lines[at], centerpiece))
+  })
 }

@@ -11,18 +11,19 @@ import ./resize { is_corner, is_in_corner, is_in_field }
 pub fn fits(design: Design, size: Dimensions, cuts: Cuts) -> Bool {
   drawn = design.chart.size
   size == drawn
-    or (stripes_fit(design.row_stripes, drawn.width, size.width, cuts)
-      and stripes_fit(design.column_stripes, drawn.length, size.length, cuts)
+    or (stripes_fit(design.row_stripes, design.field.columns, drawn.width, size.width, cuts)
+      and stripes_fit(design.column_stripes, design.field.rows, drawn.length, size.length, cuts)
       and ground_fits(design, size, cuts)
       and corner_pieces_fit(design, size)
       and medallion_fits(design, size))
 }
 
-fn stripes_fit(stripes: [Stripe?], drawn: Extent, wanted: Extent, cuts: Cuts) -> Bool {
+fn stripes_fit(stripes: [Stripe?], field: Span, drawn: Extent, wanted: Extent, cuts: Cuts) -> Bool {
   stripes.all(entry => {
     stripe = entry else return true
     is_multiple(wanted - drawn, stripe.step(cuts))
-      and keeps_repeat(stripe.repeat, stripe.span, drawn, wanted)
+      and keeps_repeat(stripe.repeat, stripe.span, drawn, wanted, stripe.centerpiece_size())
+      and leaves_room(field.margin(drawn), stripe.centerpiece_size(), drawn, wanted)
   })
 }
 
@@ -39,10 +40,16 @@ fn is_multiple(growth: Int, step: Int?) -> Bool {
   if step is some(knots) { growth % knots == 0 } else { growth == 0 }
 }
 
-// A line always keeps a whole repeat between its corners.
-fn keeps_repeat(repeat: Repeat, span: Span, drawn: Extent, wanted: Extent) -> Bool {
+// A line always keeps a whole repeat between its corners, as well as any centerpiece.
+fn keeps_repeat(
+  repeat: Repeat,
+  span: Span,
+  drawn: Extent,
+  wanted: Extent,
+  centerpiece: Size = 0,
+) -> Bool {
   whole = repeat.step() else return wanted >= drawn
-  leaves_room(span.margin(drawn), whole, drawn, wanted)
+  leaves_room(span.margin(drawn), whole + centerpiece, drawn, wanted)
 }
 
 fn corner_pieces_fit(design: Design, size: Dimensions) -> Bool {

@@ -57,3 +57,28 @@ test "a border that doesn't repeat can't be cut" {
 }
 
 fn from(least: Int) -> List<Int> { List.filled_by(21 - least, i => least + i) }
+
+// A mat with this top line, and a plain field of 13 knots in a black edge.
+fn signed(line: Str, centerpiece: Int) -> Text {
+  inside = "{"k".repeat((line.size - 13) / 2)}{"r".repeat(13)}{"k".repeat((line.size - 13) / 2)}"
+  "field: 13x1\ncenterpiece: {centerpiece}x0\n{line}\n{inside}\n{"k".repeat(line.size)}"
+}
+
+test "each half keeps a whole repeat between its corner and the centerpiece" {
+  expect widths(signed("xabcabczabcabcy", 1), 3) == [9, 15]
+  expect widths(signed("xabcabczabcabcy", 1), 3, :allowed) == [9, 11, 13, 15, 17, 19]
+  expect widths(signed("abababzzzababxy", 3), 3, :allowed) == [11, 13, 15, 17, 19]
+}
+
+test "the field stays as long as the centerpiece beside it" {
+  expect widths(signed("kkkkkkzzzzzzzkkkkkk", 7), 3, each(Cuts.all)) == [13, 15, 17, 19]
+}
+
+test "a line that doesn't repeat beside its centerpiece fixes its dimension" {
+  expect widths(signed("xabcabczabcabyy", 1), 3, each(Cuts.all)) == [15]
+}
+
+test "a centerpiece of 0, or one with no border line to be in, limits nothing" {
+  expect widths(signed("kkkkkkkkkkkkkkk", 0), 3) == from(3)
+  expect widths("field: 3x1\ncenterpiece: 3x0\nkrrrk", 1) == from(3)
+}

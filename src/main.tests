@@ -552,3 +552,57 @@ test "inspect gives the centerpiece, and a written chart doesn't" with scenarios
     expect not run_command("unfold -", input: signed_rug).stdout.contains("centerpiece")
   })
 }
+
+test "beside a centerpiece, each half of a border gains or loses whole repeats" with scenarios {
+  offer = """
+    26x22 knots doesn't fit. The nearest sizes are:
+      27x19 knots: 1 wider, 3 shorter
+      27x25 knots: 1 wider, 3 longer
+      21x19 knots: 5 narrower, 3 shorter
+    """
+  with_tool(() => {
+    expect run_command("sizes - 26x22 -n 3", input: signed_rug)
+      == CommandResult { stdout: "{offer}\n" }
+    expect run_command("resize - 27x19", input: signed_rug).stdout
+      .contains("\nknybwybwybwyggnbwybwybwybnk  #")
+  })
+}
+
+test "with --cut, each half runs from its corner until the centerpiece cuts it off" with scenarios {
+  wanted = """
+    kkkkkkkkkkkkkkkkkkkkkkkkk
+    knybwybwybwggnwybwybwybnk
+    kyrrrrrrrrrrrrrrrrrrrrryk
+    kbrrrrrrrrrrrrrrrrrrrrrbk
+    kwrrrrrrrrrrrrrrrrrrrrrwk
+    kyrrrrrrrrrrrrrrrrrrrrryk
+    kbrrrrrrrrrrrrrrrrrrrrrbk
+    kgrrrrrrrrrrrrrrrrrrrrrgk
+    kbrrrrrrrrrrrrrrrrrrrrrbk
+    kwrrrrrrrrrrrrrrrrrrrrrwk
+    kyrrrrrrrrrrrrrrrrrrrrryk
+    kbrrrrrrrrrrrrrrrrrrrrrbk
+    kwrrrrrrrrrrrrrrrrrrrrrwk
+    knybwybwybwbwywybwybwybnk
+    kkkkkkkkkkkkkkkkkkkkkkkkk
+    """
+  with_tool(() => {
+    expect run_command("resize - 25x15 --cut", input: signed_rug)
+      == CommandResult { stdout: run_command("unfold -", input: wanted).stdout }
+  })
+}
+
+test "inspect describes a border by its knots outside the centerpiece" with scenarios {
+  (line, described) = each(
+    ("kkkkkkkzkkkkkkk", "plain k"),
+    ("kkkkkkkzggggggg", "plain"),
+    ("xabcabczdefdefx", "repeats every 3, starting 1 from the edge"),
+    ("xababababababax", "repeats every 2, starting 1 from the edge"),
+    ("xabcabczcbacbax", "repeats every 3 and turns at the middle, starting 1 from the edge"),
+    ("xabcdefzabcabcx", "doesn't repeat"),
+  )
+  chart = "field: 15x1\ncenterpiece: 1x0\n{line}\n{"r".repeat(15)}\n{line}"
+  with_tool(() => {
+    expect run_command("inspect -", input: chart).stdout.lines().last() == "  1 deep, {described}"
+  })
+}

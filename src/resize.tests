@@ -548,3 +548,51 @@ test "a cut carpet is the one that its designer would have drawn" (
     .map(_ => pattern.cut(width + wider, length + longer, wider, longer))
   expect resized(chart, width + wider, length + longer, :allowed) == designed
 }
+
+type Signature = Int where 0 <= it <= 8
+
+test "a carpet with centerpieces is the one that its designer would have drawn" (
+  seed: u64,
+  across: Signature,
+  along: Signature,
+  change: (Change, Change),
+  cuts: Cuts,
+) {
+  pattern = Pattern.clear(seed)
+  borders = 2 * pattern.border_depth()
+  (width, length) = (borders + 40 + across % 2, borders + 40 + along % 2)
+  chart = "field: {width - borders}x{length - borders}\ncenterpiece: {across}x{along}\n"
+    + pattern.signed(pattern.draw(width, length), across, along)
+
+  (wider, longer) = if cuts is :allowed { change } else { pattern.steps() }
+  woven = resized(chart, width + wider, length + longer, cuts)
+  is_centered = (across == 0 or wider % 2 == 0) and (along == 0 or longer % 2 == 0)
+  if is_centered and pattern.ground_edges(wider, longer) is not none {
+    designed = pattern.cut(width + wider, length + longer, wider, longer)
+    expect woven == pattern.signed(designed, across, along)
+  } else {
+    expect woven is none
+  }
+}
+
+test "an untidy chart with centerpieces is handled soundly" (
+  seed: u64,
+  depths: (u8, u8),
+  insets: (u8, u8),
+) {
+  text = untidy_chart(seed)
+  Dimensions { width, length } = chart_file.parse(text).chart.size
+  field_width = width - 2 * (Int(depths.0) % ((width + 1) / 2))
+  field_length = length - 2 * (Int(depths.1) % ((length + 1) / 2))
+  across = max(field_width - 2 * (Int(insets.0) % 12), 0)
+  along = max(field_length - 2 * (Int(insets.1) % 12), 0)
+  settings = "field: {field_width}x{field_length}\ncenterpiece: {across}x{along}\n"
+  _ = chart_file.parse(settings + text) catch chart_file.Mistake {
+    problem: :capital_outside_field,
+    ..,
+  } {
+    return
+  }
+
+  expect_sound(text, settings)
+}

@@ -12,11 +12,14 @@ pub data Run {
   evidence: Size,  // How many of its knots are copies of a knot one period away.
 }
 
-// Returns the line's own repeat, if it has one: the one that draws the most knots from the fewest.
+// Returns the line's own repeat, if it has one.
 pub fn best_run(line: [Knot]) -> Run? {
-  all_runs(line)
-    .filter(run => is_believable(run.repeat, run.span, line.size))
-    .min_by(run => run.repeat.phase_count(line.size) - run.span.size())
+  fullest(all_runs(line).filter(run => is_believable(run.repeat, run.span, line.size)), line.size)
+}
+
+// Returns the run that draws the most knots from the fewest.
+fn fullest(runs: [Run], extent: Extent) -> Run? {
+  runs.min_by(run => run.repeat.phase_count(extent) - run.span.size())
 }
 
 // A few knots can repeat by chance, so a repeat has to be drawn twice in a row, cross the middle,
@@ -29,6 +32,19 @@ pub fn is_believable(repeat: Repeat, span: Span, extent: Extent) -> Bool {
   }
 
   is_drawn_twice and span.is_central(extent) and 4 * span.size() >= extent
+}
+
+// Returns the repeat on both sides of a centerpiece. It's counted from both ends, like one that
+// turns, though the halves only have to share its period.
+pub fn best_run_beside(line: [Knot], centerpiece: Span) -> Run? {
+  half = centerpiece.start
+  believable = runs_beside(line, centerpiece, half / 2).filter(run => {
+    reach = min(centerpiece.start - run.span.start, run.span.end - centerpiece.end)
+    reach >= 2 * run.repeat.phase_count(line.size) and 4 * reach >= half
+  })
+
+  best = try fullest(believable, line.size)
+  Run { ..best, repeat: :mirrored(best.repeat.phase_count(line.size)) }
 }
 
 // Tries every repeat that the line has room to draw twice. Lines of one size give the same
@@ -66,12 +82,12 @@ fn mirrored_runs(line: [Knot], max_period: Size) -> List<Run> {
   })
 }
 
-fn runs_beside(line: [Knot], medallion: Span, max_period: Size) -> List<Run> {
-  before = reaches_along(line[..medallion.start].reversed(), max_period)
-  after = reaches_along(line[medallion.end..], max_period)
+fn runs_beside(line: [Knot], middle: Span, max_period: Size) -> List<Run> {
+  before = reaches_along(line[..middle.start].reversed(), max_period)
+  after = reaches_along(line[middle.end..], max_period)
   List.filled_by(max_period, i => Run {
     repeat: :running(i + 1),
-    span: Span { start: medallion.start - before[i], end: medallion.end + after[i] },
+    span: Span { start: middle.start - before[i], end: middle.end + after[i] },
     evidence: copies(before[i], i + 1) + copies(after[i], i + 1),
   })
 }

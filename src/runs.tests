@@ -71,3 +71,26 @@ test "the time for a long line is in step with its knots, whatever it holds" (se
   var rng = random.new(seed)
   expect all_runs(patchy_line(edit rng, 1_000_000)).size == 750_000
 }
+
+// The Z's are the line's centerpiece.
+fn found_beside(line: Str) -> (Int, Int, Int)? {
+  knots = line.char_list()
+  run = try best_run_beside(knots, marked_span(knots))
+  (run.repeat.phase_count(knots.size), run.span.start, run.span.end)
+}
+
+test "the halves beside a centerpiece share a period, but needn't share knots" {
+  expect found_beside("xabcabcZZZdefdefd") == (3, 1, 17)
+  expect found_beside("aaaaaaZbcdbcd") == (3, 0, 13)
+  expect found_beside("ababababababZcdecdecdecde") == (6, 0, 25)
+  expect found_beside("xaaaxaaaZaaaxaaax") == (4, 0, 17)
+}
+
+test "each half has to repeat twice, up to the centerpiece, over a quarter of it" {
+  expect found_beside("abcabcZabcabx") is none
+  expect found_beside("ababaxZababab") is none
+  expect found_beside("stuvwxaaZaaaaaaaa") == (1, 6, 17)
+  expect found_beside("rstuvwxaaZaaaaaaaaa") is none
+  expect found_beside("aZa") is none
+  expect found_beside("ZZZ") is none
+}

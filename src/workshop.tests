@@ -226,6 +226,26 @@ fn Pattern.knot(
   )
 }
 
+// Writes a signature over the middle of each border line, `across` knots long in the top and bottom
+// ones and `along` in the side ones. It has no mirror line, and is different on each side.
+pub fn Pattern.signed(self, drawing: Str, across: Int, along: Int) -> Text {
+  var rows = drawing.lines().map(row => copy row.bytes)
+  (width, length) = (rows[0].size, rows.size)
+  for depth in 0..@border_depth() {
+    for at in 0..across {
+      rows[depth][(width - across) / 2 + at] = "vwxyz"[(depth + at) % 5]
+      rows[length - 1 - depth][(width - across) / 2 + at] = "zvw"[(depth + at) % 3]
+    }
+
+    for at in 0..along {
+      rows[(length - along) / 2 + at][depth] = "xyzv"[(depth + at) % 4]
+      rows[(length - along) / 2 + at][width - 1 - depth] = "wy"[(depth + at) % 2]
+    }
+  }
+
+  rows.map(row => row.utf8_lossy()).join("\n")
+}
+
 // Draws a chart that a careful designer wouldn't: cramped, in few colors, and with stray knots.
 // Three in four have a mirror line or two.
 pub fn untidy_chart(seed: u64) -> Text {
