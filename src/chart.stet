@@ -35,6 +35,7 @@ pub type Chart {
   pub readonly size: Dimensions,
   pub readonly rows: List<List<Knot>>,
   pub readonly medallion: List<Span>,  // The medallion's columns in each row.
+  pub readonly has_medallion: Bool,
   pub readonly stated: Stated? = none,
 }
   where rows.size == size.length,
@@ -42,6 +43,7 @@ pub type Chart {
     every row in rows { row.size == size.width },
     every span in medallion { span.end <= size.width }
   claim every y, row in @rows { @medallion[y] == marked_span(row) }
+  claim @has_medallion == any span in @medallion { span.start < span.end }
 
 pub fn Chart.new(take rows: List<List<Knot>>) -> Chart {
   require rows.size > 0, every row in rows { row.size == rows[0].size }
@@ -49,7 +51,7 @@ pub fn Chart.new(take rows: List<List<Knot>>) -> Chart {
 
   size = Dimensions { width: rows[0].size, length: rows.size }
   medallion = rows.map(row => marked_span(row))
-  Chart { size, rows, medallion }
+  Chart { size, rows, medallion, has_medallion: medallion.any(span => not span.is_empty()) }
 }
 
 pub fn Chart.state(edit self, stated: Stated) {
@@ -101,8 +103,6 @@ pub fn marked_span(line: [Knot]) -> Span {
 pub fn Chart.columns(self) -> List<List<Knot>> {
   List.filled_by(@size.width, x => @rows.map(row => row[x]))
 }
-
-pub fn Chart.has_medallion(self) -> Bool { @medallion.any(span => not span.is_empty()) }
 
 // Says whether the right half is the mirror image of the left.
 pub fn Chart.is_mirrored_across(self) -> Bool {

@@ -145,13 +145,12 @@ fn Draft.whole_chart(self) -> Chart {
 }
 
 fn Draft.stated(self, chart: Chart) -> Stated? {
-  for setting in [Setting.repeat, Setting.centerpiece] {
-    if @field is none and @setting_lines.has(setting) {
-      fail @mistake(setting, :needs_field(setting))
-    }
+  field = @field else {
+    if @repeat is not none { fail @mistake(:repeat, :needs_field(:repeat)) }
+    if @centerpieces is not none { fail @mistake(:centerpiece, :needs_field(:centerpiece)) }
+    return none
   }
 
-  field = try @field
   if not field.fits_within(chart.size) { fail @mistake(:field, :field_too_large(chart.size)) }
   if not field.centers_in(chart.size) { fail @mistake(:field, :field_off_center(chart.size)) }
   if not chart.has_medallion_within(field) { fail @mistake(:field, :capital_outside_field) }
@@ -159,14 +158,14 @@ fn Draft.stated(self, chart: Chart) -> Stated? {
     fail @mistake(:repeat, :repeat_too_large(field))
   }
 
-  if @centerpieces is some(pieces) {
-    if not pieces.fit_beside(field) { fail @mistake(:centerpiece, :centerpiece_too_large(field)) }
-    if not pieces.center_in(chart.size) {
-      fail @mistake(:centerpiece, :centerpiece_off_center(chart.size))
-    }
-  }
-
+  @check_centerpieces(field, chart.size)
   Stated { field, repeat: @repeat, centerpieces: @centerpieces }
+}
+
+fn Draft.check_centerpieces(self, field: Dimensions, carpet: Dimensions) {
+  pieces = @centerpieces else return
+  if not pieces.fit_beside(field) { fail @mistake(:centerpiece, :centerpiece_too_large(field)) }
+  if not pieces.center_in(carpet) { fail @mistake(:centerpiece, :centerpiece_off_center(carpet)) }
 }
 
 fn Draft.mistake(self, setting: Setting, take problem: Problem) -> Mistake {

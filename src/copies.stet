@@ -24,7 +24,7 @@ pub fn each_copy(chart: Chart, across: Repeat, along: Repeat, visit: fn(Ground))
       }
     }
 
-    if not chart.has_medallion() { return }
+    if not chart.has_medallion { return }
   }
 }
 

@@ -5,8 +5,14 @@ import ./geometry { Extent, Span, toward_middle }
 import ./repeat { Cuts, Repeat }
 import ./runs { Run, best_run_beside }
 
-// One row or column of a border. The knots outside its span belong to the corners.
-pub data Stripe { repeat: Repeat, span: Span, unit: List<Knot>, centerpiece: Centerpiece? = none }
+// One row or column of a border. The knots outside its span belong to the corners. Few have
+// a centerpiece, and a long carpet has many rows, so that's kept behind a pointer.
+pub data Stripe {
+  repeat: Repeat,
+  span: Span,
+  unit: List<Knot>,
+  centerpiece: Frozen<Centerpiece>? = none,
+}
   where if centerpiece is some(piece) {
     repeat is :mirrored(_) and piece.far_unit.size == unit.size
   }
@@ -28,10 +34,10 @@ fn Stripe.new(line: Line, centerpiece: CenterpieceSize) -> Stripe {
     repeat,
     span,
     unit: unit_of(knots, repeat, span.start, middle.start),
-    centerpiece: Centerpiece {
+    centerpiece: Frozen.of(Centerpiece {
       knots: knots[middle.start..middle.end],
       far_unit: unit_of(knots, repeat, middle.end, span.end),
-    },
+    }),
   }
 }
 
@@ -186,7 +192,7 @@ pub fn Design.new(take chart: Chart) -> Design {
 // The fewest knots that the ground can gain or lose in whole repeats, given its repeat one way.
 // Around a medallion that goes for each half, so the ground meets it as it did before.
 pub fn Design.whole_step(self, repeat: Repeat) -> Int? {
-  if @chart.has_medallion() { repeat.step_in_halves() } else { repeat.step() }
+  if @chart.has_medallion { repeat.step_in_halves() } else { repeat.step() }
 }
 
 // The same, if cuts may add an even remainder.

@@ -82,7 +82,7 @@ pub fn Survey.find_field(self) -> Field? {
 
   // A runner with a single file of motifs only repeats one way. That isn't tried around a
   // medallion, where it could hide a part that wasn't marked.
-  if @chart.has_medallion() { return none }
+  if @chart.has_medallion { return none }
   @best_field([Guess.no_repeat(@chart.rows)], along)
     else @best_field(across, [Guess.no_repeat(columns)])
 }

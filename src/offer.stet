@@ -16,7 +16,7 @@ pub fn lines(
   verdict = if fits(design, wanted, cuts) { "fits" } else { "doesn't fit" }
   var offer: List<Text> = ["{measured(wanted, density)} {verdict}. The nearest sizes are:"]
   for size in nearest(design, wanted, count, cuts) {
-    mark = if fits(design, size, :forbidden) { "" } else { " (cut)" }
+    mark = if cuts is :allowed and not fits(design, size, :forbidden) { " (cut)" } else { "" }
     offer.push("  {measured(size, density)}: {difference(size, wanted)}{mark}")
   }
 
