@@ -50,13 +50,15 @@ pub spec fn suits_every_line(
   }
 }
 
-// A cut ground can have an even remainder too, if it repeats both ways. Two steps are always even,
-// so if there's any such remainder, there's one that's less than that.
+// If a cut ground repeats both ways, each edge can also gain the same number of knots. One that's
+// trimmed comes to the same as that, with fewer repeats.
 pub spec fn suits_ground(design: Design, ground: Repeat, growth: Int, cuts: Cuts) -> Bool {
+  opaque
+  if ground is :once { return growth == 0 }
   has_medallion = any span in design.chart.medallion { span.start < span.end }
   Ground { across, along, .. } = design.field.ground
   if cuts is :allowed and across is not :once and along is not :once {
-    any half in 0..2 * max_extent { is_whole(ground, growth - 2 * half, has_medallion) }
+    any edge in 0..2 * max_extent { is_whole(ground, growth - 2 * edge, has_medallion) }
   } else {
     is_whole(ground, growth, has_medallion)
   }
@@ -169,6 +171,57 @@ proof fn repeats_agree(design: Design, size: Dimensions, cuts: Cuts) {
     == (stripes_fit(design.row_stripes, design.field.columns, drawn.width, size.width, cuts)
       and stripes_fit(design.column_stripes, design.field.rows, drawn.length, size.length, cuts)
       and ground_fits(design, size, cuts))
+
+  spec (rows, columns, ground) = (design.field.rows, design.field.columns, design.field.ground)
+  ground_step_agrees(design, ground.across, size.width - drawn.width, cuts)
+  ground_step_agrees(design, ground.along, size.length - drawn.length, cuts)
+  if keeps_a_repeat(ground.across, columns, drawn.width, size.width)
+      and keeps_a_repeat(ground.along, rows, drawn.length, size.length) {
+    spec pieces = design.chart.centerpieces()
+    stripes_agree(design.row_stripes, pieces.across, columns, drawn.width, size.width, cuts)
+    stripes_agree(design.column_stripes, pieces.along, rows, drawn.length, size.length, cuts)
+  }
+}
+
+pub proof fn ground_step_agrees(design: Design, ground: Repeat, growth: Growth, cuts: Cuts) {
+  claim suits_ground(design, ground, growth, cuts)
+    == is_multiple(growth, design.ground_step(ground, cuts))
+
+  if design.whole_step(ground) is some(step) {
+    spec has_medallion = design.chart.has_medallion
+    prove every edge in 0..2 * max_extent {
+      is_whole(ground, growth - 2 * edge, has_medallion)
+        == is_even_remainder(2 * edge, growth, step)
+    }
+
+    if even_remainder(growth, step) is some(remainder) {
+      spec edge = if remainder < 0 { remainder / 2 + step } else { remainder / 2 }
+      prove is_whole(ground, growth - 2 * edge, has_medallion)
+    }
+  }
+}
+
+proof fn stripes_agree(
+  stripes: [Stripe?],
+  centerpiece: CenterpieceSize,
+  field: Span,
+  drawn: Extent,
+  wanted: Extent,
+  cuts: Cuts,
+) {
+  require have_centerpieces(stripes, centerpiece, field, drawn)
+  require every entry in stripes {
+    if entry is some(stripe) { stripe.unit.size == stripe.repeat.phase_count(drawn) }
+  }
+
+  require wanted >= min(drawn, 2 * field.margin(drawn))
+  claim stripes_fit(stripes, field, drawn, wanted, cuts) == every entry in stripes {
+    if entry is some(stripe) {
+      suits_stripe(stripe, wanted - drawn, cuts)
+        and keeps_a_repeat(stripe.repeat, stripe.span, drawn, wanted)
+        and keeps_its_centerpiece(stripe, field, drawn, wanted)
+    }
+  }
 }
 
 proof fn corner_pieces_agree(design: Design, size: Dimensions) {

@@ -78,7 +78,8 @@ pub fn Stripe.step(self, cuts: Cuts) -> Int? {
   }
 }
 
-fn Stripe.is_symmetric(self, extent: Extent) -> Bool {
+pub fn Stripe.is_symmetric(self, extent: Extent) -> Bool {
+  if not @span.is_symmetric(extent) { return false }
   if @centerpiece is some(piece) {
     return piece.far_unit == @unit and piece.knots == piece.knots.reversed()
   }
@@ -96,7 +97,7 @@ fn are_mirrored(crossing: [Stripe?], beside: [Stripe?], extent: Extent) -> Bool 
 
 // Says whether each stripe that repeats has a centerpiece of this size, beside the field and with a
 // whole repeat on both sides of it.
-fn have_centerpieces(
+pub fn have_centerpieces(
   stripes: [Stripe?],
   size: CenterpieceSize,
   field: Span,

@@ -126,6 +126,13 @@ fn common_step(design: Design, ground: Repeat, stripes: [Stripe?], cuts: Cuts) -
     is_in_steps(growth, result) == suits_every_line(design, ground, stripes, growth, cuts)
   }
 
+  prove every growth in 1 - max_extent..max_extent {
+    suits_ground(design, ground, growth, cuts)
+      == is_multiple(growth, design.ground_step(ground, cuts))
+  } by {
+    ground_step_agrees(design, ground, growth, cuts)
+  }
+
   var common = try Extent.of(try design.ground_step(ground, cuts))
   for at, entry in stripes {
     invariant every growth in 1 - max_extent..max_extent {

@@ -38,17 +38,21 @@ pub fn Field.keeps_mirror_lines(self, chart: Chart) -> Bool {
 fn Field.is_mirrored_across(self, width: Extent) -> Bool {
   Ground { across, along, tile } = @ground
   (rows, columns) = (along.phases_for(@rows), across.phases_for(@columns))
-  @columns.is_symmetric(width) and every y in rows.start..rows.end {
-    every x in columns.start..columns.end { tile[y][x] == tile[y][across.opposite(x, width)] }
-  }
+  @columns.is_symmetric(width)
+    and every y in @rows.start..@rows.end { @clearing[y].is_symmetric(width) }
+    and every y in rows.start..rows.end {
+      every x in columns.start..columns.end { tile[y][x] == tile[y][across.opposite(x, width)] }
+    }
 }
 
 fn Field.is_mirrored_along(self, length: Extent) -> Bool {
   Ground { across, along, tile } = @ground
   (rows, columns) = (along.phases_for(@rows), across.phases_for(@columns))
-  @rows.is_symmetric(length) and every y in rows.start..rows.end {
-    every x in columns.start..columns.end { tile[y][x] == tile[along.opposite(y, length)][x] }
-  }
+  @rows.is_symmetric(length)
+    and every y in @rows.start..@rows.end { @clearing[y] == @clearing[length - 1 - y] }
+    and every y in rows.start..rows.end {
+      every x in columns.start..columns.end { tile[y][x] == tile[along.opposite(y, length)][x] }
+    }
 }
 
 // A row or a column, and its own repeat if it has one.

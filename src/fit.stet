@@ -1,10 +1,12 @@
 // Decides which sizes a design can be woven at.
 part allowed_sizes, larger_sizes
 
-import ./design { Design, Stripe }
+import ./chart { CenterpieceSize }
+import ./design { Design, Stripe, have_centerpieces }
 import ./field { Field }
 import ./geometry { Dimensions, Extent, Span, anchored, from_edge, max_extent }
 import ./ground { Ground }
+import ./remainder { Growth, even_remainder, is_even_remainder }
 import ./repeat { Cuts, Repeat }
 import ./resize { is_corner, is_in_corner, is_in_field }
 
@@ -36,7 +38,7 @@ fn ground_fits(design: Design, size: Dimensions, cuts: Cuts) -> Bool {
     and keeps_repeat(ground.along, rows, drawn.length, size.length)
 }
 
-fn is_multiple(growth: Int, step: Int?) -> Bool {
+pub fn is_multiple(growth: Int, step: Int?) -> Bool {
   if step is some(knots) { growth % knots == 0 } else { growth == 0 }
 }
 

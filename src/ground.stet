@@ -2,7 +2,7 @@
 // pieces. This module proposes grounds for a chart, without knowing where its field is.
 import ./chart { Chart, Knot }
 import ./geometry { Dimensions, Span, halves }
-import ./repeat { Repeat }
+import ./repeat { Repeat, Shift }
 import ./runs { Run, all_runs }
 
 pub data Ground { across: Repeat, along: Repeat, tile: List<List<Knot>> }
@@ -12,7 +12,7 @@ pub fn Ground.knot(self, size: Dimensions, x: Size, y: Size) -> Knot {
 }
 
 // The knots that a cut ground gains at each side and at each end, or if negative, that it loses.
-pub data Edges { across: Int, along: Int }
+pub data Edges { across: Shift, along: Shift }
 
 pub fn Ground.cut_knot(self, size: Dimensions, edges: Edges, x: Size, y: Size) -> Knot {
   row = @tile[@along.shifted_phase(y, size.length, edges.along)]

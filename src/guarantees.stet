@@ -1,16 +1,20 @@
 // What a resized carpet keeps of its chart, for every design and every size that fits it.
 part of resize
 
-pub proof fn original_size_gives_the_original(design: Design, x: Size, y: Size) {
+pub proof fn original_size_gives_the_original(design: Design, cuts: Cuts, x: Size, y: Size) {
   require x < design.chart.size.width, y < design.chart.size.length
-  claim fits(design, design.chart.size, :forbidden)
+  claim fits(design, design.chart.size, cuts)
   claim knot_at(design, design.chart.size, x, y) == design.chart.rows[y][x]
 }
 
-pub proof fn medallion_keeps_every_knot(design: Design, size: Dimensions, x: Size, y: Size) {
-  require fits(design, size, :forbidden),
-    y < design.chart.size.length,
-    design.chart.medallion[y].has(x)
+pub proof fn medallion_keeps_every_knot(
+  design: Design,
+  size: Dimensions,
+  cuts: Cuts,
+  x: Size,
+  y: Size,
+) {
+  require fits(design, size, cuts), y < design.chart.size.length, design.chart.medallion[y].has(x)
 
   spec wider = size.width - design.chart.size.width
   spec longer = size.length - design.chart.size.length
@@ -35,9 +39,15 @@ pub spec fn is_corner(design: Design, x: Size, y: Size) -> Bool {
   }
 }
 
-pub proof fn corners_keep_every_knot(design: Design, size: Dimensions, x: Size, y: Size) {
+pub proof fn corners_keep_every_knot(
+  design: Design,
+  size: Dimensions,
+  cuts: Cuts,
+  x: Size,
+  y: Size,
+) {
   require x < design.chart.size.width, y < design.chart.size.length
-  require fits(design, size, :forbidden), is_corner(design, x, y)
+  require fits(design, size, cuts), is_corner(design, x, y)
 
   spec new_x = moved(x, design.chart.size.width, size.width)
   spec new_y = moved(y, design.chart.size.length, size.length)
@@ -53,45 +63,66 @@ pub spec fn meets_corners_as_drawn(stripe: Stripe, drawn: Extent, wanted: Extent
     and stripe.repeat.phase(last + wanted - drawn, wanted) == stripe.repeat.phase(last, drawn)
 }
 
+// Laying the line from both ends comes to the same as following its repeat from corner to corner.
+pub spec fn runs_without_a_joint(stripe: Stripe, drawn: Extent, wanted: Extent) -> Bool {
+  meets_corners_as_drawn(stripe, drawn, wanted) and every at in 0..wanted {
+    stripe.laid_knot(at, drawn, wanted) == stripe.knot(at, wanted)
+  }
+}
+
 pub proof fn end_borders_repeat_from_corner_to_corner(
   design: Design,
   size: Dimensions,
+  cuts: Cuts,
   y: Size,
   stripe: Stripe,
 ) {
-  require fits(design, size, :forbidden),
+  require fits(design, size, cuts),
     y < design.chart.size.length,
     design.row_stripes[y] == some(stripe)
 
   spec drawn = design.chart.size
   spec new_y = moved(y, drawn.length, size.length)
   claim 0 <= new_y < size.length
-  claim meets_corners_as_drawn(stripe, drawn.width, size.width)
   claim every x in stripe.span.start..stripe.span.end + size.width - drawn.width {
-    knot_at(design, size, x, new_y) == stripe.knot(x, size.width)
+    knot_at(design, size, x, new_y) == stripe.laid_knot(x, drawn.width, size.width)
   } by {
-    anchoring_keeps_phase(stripe.repeat, x, drawn.width, size.width)
+    medallion_stays_in_the_field(design, size, cuts, x, new_y)
+    halves_start_as_drawn(stripe, x, drawn.width, size.width)
+  }
+
+  claim if cuts is :forbidden { runs_without_a_joint(stripe, drawn.width, size.width) }
+
+  if cuts is :forbidden {
+    whole_repeats_leave_no_joint(stripe, drawn.width, size.width)
   }
 }
 
 pub proof fn side_borders_repeat_from_corner_to_corner(
   design: Design,
   size: Dimensions,
+  cuts: Cuts,
   x: Size,
   stripe: Stripe,
 ) {
-  require fits(design, size, :forbidden),
+  require fits(design, size, cuts),
     x < design.chart.size.width,
     design.column_stripes[x] == some(stripe)
 
   spec drawn = design.chart.size
   spec new_x = moved(x, drawn.width, size.width)
   claim 0 <= new_x < size.width
-  claim meets_corners_as_drawn(stripe, drawn.length, size.length)
   claim every y in stripe.span.start..stripe.span.end + size.length - drawn.length {
-    knot_at(design, size, new_x, y) == stripe.knot(y, size.length)
+    knot_at(design, size, new_x, y) == stripe.laid_knot(y, drawn.length, size.length)
   } by {
-    anchoring_keeps_phase(stripe.repeat, y, drawn.length, size.length)
+    medallion_stays_in_the_field(design, size, cuts, new_x, y)
+    halves_start_as_drawn(stripe, y, drawn.length, size.length)
+  }
+
+  claim if cuts is :forbidden { runs_without_a_joint(stripe, drawn.length, size.length) }
+
+  if cuts is :forbidden {
+    whole_repeats_leave_no_joint(stripe, drawn.length, size.length)
   }
 }
 
@@ -146,28 +177,34 @@ pub spec fn is_ground(design: Design, size: Dimensions, x: Int, y: Int) -> Bool 
     and not is_in_corner(design, size, x, y)
 }
 
-pub proof fn ground_repeats_without_a_seam(design: Design, size: Dimensions, x: Size, y: Size) {
-  require fits(design, size, :forbidden),
-    x < size.width,
-    y < size.length,
-    is_ground(design, size, x, y)
-  claim knot_at(design, size, x, y) == design.field.ground.knot(size, x, y)
+pub proof fn ground_repeats_without_a_seam(
+  design: Design,
+  size: Dimensions,
+  cuts: Cuts,
+  x: Size,
+  y: Size,
+) {
+  require fits(design, size, cuts), x < size.width, y < size.length, is_ground(design, size, x, y)
+
+  spec ground = design.field.ground
+  claim knot_at(design, size, x, y) == ground.cut_knot(size, ground_edges(design, size), x, y)
+  claim if cuts is :forbidden { knot_at(design, size, x, y) == ground.knot(size, x, y) }
 
   if anchored(x, design.chart.size.width, size.width) is some(column)
       and anchored(y, design.chart.size.length, size.length) is some(row) {
     prove not is_corner(design, column, row)
   }
-
-  // A knot that's copied from the chart is at the same point in the tile, across the carpet
-  anchoring_keeps_phase(design.field.ground.across, x, design.chart.size.width, size.width)
-
-  // and along it.
-  anchoring_keeps_phase(design.field.ground.along, y, design.chart.size.length, size.length)
 }
 
 // So the claims above leave no knot of a resized carpet open.
-pub proof fn every_knot_is_in_a_part(design: Design, size: Dimensions, x: Size, y: Size) {
-  require fits(design, size, :forbidden), x < size.width, y < size.length
+pub proof fn every_knot_is_in_a_part(
+  design: Design,
+  size: Dimensions,
+  cuts: Cuts,
+  x: Size,
+  y: Size,
+) {
+  require fits(design, size, cuts), x < size.width, y < size.length
   claim is_in_medallion(design, size, x, y)
     or is_in_corner(design, size, x, y)
     or is_in_end_border(design, size, x, y)
@@ -190,10 +227,31 @@ pub proof fn every_knot_is_in_a_part(design: Design, size: Dimensions, x: Size, 
   }
 }
 
-proof fn anchoring_keeps_phase(repeat: Repeat, at: Size, drawn: Extent, wanted: Extent) {
-  require at < wanted
-  require wanted == drawn or (repeat.step() is some(step) and (wanted - drawn) % step == 0)
-  claim if anchored(at, drawn, wanted) is some(source) {
-    repeat.phase(source, drawn) == repeat.phase(at, wanted)
+proof fn whole_repeats_leave_no_joint(stripe: Stripe, drawn: Extent, wanted: Extent) {
+  require stripe.span.is_central(drawn), stripe.unit.size == stripe.repeat.phase_count(drawn)
+  require wanted == drawn
+    or (stripe.repeat.step() is some(step)
+      and (wanted - drawn) % step == 0
+      and wanted >= min(drawn, 2 * stripe.span.margin(drawn) + step))
+  claim runs_without_a_joint(stripe, drawn, wanted)
+}
+
+proof fn medallion_stays_in_the_field(
+  design: Design,
+  size: Dimensions,
+  cuts: Cuts,
+  x: Size,
+  y: Size,
+) {
+  require fits(design, size, cuts), x < size.width, y < size.length
+  claim is_in_field(design, size, x, y) or medallion_knot(design, size, x, y) is none
+}
+
+proof fn halves_start_as_drawn(stripe: Stripe, at: Size, drawn: Extent, wanted: Extent) {
+  require at < wanted, stripe.unit.size == stripe.repeat.phase_count(drawn)
+  require if stripe.repeat is :once { wanted == drawn }
+  claim if anchored(at, drawn, wanted) is some(source)
+      and 2 * from_edge(at, wanted) + stripe.centerpiece_size() < min(drawn, wanted) - 1 {
+    stripe.laid_knot(at, drawn, wanted) == stripe.knot(source, drawn)
   }
 }

@@ -4,9 +4,26 @@ import ./multiples { Step }
 
 pub type Growth = Int where -max_extent < it < max_extent
 
+pub spec fn is_even_remainder(remainder: Int, growth: Int, step: Step) -> Bool {
+  remainder % 2 == 0 and (growth - remainder) % step == 0
+}
+
+pub spec fn is_nearest_remainder(remainder: Int, growth: Int, step: Step) -> Bool {
+  is_even_remainder(remainder, growth, step)
+    and every other in -step..=step {
+      if is_even_remainder(other, growth, step) {
+        remainder.abs() < other.abs() or remainder == other.abs() or remainder == other
+      }
+    }
+    and -step <= remainder <= step
+}
+
 // The remainder is shared by two edges, so it has to be even. Returns the one that's nearest zero,
 // and of two that tie, the one that adds knots.
 pub fn even_remainder(growth: Growth, step: Step) -> Int? {
+  claim if result is some(remainder) { is_nearest_remainder(remainder, growth, step) }
+  claim (result is none) == (step % 2 == 0 and growth % 2 != 0)
+
   least = growth.floor_mod(step)
   added = if least % 2 == 0 { least } else { least + step }
   if added % 2 != 0 { return none }

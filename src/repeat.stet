@@ -1,5 +1,5 @@
 // How a pattern goes on along a row or a column.
-import ./geometry { Extent, Span, from_edge }
+import ./geometry { Extent, Span, from_edge, max_extent }
 
 pub type Repeat =
   | once                      // It doesn't repeat, so it can't be made longer or shorter.
@@ -20,8 +20,10 @@ pub fn Repeat.phase(self, at: Size, extent: Extent) -> Size {
   }
 }
 
+pub type Shift = Int where -max_extent <= it <= max_extent
+
 // The same, if `added` knots have been put in at each end. If it's negative, they were trimmed.
-pub fn Repeat.shifted_phase(self, at: Size, extent: Extent, added: Int) -> Size {
+pub fn Repeat.shifted_phase(self, at: Size, extent: Extent, added: Shift) -> Size {
   require at < extent
 
   match self {

@@ -1,14 +1,14 @@
 // Rebuilds a design at another size. The corners stay at the edges, and the medallion stays in the
 // middle. The rest is laid from the repeats.
-part guarantees, mirror_lines
+part cut_guarantees, guarantees, mirror_lines
 
 import ./chart { Knot, marked_span }
 import ./design { Design, Stripe }
-import ./fit { fits }
-import ./geometry { Dimensions, Extent, anchored, max_extent }
+import ./fit { fits, is_multiple }
+import ./geometry { Dimensions, Extent, anchored, from_edge, max_extent }
 import ./ground { Edges }
-import ./remainder { Growth, even_remainder }
-import ./repeat { Cuts, Repeat }
+import ./remainder { Growth, even_remainder, is_nearest_remainder }
+import ./repeat { Cuts, Repeat, Shift }
 
 // A design at a size that fits it. Its knots don't depend on whether cuts were asked for.
 pub type Resized { design: read Design, pub readonly size: Dimensions, edges: Edges }
@@ -44,7 +44,7 @@ fn ground_edges(design: Design, size: Dimensions) -> Edges {
   }
 }
 
-fn half_remainder(design: Design, repeat: Repeat, growth: Growth) -> Int {
+fn half_remainder(design: Design, repeat: Repeat, growth: Growth) -> Shift {
   step = design.whole_step(repeat) else return 0
   remainder = even_remainder(growth, step) else panic("a size that fits has an even remainder")
   remainder / 2

@@ -2,7 +2,10 @@
 part extents, search_proof
 
 import ./design { Design, Stripe }
-import ./fit { fits, fits_just_the_allowed_sizes, suits_every_line, larger_sizes_fit_too }
+import ./fit {
+  fits, fits_just_the_allowed_sizes, ground_step_agrees, is_multiple, suits_ground,
+  suits_every_line, larger_sizes_fit_too,
+}
 import ./geometry { Dimensions, Extent, max_extent }
 import ./multiples { least_common_multiple }
 import ./repeat { Cuts, Repeat }
