@@ -1,6 +1,6 @@
 // Rebuilds a design at another size. The corners stay at the edges, and the medallion stays in the
 // middle. The rest is laid from the repeats.
-part cut_guarantees, guarantees, mirror_lines
+part centerpieces, cut_guarantees, guarantees, mirror_lines
 
 import ./chart { Knot, marked_span }
 import ./design { Design, Stripe }
@@ -15,6 +15,7 @@ pub type Resized { design: read Design, pub readonly size: Dimensions, edges: Ed
   claim fits(@design, @size, :allowed), @edges == ground_edges(@design, @size)
 
 pub fn Resized.of(design: Design, size: Dimensions, cuts: Cuts) -> Resized? {
+  claim never panics
   claim (result is none) == not fits(design, size, cuts)
   claim if result is some(carpet) { identical(carpet.design, design) and carpet.size == size }
 
