@@ -173,7 +173,11 @@ proof fn repeats_agree(design: Design, size: Dimensions, cuts: Cuts) {
       and ground_fits(design, size, cuts))
 
   spec (rows, columns, ground) = (design.field.rows, design.field.columns, design.field.ground)
+
+  // The ground's step gives the changes that suit it, across the carpet
   ground_step_agrees(design, ground.across, size.width - drawn.width, cuts)
+
+  // and along it.
   ground_step_agrees(design, ground.along, size.length - drawn.length, cuts)
   if keeps_a_repeat(ground.across, columns, drawn.width, size.width)
       and keeps_a_repeat(ground.along, rows, drawn.length, size.length) {
@@ -189,10 +193,6 @@ pub proof fn ground_step_agrees(design: Design, ground: Repeat, growth: Growth, 
 
   if design.whole_step(ground) is some(step) {
     spec has_medallion = design.chart.has_medallion
-    prove every edge in 0..2 * max_extent {
-      is_whole(ground, growth - 2 * edge, has_medallion)
-        == is_even_remainder(2 * edge, growth, step)
-    }
 
     if even_remainder(growth, step) is some(remainder) {
       spec edge = if remainder < 0 { remainder / 2 + step } else { remainder / 2 }

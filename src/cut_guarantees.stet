@@ -232,6 +232,4 @@ proof fn halves_move_by_whole_periods(
 proof fn same_remainder(number: Int, other: Int, period: Extent) {
   require number.abs() <= 2 * max_extent, 0 <= other <= max_extent, (number - other) % period == 0
   claim number.floor_mod(period) == other % period
-
-  remainder_ignores_multiples(other, (number - other) / period, period)
 }

@@ -6,7 +6,7 @@ import ./design { Design, Stripe, have_centerpieces }
 import ./field { Field }
 import ./geometry { Dimensions, Extent, Span, anchored, from_edge, max_extent }
 import ./ground { Ground }
-import ./remainder { Growth, even_remainder, is_even_remainder }
+import ./remainder { Growth, even_remainder }
 import ./repeat { Cuts, Repeat }
 import ./resize { is_corner, is_in_corner, is_in_field }
 

@@ -88,7 +88,6 @@ pub proof fn end_borders_repeat_from_corner_to_corner(
     knot_at(design, size, x, new_y) == stripe.laid_knot(x, drawn.width, size.width)
   } by {
     medallion_stays_in_the_field(design, size, cuts, x, new_y)
-    halves_start_as_drawn(stripe, x, drawn.width, size.width)
   }
 
   claim if cuts is :forbidden { runs_without_a_joint(stripe, drawn.width, size.width) }
@@ -116,7 +115,6 @@ pub proof fn side_borders_repeat_from_corner_to_corner(
     knot_at(design, size, new_x, y) == stripe.laid_knot(y, drawn.length, size.length)
   } by {
     medallion_stays_in_the_field(design, size, cuts, new_x, y)
-    halves_start_as_drawn(stripe, y, drawn.length, size.length)
   }
 
   claim if cuts is :forbidden { runs_without_a_joint(stripe, drawn.length, size.length) }
@@ -245,13 +243,4 @@ proof fn medallion_stays_in_the_field(
 ) {
   require fits(design, size, cuts), x < size.width, y < size.length
   claim is_in_field(design, size, x, y) or medallion_knot(design, size, x, y) is none
-}
-
-proof fn halves_start_as_drawn(stripe: Stripe, at: Size, drawn: Extent, wanted: Extent) {
-  require at < wanted, stripe.unit.size == stripe.repeat.phase_count(drawn)
-  require if stripe.repeat is :once { wanted == drawn }
-  claim if anchored(at, drawn, wanted) is some(source)
-      and 2 * from_edge(at, wanted) + stripe.centerpiece_size() < min(drawn, wanted) - 1 {
-    stripe.laid_knot(at, drawn, wanted) == stripe.knot(source, drawn)
-  }
 }

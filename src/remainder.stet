@@ -8,14 +8,15 @@ pub spec fn is_even_remainder(remainder: Int, growth: Int, step: Step) -> Bool {
   remainder % 2 == 0 and (growth - remainder) % step == 0
 }
 
+// Any other is farther from zero, or else is as far and trims where this one adds.
 pub spec fn is_nearest_remainder(remainder: Int, growth: Int, step: Step) -> Bool {
   is_even_remainder(remainder, growth, step)
+    and remainder.abs() <= step
     and every other in -step..=step {
-      if is_even_remainder(other, growth, step) {
-        remainder.abs() < other.abs() or remainder == other.abs() or remainder == other
+      if other != remainder and is_even_remainder(other, growth, step) {
+        remainder.abs() < other.abs() or remainder == -other > 0
       }
     }
-    and -step <= remainder <= step
 }
 
 // The remainder is shared by two edges, so it has to be even. Returns the one that's nearest zero,

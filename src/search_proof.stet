@@ -159,7 +159,6 @@ proof fn wider_sizes_are_farther(
 
   if not widths.has(size.width) {
     spec rivals = widths[widths.size - count..].map(width => Dimensions { ..size, width })
-    fits_just_the_allowed_sizes(design, size, cuts)
     prove every rival in rivals {
       is_nearer(rival, size, order) and accounts_for(choices, rival, order, count)
     } by {
