@@ -2,18 +2,20 @@
 # Runs the built program, $PROGRAM, on a carpet of 3 by 4 meters in fine silk: 12 million knots.
 set -eu
 
-# Draws the top left quarter of a carpet, with $1 columns and $2 rows.
+# Draws the top left quarter of a carpet, with $1 columns and $2 rows. Its ground is moved $3
+# knots right and $4 down, and the last $5 columns of its top border are a centerpiece.
 quarter() {
   echo 'mirror right: shared'
   echo 'mirror down: shared'
-  awk -v columns="$1" -v rows="$2" 'BEGIN {
+  awk -v columns="$1" -v rows="$2" -v right="${3:-0}" -v down="${4:-0}" -v piece="${5:-0}" 'BEGIN {
     for (y = 0; y < rows; y++) {
       for (x = 0; x < columns; x++) {
         if (x < 200 && y < 200) knot = "y"
+        else if (y < 200 && x >= columns - piece) knot = "g"
         else if (x < 200 || y < 200) knot = (x + y) % 50 < 9 ? "w" : "n"
         else if (x + y < 800) knot = "b"
         else if (columns - x + rows - y < 700) knot = "G"
-        else knot = x % 100 + y % 100 < 20 ? "y" : "r"
+        else knot = (x + 100 - right) % 100 + (y + 100 - down) % 100 < 20 ? "y" : "r"
         printf "%s", knot
       }
       print ""
@@ -70,3 +72,12 @@ printf 'field: 2601x3601\n' >> drawn
 "$PROGRAM" resize drawn 2401x5001 | cmp expected -
 printf 'repeat: 100x100\n' >> drawn
 "$PROGRAM" resize drawn 2401x5001 | cmp expected -
+
+# Each half is 290 narrower and 480 longer, so the ground gains 10 knots at each side, and loses 20
+# at each end.
+quarter 1211 2481 10 -20 | written > expected
+"$PROGRAM" resize drawn 2421x4961 --cut | cmp expected -
+
+{ quarter 1501 2001 0 0 30; printf 'field: 2601x3601\ncenterpiece: 59x0\n'; } > drawn
+quarter 1211 2481 10 -20 30 | written > expected
+"$PROGRAM" resize drawn 2421x4961 --cut | cmp expected -
