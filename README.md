@@ -10,6 +10,7 @@ rebuilds it at an ordered size, with color counts for each row of weaving.
     tmp/main sizes charts/medallion.txt 120x180cm  # the nearest sizes that fit
     tmp/main resize charts/medallion.txt 193x289 -o tmp/order.txt
     tmp/main resize charts/medallion.txt 120x180cm --nearest -o tmp/order.txt
+    tmp/main resize charts/medallion.txt 191x287 --cut -o tmp/order.txt
     tmp/main unfold charts/medallion.txt           # the full chart at its own size
 
 A size is width by length, in knots or in whole centimeters. `sizes` lists five choices, or `-n` of
@@ -28,6 +29,32 @@ them:
 
 If a size doesn't fit, `resize` offers the nearest ones and exits with 1. A mistake in the chart or
 the command exits with 2. A chart named `-` is read from standard input.
+
+## Cutting to measure
+Without `--cut`, every repeat has to come out whole at once, so sizes can be far apart. With it,
+`sizes` and `resize` also use the sizes that a designer would cut to:
+
+- **Each border is laid from both ends.** Each half starts as drawn at its corner, and follows its
+  repeat to a joint at the middle. A middle knot goes with the left or top half. **Look over a joint
+  that has no centerpiece,** since it cuts through whatever motif is there.
+- **The ground runs on under the borders and the corner pieces.** It changes by whole repeats, and
+  what's left over is added or trimmed equally at its two edges. So that has to be even, and the one
+  that's nearest zero is used. On a tie, knots are added. A running repeat of 6, with no medallion,
+  grows by 10 by gaining two repeats and losing a knot at each edge.
+- A field that repeats only one way still changes by whole repeats, whatever doesn't repeat still
+  fixes its dimension, and a smaller carpet needs the same room.
+
+A size that fits without `--cut` gives the very same carpet with it. The others are marked:
+
+    192x288 knots (120.0 x 180.0 cm) doesn't fit. The nearest sizes are:
+      191x287 knots (119.4 x 179.4 cm): 1 narrower, 1 shorter (cut)
+      ...
+      193x289 knots (120.6 x 180.6 cm): 1 wider, 1 longer
+
+If `resize` refuses a size that `--cut` would allow, it says so.
+
+A cut moves the ground, and with it any knot that was taken for ground because it matches. So give a
+corner piece an outline that differs from the ground, and state the field if a border is its color.
 
 ## Writing a chart
     # A comment
@@ -67,6 +94,24 @@ Both lines are optional, and count knots of the whole, unfolded carpet. A writte
 A field or a repeat that doesn't suit the chart is a mistake, which names the setting's line. So is a
 repeat that the field doesn't follow, though `unfold` doesn't check that. No other is tried.
 
+### Centerpieces
+A cartouche or a signature at the middle of a border doesn't repeat, so it fixes the width or the
+length, unless the chart marks it. This line needs `field` too, and a written chart doesn't have it.
+
+    centerpiece: 9x5
+
+It marks the middle 9 knots of every top and bottom border line, and the middle 5 of every side line,
+in the unfolded carpet. 0 means none. It's a mistake if one is longer than the field, or can't be
+centered.
+
+- Those knots stay as drawn, in the middle, so that dimension only changes by an even number.
+- The line's repeat is discovered outside them. Each half has to draw the same period twice in a row,
+  up to the centerpiece, over at least a quarter of that half. Otherwise the line doesn't repeat.
+- Without `--cut`, each half gains or loses whole repeats. With it, each half runs from its corner
+  until the centerpiece cuts it off.
+- A smaller carpet keeps a whole repeat between each corner and the centerpiece, and a field at least
+  as long as the centerpiece beside it.
+
 ### The warning
 A discovered repeat that's longer than one knot is doubtful if it's drawn fewer than four times: the
 ground's within the field, or a border line's between its corners. `inspect`, `sizes` and `resize`
@@ -86,17 +131,25 @@ field and repeat were stated or discovered.
 - If a chart states both, it's either refused, or taken apart with just that field and those periods.
 - If it states only a field, it's taken apart with just that field, or only comes in its own size.
 
-**The carpet,** at every size that fits (src/guarantees.stet, src/mirror_lines.stet):
+**The carpet,** at every size that fits, with or without `--cut` (src/guarantees.stet,
+src/cut_guarantees.stet, src/centerpieces.stet, src/mirror_lines.stet):
 - The chart's own size always fits, and gives back every knot as it was.
 - The medallion keeps every knot, and each side of it gains or loses the same amount.
 - The borders' corners and the field's corner pieces keep every knot, as far from their edges as before.
-- Each border meets its corners at the same points in its repeat, and follows that repeat between them.
+- A centerpiece keeps every knot, and each side of it gains or loses the same amount.
+- Each border meets its corners at the same points in its repeat, and follows that repeat from each
+  corner to the middle or the centerpiece. Without `--cut`, each line or half is changed by whole
+  repeats, so that makes no new joint.
 - The rest of the field follows its repeat knot for knot. So no motif is stretched, if the right
   repeats were found.
+- The ground changes by whole repeats and the even remainder that's nearest zero, with half at each
+  edge. That's zero without `--cut`, or if the field repeats only one way.
+- The ground meets the medallion as it was drawn.
+- A size that fits without `--cut` fits with it, and has the same knots.
 - Every knot is in one of those: the medallion, a corner, a border or the rest of the field.
 - If the chart is mirrored left to right or top to bottom, so is the carpet.
 
-**The sizes** (src/allowed_sizes.stet, src/sizes.stet):
+**The sizes,** with or without `--cut` (src/allowed_sizes.stet, src/sizes.stet):
 - A size fits just when it keeps the rules in NOTES.md, so none that keeps them is refused.
 - If a size fits, so does any that's larger by whole repeats.
 - The search finds at least one size. All that it finds fit, and come nearest first, each once.
@@ -112,7 +165,8 @@ Those three are proved of the rows and numbers as they're handed over to be turn
 
 **Checked whenever a chart is taken apart:** that the parts which were found agree with the chart,
 knot by knot, and have its mirror lines; that the corner pieces never widen toward the middle rows,
-which have none; and that the medallion is clear of them. The program stops if one of those is false.
+which have none; that the medallion is clear of them; and that each border line that repeats has any
+stated centerpiece, with a whole repeat on both sides. The program stops if one of those is false.
 
 **Only tested:**
 - That the parts found are the ones that the designer meant. If a repeat is missed, sizes that the
@@ -124,11 +178,13 @@ which have none; and that the medallion is clear of them. The program stops if o
   new chart.
 - That a stated repeat is accepted when the field shows a clear copy of it, and refused when it breaks
   a rule on corner pieces.
+- Which repeat is found beside a centerpiece, and which lines don't repeat there.
 - Which repeats get the warning.
 - That the time to take a chart apart grows about in step with its knots.
 - That all of the ground's repeat was seen in the chart, so that no knot is made up.
 - Reading a chart, its settings and an order, and which wool a capital stands for.
-- The text of the counts and of the offer, and that each command passes on the right chart and size.
-  Whole outputs are compared with counts made without the program, up to 12 million knots.
+- The text of the counts and of the offer, with its `(cut)` marks and its advice, and that each
+  command passes on the right chart, size and `--cut`. Whole outputs are compared with counts made
+  without the program, up to 12 million knots.
 - That `--out` replaces a file whole or not at all, and never the chart, unless that came by a pipe.
 - That nothing else crashes.
