@@ -1,11 +1,10 @@
 # Notes
 
 ## Open questions
-- Should a chart be able to mark its corner pieces? A knot on a piece's outline that matches the
-  ground behind it is taken for ground. That never showed before, but under `--cut` it moves with the
-  ground. Here it does, since the chart can't tell the two apart.
-- Should `centerpiece` limit a dimension that has no border lines along it? Here it marks no knots,
-  so it limits nothing.
+- May a plain edge's odd knot put a design off center? The ticket puts an odd knot at the right or the
+  bottom, but on a chart with a medallion, a mirror line or a centerpiece that would break rule 2, 8
+  or 13, which it doesn't lift. Here those rules win, as "A plain edge" says below. So a medallion
+  rug of odd width can't be made up to an even one.
 
 ## Rules that must always hold
 1. Asking for the original size gives back my design exactly.
@@ -14,6 +13,7 @@
 4. Each border meets its corner at the same point in its repeat as in my chart.
 5. Motifs are never stretched: a carpet only gains or loses whole repeats. With `--cut`, a motif can
    be cut at a border's middle, beside its centerpiece or at the ground's edge, and nowhere else.
+   With `--edge`, plain knots can go round the design.
 6. Every size that I'm offered can be woven, and no nearer size is passed over.
 7. The counts beside a row are the knots of each color in that row.
 8. If my chart has a mirror line, so does every size of it.
@@ -22,6 +22,8 @@
 11. The ground meets the medallion as drawn.
 12. A size that fits without `--cut` gives the very same carpet with it.
 13. A centerpiece keeps every knot and stays in the middle, at every size.
+14. Inside a plain edge is the very carpet that `resize` gives at that size.
+15. An order that fits gets no edge.
 
 ## Other rules
 - A discovered repeat counts if it's drawn twice in a row, crosses the middle and takes up a quarter
@@ -82,8 +84,21 @@
 - Without `--cut`, each half gains or loses whole repeats. With it, the line changes by any even number.
 - A smaller carpet keeps a whole repeat between each corner and the centerpiece, and a field at least
   as long as the centerpiece beside it. A line's corner is the part of it beyond its repeat.
+- A centerpiece with no border lines to be in limits nothing.
 - `inspect` gives the setting whenever the chart has it, even as `0x0`. It describes a border by its
   knots outside the centerpiece.
+
+### A plain edge
+- The design is woven at the nearest size that fits and is neither wider nor longer than the order.
+  Opposite sides share what's missing, and an odd knot goes at the right or the bottom.
+- Rules 2, 8 and 13 hold of the finished carpet. So left and right have to be equal if the chart has a
+  medallion, a mirror line from left to right, or a centerpiece in its top and bottom borders. Top
+  and bottom likewise. The nearest size that leaves them equal is used.
+- If only an unequal edge would make up the order, it's refused, and a line after the offer says why.
+- A medallion that's drawn off center counts too, since each side of it has to gain the same amount.
+- The edge's wool is a letter that Unicode calls lowercase, and may be typed with a separate accent.
+- An edge of `ı` doesn't change which wool the chart's `I` is counted as. But if the written chart is
+  read again, it has `ı`, so its `I` is then the capital of that.
 
 ### The warning
 - A repeat that turns is counted in both halves, which share a middle knot. So a discovered one is
