@@ -1,5 +1,5 @@
 // Finds the sizes that fit a design and are nearest to an order.
-part extents, search_proof
+part extents, search_proof, within
 
 import ./design { Design, Stripe }
 import ./fit {

@@ -67,3 +67,41 @@ test "agrees with trying every size" (seed: u64, wanted: (u8, u8), more_choices:
 
   expect choices == all.first_items(1 + Int(more_choices) % 4)
 }
+
+test largest_extent {
+  14, 3, 18, false   => 17
+  14, 3, 18, true    => 14
+  14, 3, 17, true    => 17
+  14, 3, 1, false    => none
+  14, 3, 3, true     => none
+  21, 8, 30, false   => 29
+  21, 8, 30, true    => none
+  7, none, 10, false => 7
+  7, none, 10, true  => none
+  7, none, 11, true  => 7
+  7, none, 5, false  => none
+}
+
+test "the largest size within an order is the nearest of all that are" (
+  seed: u64,
+  wanted: (u8, u8),
+  centering: Centering,
+  cuts: Cuts,
+) {
+  pattern = Pattern(seed)
+  extent = 2 * pattern.border_depth() + 25
+  design = Design(chart_file.parse(pattern.draw(extent, extent + 1)).chart)
+  order = Dimensions { width: 10 + Int(wanted.0) % 70, length: 10 + Int(wanted.1) % 70 }
+
+  var all = List<Dimensions>()
+  for width in 1..=order.width {
+    for length in 1..=order.length {
+      if centering.across and width % 2 != order.width % 2 { continue }
+      if centering.along and length % 2 != order.length % 2 { continue }
+      size = Dimensions { width, length }
+      if fits(design, size, cuts) { all.push(size) }
+    }
+  }
+
+  expect largest_within(design, order, centering, cuts) == all.min_by(size => miss(size, order))
+}
