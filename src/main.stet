@@ -7,6 +7,7 @@ import ./design { Design }
 import ./doubt
 import ./offer
 import ./order { Order, OrderProblem, measured }
+import ./plain_edge { Wool }
 import ./repeat { Cuts }
 import ./report
 import ./resize { Resized }
@@ -30,8 +31,9 @@ data Sizes {
 data Resize {
   nearest: Bool,   // if the size doesn't fit, use the nearest one that does
   cut: Bool,       // cut motifs at the borders' middles and the ground's edge, to fit more sizes
+  edge: Wool?,     // if the size doesn't fit, make it up with a plain edge of this wool
   out: cli.File?,  // write to this file
-}
+} where not nearest or edge is none, "--edge can't be used with --nearest"
 
 data Unfold {
   out: cli.File?,  // write to this file
@@ -39,7 +41,7 @@ data Unfold {
 
 Command is cli.Cli
 Sizes is cli.Cli { count as "-n --count" }
-Resize is cli.Cli { out as "-o --out" }
+Resize is cli.Cli { edge as "--edge LETTER", out as "-o --out" }
 Unfold is cli.Cli { out as "-o --out" }
 
 type Refusal = overwrites_chart | does_not_fit(offer: List<Text>)
@@ -92,19 +94,34 @@ fn write_resized(source: cli.FileOrDash, order: Order, options: Resize) {
   wanted = order.in_knots(density)
   design = take_apart(file)
   cuts = cuts_if(options.cut)
-  size = if options.nearest { nearest(design, wanted, 1, cuts)[0] } else { wanted }
+  size = if options.nearest {
+    nearest(design, wanted, 1, cuts)[0]
+  } else if options.edge is not none {
+    plain_edge.design_size(design, wanted, cuts) else wanted
+  } else {
+    wanted
+  }
+
   carpet = Resized.of(design, size, cuts) else {
     choices = offer.lines(design, wanted, usual_choices, density, cuts)
     fail Refusal.does_not_fit(choices + offer.advice(design, wanted))
+  }
+
+  palette = Palette.of_chart(design.chart)
+  if size != wanted and options.edge is some(wool) {
+    io.print_error("carpet: using {measured(size, density)} inside a plain edge")
+    io.save_or_print(out, add => {
+      weaving.write(wanted, palette, y => plain_edge.row(carpet, wanted, wool, y), add)
+    })
+
+    return
   }
 
   if size != wanted {
     io.print_error("carpet: using the nearest size, {measured(size, density)}")
   }
 
-  io.save_or_print(out, add => {
-    weaving.write(size, Palette.of_chart(design.chart), y => carpet.row(y), add)
-  })
+  io.save_or_print(out, add => weaving.write(size, palette, y => carpet.row(y), add))
 }
 
 fn write_unfolded(source: cli.FileOrDash, options: Unfold) {

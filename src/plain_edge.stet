@@ -1,9 +1,28 @@
 // Makes up an order with plain knots round a smaller carpet.
-import ./chart { Chart }
+import unicode
+import ./chart { Chart, Knot }
 import ./design { Design }
 import ./geometry { Dimensions }
 import ./repeat { Cuts }
+import ./resize { Resized }
 import ./sizes { Centering, largest_within }
+
+// The edge's color. It's a small letter, since a capital would mark a medallion.
+pub type Wool { pub readonly letter: Knot }
+
+pub Wool is Shown {
+  fn text(self) -> Text { "{@letter}" }
+}
+
+pub Wool is FromText {
+  misfit = "must be one small letter"
+
+  fn read(text: Str) -> Wool? {
+    // As in a chart, an s and a cedilla are one knot.
+    [letter] = unicode.nfc(text).char_list() else return none
+    if unicode.is_letter(letter) and unicode.is_lower(letter) { Wool { letter } } else { none }
+  }
+}
 
 // Returns the size to weave the design at, or none if no edge can make up the order.
 pub fn design_size(design: Design, order: Dimensions, cuts: Cuts) -> Dimensions? {
@@ -20,4 +39,14 @@ fn centering(chart: Chart) -> Centering {
     across: chart.has_medallion or has_end_pieces or chart.is_mirrored_across(),
     along: chart.has_medallion or has_side_pieces or chart.is_mirrored_along(),
   }
+}
+
+// Returns a row of the finished carpet. An odd knot goes at the right or the bottom.
+pub fn row(carpet: Resized, order: Dimensions, wool: Wool, y: Size) -> List<Knot> {
+  require carpet.size.fits_within(order), y < order.length
+
+  (left, top) = carpet.size.shift_to_middle_of(order)
+  if not (top <= y < top + carpet.size.length) { return List.filled(order.width, wool.letter) }
+  right = order.width - carpet.size.width - left
+  List.filled(left, wool.letter) + carpet.row(y - top) + List.filled(right, wool.letter)
 }

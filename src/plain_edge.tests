@@ -74,3 +74,9 @@ test "a centerpiece with no border lines limits nothing" {
   rows = "abcabcabc\ndefdefdef\n".repeat(2)
   expect inside("field: 9x4\ncenterpiece: 3x2\n{rows}", "13x7") == "12x6"
 }
+
+test "an edge's wool is one small letter, however its accent is typed" {
+  expect Wool.read("ı")?.letter == 'ı'
+  expect Wool.read(each("ş", "s\u{327}"))?.letter == 'ş'
+  expect Wool.read(each("", "gg", " g", "G", "İ", "1", "#", "ⓐ", "ǅ", "中", "\u{327}")) is none
+}
