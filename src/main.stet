@@ -103,8 +103,10 @@ fn write_resized(source: cli.FileOrDash, order: Order, options: Resize) {
   }
 
   carpet = Resized.of(design, size, cuts) else {
-    choices = offer.lines(design, wanted, usual_choices, density, cuts)
-    fail Refusal.does_not_fit(choices + offer.advice(design, wanted))
+    var lines = offer.lines(design, wanted, usual_choices, density, cuts)
+    lines += offer.advice(design, wanted)
+    if options.edge is not none { lines += offer.edge_advice(design, wanted, cuts) }
+    fail Refusal.does_not_fit(lines)
   }
 
   palette = Palette.of_chart(design.chart)

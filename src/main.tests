@@ -848,3 +848,21 @@ test "an edge that isn't one small letter, or comes with --nearest, exits with 2
     expect refused.exit_code == 2 and refused.stdout == "" and refused.stderr.contains("--edge")
   })
 }
+
+test "an order is refused, with the reason, if its edge would move the middle" with scenarios {
+  (chart, size) = each(
+    (dotted_rug, "24x31"),
+    (dotted_rug, "25x30"),
+    (narrow_runner, "10x19"),
+    (signed_rug, "28x19"),
+  )
+  command = "resize - {size} {each("", "--cut")} -o new"
+  reason = "A plain edge would have an odd knot, "
+    + "and put a medallion, mirror line or centerpiece off center.\n"
+  with_tool(() => {
+    usual = run_command(command, input: chart)
+    expect run_command("{command} --edge g", input: chart)
+      == CommandResult { exit_code: 1, stderr: usual.stderr + reason }
+    expect read_file("new") is none
+  })
+}

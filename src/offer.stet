@@ -4,7 +4,7 @@ import ./fit { fits }
 import ./geometry { Dimensions }
 import ./order { Density, measured }
 import ./repeat { Cuts, Repeat }
-import ./sizes { ChoiceCount, nearest }
+import ./sizes { Centering, ChoiceCount, largest_within, nearest }
 
 pub fn lines(
   design: Design,
@@ -27,6 +27,14 @@ pub fn lines(
 pub fn advice(design: Design, wanted: Dimensions) -> List<Text> {
   if not fits(design, wanted, :allowed) { return [] }
   ["It fits with --cut, which cuts motifs at the borders' middles and the ground's edge."]
+}
+
+// Ends the offer for an order that no edge could make up, if a smaller size does fit.
+pub fn edge_advice(design: Design, wanted: Dimensions, cuts: Cuts) -> List<Text> {
+  if largest_within(design, wanted, Centering {}, cuts) is none { return [] }
+  [
+    "A plain edge would have an odd knot, and put a medallion, mirror line or centerpiece off center.",
+  ]
 }
 
 fn difference(size: Dimensions, wanted: Dimensions) -> Text {
