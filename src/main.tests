@@ -866,3 +866,76 @@ test "an order is refused, with the reason, if its edge would move the middle" w
     expect read_file("new") is none
   })
 }
+
+// The knots of a written chart, without its counts.
+fn knots_in(written: Str) -> List<Text> {
+  written.lines().filter(line => not line.starts_with("#")).map(line => "{line.cut(' ').0}")
+}
+
+// Goes round and round a drawing with the wool u: right and left in turn, then bottom and top.
+fn edged_by_hand(drawing: [Text], width: Int, length: Int) -> List<Text> {
+  var rows = copy drawing
+  for turn in 0..width - drawing[0].char_count() {
+    for edit row in rows {
+      row = if turn % 2 == 0 { "{row}u" } else { "u{row}" }
+    }
+  }
+
+  for turn in 0..length - drawing.size {
+    rows.insert(if turn % 2 == 0 { rows.size } else { 0 }, "u".repeat(width))
+  }
+
+  rows
+}
+
+test "inside an edge is the carpet that resize gives at the size that's named" (
+  seed: u64,
+  more: (u8, u8),
+  is_cut: Bool,
+) with scenarios {
+  chart = in_turkish(Pattern(seed).draw(50, 51))
+  (width, length) = (50 + Int(more.0) % 30, 51 + Int(more.1) % 30)
+  cut = if is_cut { "--cut" } else { "" }
+  with_tool(() => {
+    usual = run_command("resize - {width}x{length} {cut}", input: chart)
+    made = run_command("resize - {width}x{length} {cut} --edge u", input: chart)
+    if usual.exit_code == 0 {
+      expect made == usual
+    } else if made.stderr.cut_text("carpet: using ") is (_, some(named)) {
+      inside = knots_in(run_command("resize - {named.cut(' ').0} {cut}", input: chart).stdout)
+      expect made.exit_code == 0
+      expect made.stdout == counted_by_hand(edged_by_hand(inside, width, length).join("\n"))
+    } else {
+      // The chart's own size is within the order, so only an odd knot can be in the way.
+      expect made.exit_code == 1 and (width % 2 != 0 or length % 2 != 1)
+    }
+  })
+}
+
+test "a mirrored chart is still mirrored with its edge" with scenarios {
+  chart = banded_mat.replace("wyr", "wyw").replace("rbr", "wyw")
+  (width, length) = (each(17, 18, 19), each(17, 18, 19))
+  with_tool(() => {
+    rows = knots_in(run_command("resize - {width}x{length} --edge g", input: chart).stdout)
+    expect rows.size == length and rows == rows.reversed()
+    expect rows.all(row => row.size == width and row.char_list() == row.char_list().reversed())
+  })
+}
+
+test "an edge of ı doesn't change the wool of the chart's I" with scenarios {
+  with_tool(() => {
+    expect run_command("resize - 5x1 --edge ı", input: "aIi").stdout
+      .ends_with("\nıaIiı  # row 1: a 1, i 2, ı 2\n# total: a 1, i 2, ı 2\n")
+  })
+}
+
+test "an edge makes up an order in centimeters, and goes to --out" with scenarios {
+  with_tool(() => {
+    expect run_command("resize - 14x16cm --edge g -o new", input: "density: 20x20\n{banded_mat}")
+      == CommandResult {
+        stderr: "carpet: using 26x32 knots (13.0 x 16.0 cm) inside a plain edge\n",
+      }
+
+    expect read_file("new") == run_command("resize - 28x32 --edge g", input: banded_mat).stdout
+  })
+}
