@@ -73,6 +73,12 @@ printf 'field: 2601x3601\n' >> drawn
 printf 'repeat: 100x100\n' >> drawn
 "$PROGRAM" resize drawn 2401x5001 | cmp expected -
 
+# The same carpet, with three knots of w on each side and two at each end.
+awk '/:/ { next }
+  !rows++ { edge = "www" $0; gsub(/./, "w", edge); print edge; print edge }
+  { print "www" $0 }' wanted | written > expected
+"$PROGRAM" resize drawn 2407x5005 --edge w | cmp expected -
+
 # Each half is 290 narrower and 480 longer, so the ground gains 10 knots at each side, and loses 20
 # at each end.
 quarter 1211 2481 10 -20 | written > expected
