@@ -11,7 +11,7 @@ import ./remainder { Growth, even_remainder, is_nearest_remainder }
 import ./repeat { Cuts, Repeat, Shift }
 
 // A design at a size that fits it. Its knots don't depend on whether cuts were asked for.
-pub type Resized { design: read Design, pub readonly size: Dimensions, edges: Edges }
+pub type Resized { pub readonly design: read Design, pub readonly size: Dimensions, edges: Edges }
   claim fits(@design, @size, :allowed), @edges == ground_edges(@design, @size)
 
 pub fn Resized.of(design: Design, size: Dimensions, cuts: Cuts) -> Resized? {
@@ -32,7 +32,7 @@ pub fn Resized.row(self, y: Size) -> List<Knot> {
   List.filled_by(@size.width, x => laid_knot(@design, @size, @edges, x, y))
 }
 
-spec fn knot_at(design: Design, size: Dimensions, x: Size, y: Size) -> Knot {
+pub spec fn knot_at(design: Design, size: Dimensions, x: Size, y: Size) -> Knot {
   laid_knot(design, size, ground_edges(design, size), x, y)
 }
 
