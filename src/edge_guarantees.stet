@@ -64,7 +64,6 @@ pub proof fn edge_keeps_mirror_lines(
   }
 
   prove if is_mirrored_across { design.chart.is_mirrored_across() }
-  prove if is_mirrored_along { design.chart.is_mirrored_along() }
   spec (left, top) = size.shift_to_middle_of(order)
   if 0 <= x - left < size.width and 0 <= y - top < size.length {
     if is_mirrored_across {
