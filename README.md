@@ -11,6 +11,7 @@ rebuilds it at an ordered size, with color counts for each row of weaving.
     tmp/main resize charts/medallion.txt 193x289 -o tmp/order.txt
     tmp/main resize charts/medallion.txt 120x180cm --nearest -o tmp/order.txt
     tmp/main resize charts/medallion.txt 191x287 --cut -o tmp/order.txt
+    tmp/main resize charts/medallion.txt 197x291 --edge n -o tmp/order.txt
     tmp/main unfold charts/medallion.txt           # the full chart at its own size
 
 A size is width by length, in knots or in whole centimeters. `sizes` lists five choices, or `-n` of
@@ -55,6 +56,26 @@ If `resize` refuses a size that `--cut` would allow, it says so.
 
 A cut moves the ground, and with it any knot that was taken for ground because it matches. So give a
 corner piece an outline that differs from the ground, and state the field if a border is its color.
+
+## Making up an order with a plain edge
+If an order doesn't fit, `resize --edge g` weaves the design at the nearest size that does and is
+neither wider nor longer, and makes up the rest with plain knots of the wool `g`. That can be any one
+small letter, whether or not the chart uses it. With `--cut`, cut sizes count too. It can't be used
+with `--nearest`, and an order that fits gets no edge.
+
+Opposite sides share what's missing, and an odd knot goes at the right or the bottom. So 14x17 becomes
+16x18 by a column on each side and a row at the bottom. The header, row numbers, counts and totals are
+the finished carpet's, and standard error names the design's size:
+
+    carpet: using 14x17 knots inside a plain edge
+
+**An odd knot never moves a medallion, a mirror line or a centerpiece off the middle.** Left and right
+have to be equal if the chart has a medallion, is mirrored left to right, or has a centerpiece in its
+top and bottom borders. Top and bottom likewise. The nearest size that leaves them equal is used, so
+the edge may be wider. There may be none: a medallion rug of odd width can't be made up to an even
+one, so order it a knot wider or narrower.
+
+An order that can't be made up is refused with the usual offer, and exits with 1.
 
 ## Writing a chart
     # A comment
@@ -156,6 +177,15 @@ src/cut_guarantees.stet, src/centerpieces.stet, src/mirror_lines.stet):
 - A size that fits is only left out if the list is full, and every size in it is nearer.
 - Searching for sizes and building a row never crash, unless memory runs out.
 
+**A plain edge,** with or without `--cut` (src/plain_edge.stet, src/edge_guarantees.stet):
+- An order that fits is woven at its own size, which leaves no edge.
+- Otherwise the design's size is the nearest that fits, is within the order, and leaves equal margins
+  where they're needed. None is found only if there is none.
+- Inside the edge is the very carpet of that size, and every other knot is the edge's wool. Opposite
+  sides are equal, but for an odd knot at the right or the bottom.
+- The finished carpet has the chart's mirror lines. The medallion keeps every knot, and each side of it
+  gains or loses the same amount. So does a centerpiece, along its border.
+
 **The counts** (src/weaving.stet):
 - Every row is written once, from the top down, numbered so that the bottom one is 1.
 - The counts that go with a row are the knots of each color in that row, and add up to it.
@@ -182,9 +212,9 @@ stated centerpiece, with a whole repeat on both sides. The program stops if one 
 - Which repeats get the warning.
 - That the time to take a chart apart grows about in step with its knots.
 - That all of the ground's repeat was seen in the chart, so that no knot is made up.
-- Reading a chart, its settings and an order, and which wool a capital stands for.
+- Reading a chart, its settings, an order and an edge's wool, and which wool a capital stands for.
 - The text of the counts and of the offer, with its `(cut)` marks and its advice, and that each
-  command passes on the right chart, size and `--cut`. Whole outputs are compared with counts made
-  without the program, up to 12 million knots.
+  command passes on the right chart, size, `--cut` and `--edge`. Whole outputs are compared with counts
+  made without the program, up to 12 million knots.
 - That `--out` replaces a file whole or not at all, and never the chart, unless that came by a pipe.
 - That nothing else crashes.
