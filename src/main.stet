@@ -109,21 +109,20 @@ fn write_resized(source: cli.FileOrDash, order: Order, options: Resize) {
     fail Refusal.does_not_fit(lines)
   }
 
-  palette = Palette.of_chart(design.chart)
-  if size != wanted and options.edge is some(wool) {
-    io.print_error("carpet: using {measured(size, density)} inside a plain edge")
-    io.save_or_print(out, add => {
-      weaving.write(wanted, palette, y => plain_edge.row(carpet, wanted, wool, y), add)
-    })
-
-    return
-  }
-
   if size != wanted {
-    io.print_error("carpet: using the nearest size, {measured(size, density)}")
+    used = measured(size, density)
+    how = if options.nearest { "the nearest size, {used}" } else { "{used} inside a plain edge" }
+    io.print_error("carpet: using {how}")
   }
 
-  io.save_or_print(out, add => weaving.write(size, palette, y => carpet.row(y), add))
+  palette = Palette.of_chart(design.chart)
+  io.save_or_print(out, add => {
+    if options.edge is some(wool) {
+      weaving.write(wanted, palette, y => plain_edge.row(carpet, wanted, wool, y), add)
+    } else {
+      weaving.write(size, palette, y => carpet.row(y), add)
+    }
+  })
 }
 
 fn write_unfolded(source: cli.FileOrDash, options: Unfold) {
