@@ -145,8 +145,9 @@ A stated repeat is never doubtful. **A guess can still be wrong without a warnin
 with few motifs is taken for a plain one.
 
 ## What's proved
-The proofs start from the parts that `inspect` finds, and hold for every such design, whether its
-field and repeat were stated or discovered.
+The proofs are about the borders, field, repeats and corner pieces that `inspect` finds. **That those
+are the ones that the designer meant is only tested,** even if the chart states its field and repeat.
+"Where the parts can be misread", below, says what to look for.
 
 **A stated field and repeat** (src/design.stet, src/stated_field.stet):
 - If a chart states both, it's either refused, or taken apart with just that field and those periods.
@@ -161,18 +162,20 @@ src/cut_guarantees.stet, src/centerpieces.stet, src/mirror_lines.stet):
 - Each border meets its corners at the same points in its repeat, and follows that repeat from each
   corner to the middle or the centerpiece. Without `--cut`, each line or half is changed by whole
   repeats, so that makes no new joint.
-- The rest of the field follows its repeat knot for knot. So no motif is stretched, if the right
-  repeats were found.
+- The ground, which is the field outside the medallion and the corner pieces, follows its repeat knot
+  for knot. So if the right parts were found, none of its motifs is stretched, and `--cut` only cuts
+  them at its edge.
 - The ground changes by whole repeats and the even remainder that's nearest zero, with half at each
   edge. That's zero without `--cut`, or if the field repeats only one way.
 - The ground meets the medallion as it was drawn.
 - A size that fits without `--cut` fits with it, and has the same knots.
-- Every knot is in one of those: the medallion, a corner, a border or the rest of the field.
+- Every knot is in one of those: the medallion, a corner, a border or the ground.
 - If the chart is mirrored left to right or top to bottom, so is the carpet.
 
 **The sizes,** with or without `--cut` (src/allowed_sizes.stet, src/sizes.stet):
-- A size fits just when it keeps the rules in NOTES.md, so none that keeps them is refused.
-- If a size fits, so does any that's larger by whole repeats.
+- A size fits just when it keeps NOTES.md's rules on whole repeats, cuts and the room that a smaller
+  carpet needs. None that keeps them is refused.
+- If a size fits, so does any that's larger by whole repeats of the ground and of every border.
 - The search finds at least one size. All that it finds fit, and come nearest first, each once.
 - A size that fits is only left out if the list is full, and every size in it is nearer.
 - Searching for sizes and building a row never crash, unless memory runs out.
@@ -186,12 +189,10 @@ src/cut_guarantees.stet, src/centerpieces.stet, src/mirror_lines.stet):
 - The finished carpet has the chart's mirror lines. The medallion keeps every knot, and each side of it
   gains or loses the same amount. So does a centerpiece, along its border.
 
-**The counts** (src/weaving.stet):
+**The counts,** up to the point where they're turned into text (src/weaving.stet):
 - Every row is written once, from the top down, numbered so that the bottom one is 1.
 - The counts that go with a row are the knots of each color in that row, and add up to it.
 - The totals come last, and are the knots of each color in all the rows.
-
-Those three are proved of the rows and numbers as they're handed over to be turned into text.
 
 **Checked whenever a chart is taken apart:** that the parts which were found agree with the chart,
 knot by knot, and have its mirror lines; that the corner pieces never widen toward the middle rows,
@@ -199,13 +200,6 @@ which have none; that the medallion is clear of them; and that each border line 
 stated centerpiece, with a whole repeat on both sides. The program stops if one of those is false.
 
 **Only tested:**
-- That the parts found are the ones that the designer meant. If a repeat is missed, sizes that the
-  designer would allow may be refused. If another is found in its place, motifs are left out or spaced
-  wrongly, **perhaps with no warning.** That's likeliest when a chart shows few repeats. Corner pieces
-  and turns are discovered even in a stated field, and a chart can't always show what was meant. A
-  stray knot in the field looks like the tip of a corner piece. In a quarter that shows just one
-  repeat, a corner piece can look like part of a repeat that turns. So look over `inspect` for each
-  new chart.
 - That a stated repeat is accepted when the field shows a clear copy of it, and refused when it breaks
   a rule on corner pieces.
 - Which repeat is found beside a centerpiece, and which lines don't repeat there.
@@ -218,3 +212,16 @@ stated centerpiece, with a whole repeat on both sides. The program stops if one 
   made without the program, up to 12 million knots.
 - That `--out` replaces a file whole or not at all, and never the chart, unless that came by a pipe.
 - That nothing else crashes.
+
+### Where the parts can be misread
+These can give a wrong carpet **with no warning.** So look over `inspect` for each new chart, and the
+field of its first carpet at a new size.
+- **A repeat can be missed or mistaken,** most often when a chart shows few repeats or few motifs. Sizes
+  may then be refused, or motifs left out or spaced wrongly. Stating `field` without `repeat` can make
+  this worse, so state both.
+- **A corner piece takes in all the knots between it and its corner,** even the ground behind a finial
+  or a detached rosette. `--cut` holds those still while the rest of the ground moves, so it can cut
+  motifs in the open field. A stray knot looks like the tip of a corner piece, and does the same.
+- **Part of a corner piece can be taken for ground,** and repeated over the field, if the chart shows
+  only one clear copy of the repeat. It can also pass for part of a repeat that turns at the middle.
+  `inspect` may not show either.
