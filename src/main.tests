@@ -939,3 +939,37 @@ test "an edge makes up an order in centimeters, and goes to --out" with scenario
     expect read_file("new") == run_command("resize - 28x32 --edge g", input: banded_mat).stdout
   })
 }
+
+// The left half of a prayer rug whose arch has no outline, with this many bare rows below that.
+fn prayer_rug(bare_rows: Int) -> Text {
+  arch = """
+    mirror right: shared
+    kkkkkkkk
+    kggggggg
+    kggggggr
+    kgggggrr
+    kggggrrr
+    kgggrrrr
+    kggrrrrr
+    kgrrrrrr
+    """
+  "{arch}\n{"krrrrrrr\n".repeat(bare_rows)}kkkkkkkk\n"
+}
+
+test "an arch that reaches below the middle row is refused, as if it had an outline"
+    with scenarios {
+  command = "resize - {each("15x17", "21x11")} {each("", "--cut")}"
+  with_tool(() => {
+    refused = run_command(command, input: prayer_rug(2))
+    expect refused.exit_code == 1 and refused.stdout == "" and refused.stderr.contains("15x11")
+    expect refused == run_command(command, input: prayer_rug(2).replace("gr", "wr"))
+  })
+}
+
+test "an arch that ends above the middle row can be lengthened" with scenarios {
+  with_tool(() => {
+    longer = run_command("resize - 15x25", input: prayer_rug(12))
+    expect longer == CommandResult { stdout: run_command("unfold -", input: prayer_rug(16)).stdout }
+    expect longer.stdout.ends_with("# total: g 55, k 76, r 244\n")
+  })
+}
