@@ -2,7 +2,7 @@ import ./chart_file
 import ./report
 import ./sizes { nearest }
 import ./weaving { letters }
-import ./workshop { Pattern, one_clear_copy, untidy_chart }
+import ./workshop { Pattern, PrayerRug, one_clear_copy, untidy_chart }
 
 fn design_of(text: Str) -> Design { Design(chart_file.parse(text).chart) }
 
@@ -595,4 +595,22 @@ test "an untidy chart with centerpieces is handled soundly" (
   }
 
   expect_sound(text, settings)
+}
+
+test "an arch that reaches below the middle only comes in its own size" (
+  seed: u64,
+  below: u8,
+  cuts: Cuts,
+) {
+  rug = PrayerRug(seed)
+  foot = rug.arch[0]
+  design = design_of(rug.draw(foot + 4 + Int(below) % (foot - 5)))
+  expect nearest(design, Dimensions { width: 99, length: 99 }, 2, cuts) == [design.chart.size]
+}
+
+test "an arch that ends above the middle is kept as drawn in a longer rug" (seed: u64, below: u8) {
+  rug = PrayerRug(seed)
+  length = 2 * rug.arch[0] + 1 + Int(below) % 9
+  longer = rug.draw(length + 12)
+  expect resized(rug.draw(length), longer.lines()[0].size, longer.lines().size) == longer
 }
