@@ -1,10 +1,9 @@
 # Notes
 
 ## Open questions
-- May a plain edge's odd knot put a design off center? The ticket puts an odd knot at the right or the
-  bottom, but on a chart with a medallion, a mirror line or a centerpiece that would break rule 2, 8
-  or 13, which it doesn't lift. Here those rules win, as "A plain edge" says below. So a medallion
-  rug of odd width can't be made up to an even one.
+- Should an arch with no outline that ends above the middle row be refused a new width? Its point
+  becomes a flat top, as between any two corner pieces that nearly meet, and a chart can't tell the
+  two apart. The ticket only says that it can be lengthened, so it can still be widened too.
 
 ## Rules that must always hold
 1. Asking for the original size gives back my design exactly.
@@ -35,6 +34,8 @@
 - A repeat that would break one of the chart's mirror lines isn't used. If no other explains the
   field, the chart only comes in its own size. A mirror line has to be exact, capitals included.
 - Corner pieces can take up to two thirds of the field, and can't touch the medallion along a row.
+- A prayer arch that reaches below the middle row leaves no field, whichever way it points, so the
+  chart only comes in its own size. README.md says how one with no outline is told from a border.
 - With a medallion, each half of the field gains or loses whole repeats, so that the ground meets
   the medallion as it was drawn.
 - With no medallion, a field that repeats only one way can be resized that way, if each of its lines

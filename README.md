@@ -98,6 +98,14 @@ An order that can't be made up is refused with the usual offer, and exits with 1
   quarter. With `shared`, the last column or row is the middle one. With `doubled`, it's woven twice.
 - `density` is the knots in 10 cm, across and along. Only sizes in centimeters need it.
 
+### Prayer arches
+An arch that ends above the middle row can be lengthened. One that reaches below it would be
+stretched, so that chart only comes in its own size, and `inspect` finds no field.
+
+With no outline, such an arch is known by a line beside the field that runs up past a corner piece at
+one end, while at the other its repeat stops short and the ground's wools reach out to it. The same
+goes for an arch that points down or sideways.
+
 ### Stating the field and the repeat
 Both lines are optional, and count knots of the whole, unfolded carpet. A written chart has neither.
 
@@ -202,6 +210,7 @@ stated centerpiece, with a whole repeat on both sides. The program stops if one 
 **Only tested:**
 - That a stated repeat is accepted when the field shows a clear copy of it, and refused when it breaks
   a rule on corner pieces.
+- That an arch which reaches below the middle row is refused.
 - Which repeat is found beside a centerpiece, and which lines don't repeat there.
 - Which repeats get the warning.
 - That the time to take a chart apart grows about in step with its knots.
@@ -225,3 +234,8 @@ field of its first carpet at a new size.
 - **Part of a corner piece can be taken for ground,** and repeated over the field, if the chart shows
   only one clear copy of the repeat. It can also pass for part of a repeat that turns at the middle.
   `inspect` may not show either.
+- **A deep arch can pass for a border,** and be stretched, if it has only one step above the middle
+  row, or if it's too narrow there to show the ground's repeat twice. So can one that a `field` line
+  leaves outside the field.
+- **An arch with no outline that ends above the middle row** is taken for two corner pieces. A wider
+  carpet moves them apart, which gives it a flat top.

@@ -1,6 +1,6 @@
 // Finds a chart's field: the rectangle inside the borders, which holds the ground, the medallion
 // and a piece in each corner.
-part stated_field
+part arches, stated_field
 
 import ./chart { Chart, Knot, Stated, marked_span }
 import ./copies { each_copy }
@@ -76,8 +76,16 @@ fn surveyed(knots: [Knot]) -> Line {
   Line { knots, run: if marked_span(knots).is_empty() { best_run(knots) } else { none } }
 }
 
-// Tries each likely ground, and keeps the one that accounts for the most knots.
+// No other field is tried for a deep arch, since any that fits it would stretch it too.
 pub fn Survey.find_field(self) -> Field? {
+  claim if @is_all_field and result is some(field) { field.is_whole(@chart.size) }
+
+  field = try @likeliest_field()
+  if @has_deep_arch(field) { none } else { field }
+}
+
+// Tries each likely ground, and keeps the one that accounts for the most knots.
+fn Survey.likeliest_field(self) -> Field? {
   claim if @is_all_field and result is some(field) { field.is_whole(@chart.size) }
 
   columns = @chart.columns()
