@@ -973,3 +973,47 @@ test "an arch that ends above the middle row can be lengthened" with scenarios {
     expect longer.stdout.ends_with("# total: g 55, k 76, r 244\n")
   })
 }
+
+// Only whole flowers are drawn, so every other row is short.
+const staggered_rug = """
+  mirror right: shared
+  mirror down: shared
+  kkkkkkkkkkkk
+  krrrrrrrrrrr
+  krrnrrrnrrrn
+  krnynrnynrny
+  krrnrrrnrrrn
+  krrrrrrrrrrr
+  krrrrnrrrnrr
+  krrrnynrnynr
+  krrrrnrrrnrr
+  krrrrrrrrrrr
+  krrnrrrnrrrn
+  krnynrnynrny
+  krrnrrrnrrrn
+  krrrrrrrrrrr
+  krrrrnrrrnrr
+  krrrnynrnynr
+  krrrrnrrrnrr
+  krrrrrrrrrrr
+  krrnrrrnrrrn
+  krnynrnynrny
+  """
+
+test "a ground whose motifs run on into a border line isn't cut" with scenarios {
+  chart = each("", "field: 17x37\nrepeat: 4x8\n") + staggered_rug
+  reason = "The ground only changes by whole repeats, because its motifs run on into a border line."
+  with_tool(() => {
+    refused = run_command("resize - 23x43 --cut", input: chart)
+    expect refused.exit_code == 1 and refused.stdout == ""
+    expect refused.stderr.lines()[1] == "  23x39 knots: 4 shorter"
+    expect refused.stderr.lines()[2] == "  23x47 knots: 4 longer"
+    expect refused.stderr.lines().last() == reason
+    expect run_command("sizes - 23x43 --cut", input: chart).stdout.lines().last() == reason
+
+    // Without --cut, there's nothing to explain or to advise.
+    expect run_command("resize - 23x43", input: chart).stderr + reason + "\n" == refused.stderr
+    expect run_command("resize - 23x43 --cut {each("--nearest", "--edge g")}", input: chart).stderr
+      .contains(" 23x39 knots")
+  })
+}
