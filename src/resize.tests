@@ -2,7 +2,7 @@ import ./chart_file
 import ./report
 import ./sizes { nearest }
 import ./weaving { letters }
-import ./workshop { Pattern, PrayerRug, one_clear_copy, untidy_chart }
+import ./workshop { Meadow, Pattern, PrayerRug, one_clear_copy, untidy_chart }
 
 fn design_of(text: Str) -> Design { Design(chart_file.parse(text).chart) }
 
@@ -613,4 +613,24 @@ test "an arch that ends above the middle is kept as drawn in a longer rug" (seed
   length = 2 * rug.arch[0] + 1 + Int(below) % 9
   longer = rug.draw(length + 12)
   expect resized(rug.draw(length), longer.lines()[0].size, longer.lines().size) == longer
+}
+
+type Flowers = Int where 5 <= it <= 7
+
+test "a ground of whole flowers has only whole ones, at every size that's offered" (
+  seed: u64,
+  flowers: Flowers,
+  long_rows: Flowers,
+  change: (Change, Change),
+) {
+  meadow = Meadow(seed)
+  design = design_of(meadow.draw(flowers, long_rows))
+  Dimensions { width, length } = design.chart.size
+  order = Dimensions { width: width + change.0.abs(), length: length + change.1.abs() }
+  rows = nearest_rows(design, order, :allowed)
+
+  (wider, longer) = (rows[0].size - width, rows.size - length)
+  (across, along) = if meadow.is_turned { (longer, wider) } else { (wider, longer) }
+  expect rows.map(row => letters(row)).join("\n")
+    == meadow.draw(flowers + across / meadow.across, long_rows + along / meadow.along)
 }
