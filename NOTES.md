@@ -23,6 +23,7 @@
 13. A centerpiece keeps every knot and stays in the middle, at every size.
 14. Inside a plain edge is the very carpet that `resize` gives at that size.
 15. An order that fits gets no edge.
+16. A ground that can't be cut changes only by whole repeats, in every size that I'm offered or given.
 
 ## Other rules
 - A discovered repeat counts if it's drawn twice in a row, crosses the middle and takes up a quarter
@@ -74,7 +75,10 @@
   middle knot goes with the left or top half.
 - Each way, the ground changes by whole repeats as above, leaving the even remainder that's nearest
   zero. On a tie, it's the one that adds knots. Half is added or trimmed at each edge. With no even
-  remainder the size doesn't fit, and a field that repeats only one way can't have any but zero.
+  remainder the size doesn't fit. A field that repeats only one way can't have any but zero, and
+  nor can a ground that README.md says can't be cut, in either direction.
+- The line that says why a ground can't be cut is in every offer with `--cut`, and in no other. A
+  field that repeats only one way doesn't get it.
 - The room that a smaller carpet needs is measured on the finished carpet, after the remainder.
 - `--nearest` doesn't mark the size that it uses with `(cut)`, and only a refusal names `--cut`.
 

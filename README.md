@@ -54,6 +54,20 @@ A size that fits without `--cut` gives the very same carpet with it. The others 
 
 If `resize` refuses a size that `--cut` would allow, it says so.
 
+### Grounds that can't be cut
+A cut moves the ground, while the borders and the corner pieces stay as drawn. Where that would tear
+its motifs, the ground changes only by whole repeats, both ways, though the borders can still be cut.
+`sizes`, `--nearest` and `--edge` use only those sizes, and with `--cut` the offer ends with why:
+
+    The ground only changes by whole repeats, because its motifs run on into a border line.
+
+A plain ground keeps all its cut sizes. In a patterned one, the commonest wool is taken for bare
+ground, and the others for its motifs.
+
+- **Its motifs run on into a border line,** as whole flowers in staggered rows do, if the line next to
+  the field has a knot that a motif would put there, in every repeat between its corners. A plain line
+  never counts. A patterned one that's in step with the ground can match by chance, and lose cut sizes.
+
 A cut moves the ground, and with it any knot that was taken for ground because it matches. So give a
 corner piece an outline that differs from the ground, and state the field if a border is its color.
 
@@ -174,7 +188,8 @@ src/cut_guarantees.stet, src/centerpieces.stet, src/mirror_lines.stet):
   for knot. So if the right parts were found, none of its motifs is stretched, and `--cut` only cuts
   them at its edge.
 - The ground changes by whole repeats and the even remainder that's nearest zero, with half at each
-  edge. That's zero without `--cut`, or if the field repeats only one way.
+  edge. That's zero without `--cut`, if the field repeats only one way, or if the ground was found to
+  be one that can't be cut.
 - The ground meets the medallion as it was drawn.
 - A size that fits without `--cut` fits with it, and has the same knots.
 - Every knot is in one of those: the medallion, a corner, a border or the ground.
@@ -210,6 +225,7 @@ stated centerpiece, with a whole repeat on both sides. The program stops if one 
 **Only tested:**
 - That a stated repeat is accepted when the field shows a clear copy of it, and refused when it breaks
   a rule on corner pieces.
+- Which grounds can't be cut.
 - That an arch which reaches below the middle row is refused.
 - Which repeat is found beside a centerpiece, and which lines don't repeat there.
 - Which repeats get the warning.

@@ -50,14 +50,14 @@ pub spec fn suits_every_line(
   }
 }
 
-// If a cut ground repeats both ways, each edge can also gain the same number of knots. One that's
-// trimmed comes to the same as that, with fewer repeats.
+// If a cut ground repeats both ways and leaves no seam, each edge can also gain the same number of
+// knots. One that's trimmed comes to the same as that, with fewer repeats.
 pub spec fn suits_ground(design: Design, ground: Repeat, growth: Int, cuts: Cuts) -> Bool {
   opaque
   if ground is :once { return growth == 0 }
   has_medallion = any span in design.chart.medallion { span.start < span.end }
   Ground { across, along, .. } = design.field.ground
-  if cuts is :allowed and across is not :once and along is not :once {
+  if cuts is :allowed and across is not :once and along is not :once and design.seam is none {
     any edge in 0..2 * max_extent { is_whole(ground, growth - 2 * edge, has_medallion) }
   } else {
     is_whole(ground, growth, has_medallion)

@@ -96,7 +96,10 @@ pub proof fn ground_changes_by_whole_repeats(design: Design, size: Dimensions, c
   spec edges = ground_edges(design, size)
   claim is_cut_least(design, ground.across, size.width - drawn.width, edges.across)
   claim is_cut_least(design, ground.along, size.length - drawn.length, edges.along)
-  claim if cuts is :forbidden or ground.across is :once or ground.along is :once {
+  claim if cuts is :forbidden
+      or ground.across is :once
+      or ground.along is :once
+      or design.seam is not none {
     edges.across == 0 and edges.along == 0
   }
 }

@@ -1,7 +1,10 @@
 // A chart, taken apart into its borders and its field.
+part seams
+
 import ./chart { CenterpieceSize, Chart, Knot }
 import ./field { Field, Line, Survey }
-import ./geometry { Extent, Span, toward_middle }
+import ./geometry { Dimensions, Extent, Span, toward_middle }
+import ./ground { Ground }
 import ./repeat { Cuts, Repeat }
 import ./runs { Run, best_run_beside }
 
@@ -121,6 +124,7 @@ pub type Design {
   // One for each row of the chart, and one for each column. Those that cross the field are none.
   pub readonly row_stripes: List<Stripe?>,
   pub readonly column_stripes: List<Stripe?>,
+  pub readonly seam: Seam?,  // Where a cut would tear the ground's motifs, if anywhere.
 }
   where row_stripes.size == chart.size.length,
     column_stripes.size == chart.size.width,
@@ -187,7 +191,8 @@ pub fn Design.new(take chart: Chart) -> Design {
   centerpieces = survey.chart.centerpieces()
   row_stripes = stripes_outside(field.rows, survey.rows, centerpieces.across)
   column_stripes = stripes_outside(field.columns, survey.columns, centerpieces.along)
-  Design { chart: survey.chart, field, row_stripes, column_stripes }
+  seam = find_seam(survey.chart, field, row_stripes, column_stripes)
+  Design { chart: survey.chart, field, row_stripes, column_stripes, seam }
 }
 
 // The fewest knots that the ground can gain or lose in whole repeats, given its repeat one way.
@@ -199,7 +204,10 @@ pub fn Design.whole_step(self, repeat: Repeat) -> Int? {
 // The same, if cuts may add an even remainder.
 pub fn Design.ground_step(self, repeat: Repeat, cuts: Cuts) -> Int? {
   whole = try @whole_step(repeat)
-  if cuts is :forbidden or not @field.ground.repeats_both_ways() { return whole }
+  if cuts is :forbidden or not @field.ground.repeats_both_ways() or @seam is not none {
+    return whole
+  }
+
   if whole % 2 == 0 { 2 } else { 1 }
 }
 

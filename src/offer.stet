@@ -20,7 +20,12 @@ pub fn lines(
     offer.push("  {measured(size, density)}: {difference(size, wanted)}{mark}")
   }
 
-  offer + obstacles(design)
+  offer += obstacles(design)
+  if cuts is :allowed and design.seam is some(seam) {
+    offer.push("The ground only changes by whole repeats, because {seam.reason}.")
+  }
+
+  offer
 }
 
 // Ends the offer for a size that was refused.

@@ -1,0 +1,71 @@
+// A cut moves the ground, while the borders and the corner pieces stay where they're drawn. If part
+// of the ground's pattern lies in those, that would leave a seam through its motifs.
+part of design
+
+pub table Seam | reason: Str {
+  at_border    | "its motifs run on into a border line"
+}
+
+// Returns none for a ground that's plain, or that's never cut anyway.
+fn find_seam(
+  chart: Chart,
+  field: Field,
+  row_stripes: [Stripe?],
+  column_stripes: [Stripe?],
+) -> Seam? {
+  if not field.ground.repeats_both_ways() { return none }
+  bare = try bare_wool(field.ground)
+
+  Field { rows, columns, ground, .. } = field
+  Dimensions { width, length } = chart.size
+  runs_into_end = [rows.start - 1, rows.end].any(y => {
+    some(some(stripe)) = row_stripes.get(y) else return false
+    stripe.has_motifs(columns, ground.across, width, x => motif_knot(chart, ground, bare, x, y))
+  })
+
+  runs_into_side = [columns.start - 1, columns.end].any(x => {
+    some(some(stripe)) = column_stripes.get(x) else return false
+    stripe.has_motifs(rows, ground.along, length, y => motif_knot(chart, ground, bare, x, y))
+  })
+
+  if runs_into_end or runs_into_side { :at_border } else { none }
+}
+
+// The commonest wool of a patterned ground is taken for the one between its motifs.
+fn bare_wool(ground: Ground) -> Knot? {
+  var counts = Map<Knot, Int>()
+  for row in ground.tile {
+    for knot in row { counts.increment(knot) }
+  }
+
+  if counts.size == 1 { return none }
+  counts.entry_list().max_by(entry => entry.value)?.key
+}
+
+// Returns the chart's knot, if it's the one that a motif of the ground would put there.
+fn motif_knot(chart: Chart, ground: Ground, bare: Knot, x: Size, y: Size) -> Knot? {
+  knot = chart.rows[y][x]
+  if knot != bare and knot == ground.knot(chart.size, x, y) { knot } else { none }
+}
+
+// Says whether the line next to one side of the field has a knot of the ground's motifs. It could
+// match one by chance, so it has to have it in every copy of the ground's repeat between its
+// corners, and not just by being plain in that wool.
+fn Stripe.has_motifs(
+  self,
+  side: Span,
+  ground: Repeat,
+  extent: Extent,
+  motif_at: fn(Size) -> Knot?,
+) -> Bool {
+  var is_missing = List.filled(ground.phase_count(extent), false)
+  Span { start, end } = @span.overlap(side)
+  for at in start..end {
+    is_centerpiece = (2 * at + 1 - extent).abs() < @centerpiece_size()
+    if motif_at(at) is none and not is_centerpiece { is_missing[ground.phase(at, extent)] = true }
+  }
+
+  any at in side.start..side.end {
+    motif_at(at) is some(knot) and not is_missing[ground.phase(at, extent)] and @unit != [knot]
+  }
+}
