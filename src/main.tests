@@ -1017,3 +1017,101 @@ test "a ground whose motifs run on into a border line isn't cut" with scenarios 
       .contains(" 23x39 knots")
   })
 }
+
+const finial_rug = """
+  field: 29x29
+  repeat: 6x6
+  mirror right: shared
+  mirror down: shared
+  kkkkkkkkkkkkkkkk
+  kssssrnrrrrrnrrr
+  ksssrrrrrrrrrrrr
+  ksssrrrrrrrrrrrr
+  ksrrsrrrrrrrrrrr
+  krrrrsnrrrrrnrrr
+  knrrrnsnrrrnynrr
+  krrrrrnsrrrrnrrr
+  krrrrrrrssrrrrrr
+  krrrrrrrsssrrrrr
+  krrrrrrrrsrrrrrr
+  krrrrrnrrrrrnrrr
+  knrrrnynrrrnynrr
+  krrrrrnrrrrrnrrr
+  krrrrrrrrrrrrrrr
+  krrrrrrrrrrrrrrr
+  """
+
+test "a ground that lies behind a corner piece isn't cut" with scenarios {
+  with_tool(() => {
+    refused = run_command("resize - 35x35 --cut", input: finial_rug)
+    expect refused.exit_code == 1 and refused.stdout == "" and refused.stderr.contains("37x37")
+    expect refused.stderr.lines().last()
+      == "The ground only changes by whole repeats, "
+        + "because some of it lies behind or between the parts of a corner piece."
+  })
+}
+
+test "a ground with one stray knot isn't cut" with scenarios {
+  var rows = guls(5, 5).lines().map(row => copy row.bytes)
+  rows[7][8] = 'g'
+  chart = rows.map(row => row.utf8_lossy()).join("\n")
+  with_tool(() => {
+    expect run_command("resize - 35x35 --cut", input: guls(5, 5)).exit_code == 0
+    expect run_command("resize - 35x35 --cut", input: chart).exit_code == 1
+    expect run_command("resize - 39x39 --cut", input: chart).exit_code == 0
+  })
+}
+
+test "the borders can still be cut around a ground that can't" with scenarios {
+  chart = """
+    field: 29x29
+    repeat: 6x6
+    mirror right: shared
+    mirror down: shared
+    kkkkkkkkkkkkkkkkkk
+    kgbwbbbwbbbwbbbwbb
+    kbkkkkkkkkkkkkkkkk
+    kwkssssrnrrrrrnrrr
+    kbksssrrrrrrrrrrrr
+    kbksssrrrrrrrrrrrr
+    kbksrrsrrrrrrrrrrr
+    kwkrrrrsnrrrrrnrrr
+    kbknrrrnsnrrrnynrr
+    kbkrrrrrnsrrrrnrrr
+    kbkrrrrrrrssrrrrrr
+    kwkrrrrrrrsssrrrrr
+    kbkrrrrrrrrsrrrrrr
+    kbkrrrrrnrrrrrnrrr
+    kbknrrrnynrrrnynrr
+    kwkrrrrrnrrrrrnrrr
+    kbkrrrrrrrrrrrrrrr
+    kbkrrrrrrrrrrrrrrr
+    """
+  wanted = """
+    mirror right: shared
+    mirror down: shared
+    kkkkkkkkkkkkkkkkkkkkk
+    kgbwbbbwbbbwbbbwbbbwb
+    kbkkkkkkkkkkkkkkkkkkk
+    kwkssssrnrrrrrnrrrrrn
+    kbksssrrrrrrrrrrrrrrr
+    kbksssrrrrrrrrrrrrrrr
+    kbksrrsrrrrrrrrrrrrrr
+    kwkrrrrsnrrrrrnrrrrrn
+    kbknrrrnsnrrrnynrrrny
+    kbkrrrrrnsrrrrnrrrrrn
+    kbkrrrrrrrssrrrrrrrrr
+    kwkrrrrrrrsssrrrrrrrr
+    kbkrrrrrrrrsrrrrrrrrr
+    kbkrrrrrnrrrrrnrrrrrn
+    kbknrrrnynrrrnynrrrny
+    kwkrrrrrnrrrrrnrrrrrn
+    kbkrrrrrrrrrrrrrrrrrr
+    kbkrrrrrrrrrrrrrrrrrr
+    """
+  with_tool(() => {
+    expect run_command("resize - 41x35 --cut", input: chart)
+      == CommandResult { stdout: run_command("unfold -", input: wanted).stdout }
+    expect run_command("resize - 41x35", input: chart).exit_code == 1
+  })
+}
