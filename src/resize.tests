@@ -2,7 +2,7 @@ import ./chart_file
 import ./report
 import ./sizes { nearest }
 import ./weaving { letters }
-import ./workshop { Meadow, Pattern, PrayerRug, one_clear_copy, untidy_chart }
+import ./workshop { Meadow, Ornament, Pattern, PrayerRug, one_clear_copy, untidy_chart }
 
 fn design_of(text: Str) -> Design { Design(chart_file.parse(text).chart) }
 
@@ -633,4 +633,22 @@ test "a ground of whole flowers has only whole ones, at every size that's offere
   (across, along) = if meadow.is_turned { (longer, wider) } else { (wider, longer) }
   expect rows.map(row => letters(row)).join("\n")
     == meadow.draw(flowers + across / meadow.across, long_rows + along / meadow.along)
+}
+
+test "a ground that shows in a corner piece changes only by whole repeats" (
+  seed: u64,
+  ornament: Ornament,
+  change: (Change, Change),
+) {
+  pattern = Pattern.clear(seed)
+  extent = 2 * pattern.border_depth() + 64
+  design = design_of(pattern.ornamented(pattern.draw(extent, extent), ornament))
+  order = Dimensions { width: extent + change.0, length: extent + change.1 }
+  expect fits(design, order, :allowed) == (pattern.ground_edges(change.0, change.1) == (0, 0))
+
+  rows = nearest_rows(design, order, :allowed)
+  (wider, longer) = (rows[0].size - extent, rows.size - extent)
+  expect pattern.ground_edges(wider, longer) == (0, 0)
+  expect rows.map(row => letters(row)).join("\n")
+    == pattern.ornamented(pattern.cut(extent + wider, extent + longer, wider, longer), ornament)
 }

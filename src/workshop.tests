@@ -246,6 +246,30 @@ pub fn Pattern.signed(self, drawing: Str, across: Int, along: Int) -> Text {
   rows.map(row => row.utf8_lossy()).join("\n")
 }
 
+// Knots of s in the top left corner of a field, with ground behind or between them.
+pub data Ornament { shape: Shape, reach: OrnamentReach }
+pub type Shape = finial | rosette | arc | stray_knot
+pub type OrnamentReach = Int where 7 <= it <= 11
+
+fn Ornament.has(self, x: Int, y: Int) -> Bool {
+  from_tip = (x - @reach).abs() + (y - @reach).abs()
+  match @shape {
+    :finial => from_tip <= 1 or x == y < @reach
+    :rosette => from_tip <= 1
+    :arc => max(x, y) == @reach
+    :stray_knot => x == @reach and y == @reach % 3
+  }
+}
+
+pub fn Pattern.ornamented(self, drawing: Str, ornament: Ornament) -> Text {
+  (rows, inset) = (drawing.lines(), @border_depth())
+  grid(rows[0].size, rows.size, (x, y) => {
+    if min(x, y) >= inset and ornament.has(x - inset, y - inset) { 's' } else { rows[y][x] }
+  })
+    .map(row => row.utf8_lossy())
+    .join("\n")
+}
+
 // A niche under an arch of g that has no outline, in a line of k. Its ground may have dots, which
 // may be the arch's wool.
 pub data PrayerRug {
