@@ -67,9 +67,14 @@ ground, and the others for its motifs.
 - **Its motifs run on into a border line,** as whole flowers in staggered rows do, if the line next to
   the field has a knot that a motif would put there, in every repeat between its corners. A plain line
   never counts. A patterned one that's in step with the ground can match by chance, and lose cut sizes.
+- **It lies behind or between the parts of a corner piece,** as with a finial, a detached rosette or
+  one stray knot. A corner piece takes in all the knots between it and its corner. Ground shows there
+  if that outline has a knot of ground, unless it's in a motif's wool that the outline is drawn in, or
+  if three knots by three inside it are the ground's pattern. A smaller or bare hollow passes for solid.
 
-A cut moves the ground, and with it any knot that was taken for ground because it matches. So give a
-corner piece an outline that differs from the ground, and state the field if a border is its color.
+So a patterned ground inside a plain line, with solid, outlined corner pieces or none, can be cut. Any
+knot that was taken for ground because it matches moves with it. So give a corner piece an outline that
+differs from the ground, and state the field if a border is its color.
 
 ## Making up an order with a plain edge
 If an order doesn't fit, `resize --edge g` weaves the design at the nearest size that does and is
@@ -244,9 +249,6 @@ field of its first carpet at a new size.
 - **A repeat can be missed or mistaken,** most often when a chart shows few repeats or few motifs. Sizes
   may then be refused, or motifs left out or spaced wrongly. Stating `field` without `repeat` can make
   this worse, so state both.
-- **A corner piece takes in all the knots between it and its corner,** even the ground behind a finial
-  or a detached rosette. `--cut` holds those still while the rest of the ground moves, so it can cut
-  motifs in the open field. A stray knot looks like the tip of a corner piece, and does the same.
 - **Part of a corner piece can be taken for ground,** and repeated over the field, if the chart shows
   only one clear copy of the repeat. It can also pass for part of a repeat that turns at the middle.
   `inspect` may not show either.

@@ -29,3 +29,36 @@ test "a centerpiece can hide one of the motifs in a border line" {
     + "b".repeat(25)
   expect seam_of(wide) == :at_border
 }
+
+// A ground with a dot of n every 3 knots, under a corner piece that's drawn over its top left. A
+// full stop in that leaves the ground as it is.
+fn dots_under(piece: [Str]) -> Text {
+  rows = List.filled_by(24, y => {
+    List
+      .filled_by(24, x => match piece.get(y)?.get(x) {
+        some('.') | none => if x % 3 == 1 and y % 3 == 1 { 'n' } else { 'r' }
+        some(knot) => knot
+      })
+      .utf8_lossy()
+  })
+
+  "field: 24x24\nrepeat: 3x3\n{rows.join("\n")}"
+}
+
+test "a solid corner piece can be cut under, even if it shares the ground's wools" {
+  expect seam_of(dots_under([])) is none
+  expect seam_of(dots_under(["sss", "ss", "s"])) is none
+  expect seam_of(dots_under(["nnnnn", "nnnnn", "nnnnn", "nnnnn"])) is none
+  expect seam_of(dots_under(["rrrrs", "rrrrs", "rrrrs", "rrrrs", "sssss"])) is none
+}
+
+test "ground can show beside a corner piece, inside it, or where a motif is left out" {
+  expect seam_of(dots_under([".s"])) == :at_corner
+  expect seam_of(dots_under(["sss", "s..", "sss"])) == :at_corner
+  expect seam_of(dots_under(["...s", "...s", "...s", "ssss"])) == :at_corner
+  expect seam_of(dots_under([".", ".r"])) == :at_corner
+}
+
+test "a plain ground can always be cut, whatever repeat is stated" {
+  expect seam_of(dots_under(["....", "...s"]).replace("n", "r")) is none
+}

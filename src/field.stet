@@ -172,7 +172,7 @@ fn ground_reach(chart: Chart, ground: Ground) -> List<Span> {
 }
 
 fn is_open(chart: Chart, ground: Ground, x: Size, y: Size) -> Bool {
-  chart.medallion[y].has(x) or chart.rows[y][x] == ground.knot(chart.size, x, y)
+  chart.medallion[y].has(x) or ground.matches(chart, x, y)
 }
 
 fn Survey.is_plausible(self, field: Field) -> Bool {
@@ -199,6 +199,21 @@ fn Field.is_sound(self, chart: Chart) -> Bool {
 
 // Counts the knots that aren't in a corner piece.
 fn Field.open_knots(self) -> Int { @clearing[@rows.start..@rows.end].sum(span => span.size()) }
+
+// Lists the column and the row of each knot of a corner piece that touches the ground.
+pub fn Field.outlines(self, length: Extent) -> List<(Size, Size)> {
+  var places = List<(Size, Size)>()
+  for y in @rows.start..@rows.end {
+    (open, inner) = (@clearing[y], @clearing[toward_middle(y, length)])
+    for x in max(min(inner.start, open.start - 1), @columns.start)..open.start {
+      places.push((x, y))
+    }
+
+    for x in open.end..min(max(inner.end, open.end + 1), @columns.end) { places.push((x, y)) }
+  }
+
+  places
+}
 
 // In a ground that only repeats one way, each line has knots of its own, so it has to show that
 // they repeat. Otherwise a border's centerpiece passes for ground, and the rest of that border for

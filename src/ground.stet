@@ -11,6 +11,11 @@ pub fn Ground.knot(self, size: Dimensions, x: Size, y: Size) -> Knot {
   @tile[@along.phase(y, size.length)][@across.phase(x, size.width)]
 }
 
+// Says whether a knot of the chart is the one that this ground would have there.
+pub fn Ground.matches(self, chart: Chart, x: Size, y: Size) -> Bool {
+  chart.rows[y][x] == @knot(chart.size, x, y)
+}
+
 // The knots that a cut ground gains at each side and at each end, or if negative, that it loses.
 pub data Edges { across: Shift, along: Shift }
 

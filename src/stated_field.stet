@@ -70,13 +70,7 @@ fn best_reading(chart: Chart, periods: Dimensions) -> Field? {
 
 // Says whether each knot of a corner piece that touches the ground differs from the ground there.
 fn Field.has_outlined_corners(self, chart: Chart) -> Bool {
-  every y, open in @clearing {
-    inner = @clearing[toward_middle(y, chart.size.length)]
-    every x in 0..chart.size.width {
-      is_outline = not open.has(x) and (inner.has(x) or open.has(x - 1) or open.has(x + 1))
-      not is_outline or chart.rows[y][x] != @ground.knot(chart.size, x, y)
-    }
-  }
+  @outlines(chart.size.length).all(((x, y)) => not @ground.matches(chart, x, y))
 }
 
 // A repeat can only turn if each half has room for a whole one.
