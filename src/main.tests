@@ -1115,3 +1115,19 @@ test "the borders can still be cut around a ground that can't" with scenarios {
     expect run_command("resize - 41x35", input: chart).exit_code == 1
   })
 }
+
+test "a stated field whose sides leave out half flowers doesn't follow its repeat" with scenarios {
+  complaint = "carpet: line 2: the field doesn't follow this repeat, or doesn't show all of it\n"
+  with_tool(() => {
+    expect run_command("resize - 23x55", input: "field: 21x37\nrepeat: 4x8\n{staggered_rug}")
+      == CommandResult { exit_code: 2, stderr: complaint }
+
+    refused = run_command("resize - 23x55", input: "field: 21x37\n{staggered_rug}")
+    expect refused.exit_code == 1 and refused.stdout == ""
+    expect refused.stderr.lines().filter(line => line.starts_with("  "))
+      == ["  23x39 knots: 16 shorter"]
+
+    right = run_command("resize - 23x55", input: staggered_rug).stdout
+    expect right.contains("\nkrrrnynrnynrnynrnynrrrk  # row 32:") and right.ends_with(", y 59\n")
+  })
+}
