@@ -617,14 +617,15 @@ test "an arch that ends above the middle is kept as drawn in a longer rug" (seed
 
 type Flowers = Int where 5 <= it <= 7
 
-test "a ground of whole flowers has only whole ones, at every size that's offered" (
-  seed: u64,
+// Expects the larger size that's offered with cuts to be the carpet that the designer would draw.
+fn expect_whole_flowers(
+  meadow: Meadow,
   flowers: Flowers,
   long_rows: Flowers,
   change: (Change, Change),
+  settings: Str = "",
 ) {
-  meadow = Meadow(seed)
-  design = design_of(meadow.draw(flowers, long_rows))
+  design = design_of(settings + meadow.draw(flowers, long_rows))
   Dimensions { width, length } = design.chart.size
   order = Dimensions { width: width + change.0.abs(), length: length + change.1.abs() }
   rows = nearest_rows(design, order, :allowed)
@@ -633,6 +634,34 @@ test "a ground of whole flowers has only whole ones, at every size that's offere
   (across, along) = if meadow.is_turned { (longer, wider) } else { (wider, longer) }
   expect rows.map(row => letters(row)).join("\n")
     == meadow.draw(flowers + across / meadow.across, long_rows + along / meadow.along)
+}
+
+test "a ground of whole flowers has only whole ones, at every size that's offered" (
+  seed: u64,
+  flowers: Flowers,
+  long_rows: Flowers,
+  change: (Change, Change),
+) {
+  expect_whole_flowers(Meadow(seed), flowers, long_rows, change)
+}
+
+test "stating the field of a ground of whole flowers never adds half ones" (
+  seed: u64,
+  flowers: Flowers,
+  long_rows: Flowers,
+  change: (Change, Change),
+) {
+  meadow = Meadow(seed)
+  drawing = meadow.draw(flowers, long_rows)
+  field = "field: {drawing.lines()[0].size - 2}x{drawing.lines().size - 2}\n"
+  expect_whole_flowers(meadow, flowers, long_rows, change, field)
+
+  // Unless the border hides their place, the half flowers are missing from that field.
+  if meadow.margin >= 0 {
+    (across, along) = (meadow.across, meadow.along)
+    repeat = if meadow.is_turned { "{along}x{across}" } else { "{across}x{along}" }
+    expect design_of("{field}repeat: {repeat}\n{drawing}") fails _
+  }
 }
 
 test "a ground that shows in a corner piece changes only by whole repeats" (
