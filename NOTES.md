@@ -61,7 +61,8 @@
 
 ### A stated field and repeat
 - A stated field's ground is looked for in that field alone, however little of the carpet that is.
-  If there's none, the chart only comes in its own size.
+  If there's none, or the likeliest one has motifs that its sides leave out, the chart only comes in
+  its own size.
 - A stated repeat needs each of its knots to be seen somewhere, though not all in one copy. If the
   medallion or the corner pieces hide one in every copy, that's a mistake in the `repeat` line.
 - Of the straight and turning readings of a stated repeat, the one with the smallest corner pieces

@@ -142,6 +142,15 @@ Both lines are optional, and count knots of the whole, unfolded carpet. A writte
 A field or a repeat that doesn't suit the chart is a mistake, which names the setting's line. So is a
 repeat that the field doesn't follow, though `unfold` doesn't check that. No other is tried.
 
+**The ground has to run right up to a stated field's sides.** If you leave out the half flowers there,
+that field doesn't follow its repeat. With `repeat` that's a mistake, and with only `field` the chart
+only comes in its own size, unless its ground repeats just one way. So state neither, or the field that `inspect` finds.
+
+To tell that from a corner piece, each line is followed from the middle to its first knot that isn't the
+ground's. If it hasn't shown that point of the repeat by then, the knot mustn't be bare ground, which
+is the commonest wool, and that stretch mustn't be drawn again a repeat further out. So a corner piece
+with a bare margin can be refused, if it comes within a repeat of the middle.
+
 ### Centerpieces
 A cartouche or a signature at the middle of a border doesn't repeat, so it fixes the width or the
 length, unless the chart marks it. This line needs `field` too, and a written chart doesn't have it.
@@ -229,7 +238,7 @@ stated centerpiece, with a whole repeat on both sides. The program stops if one 
 
 **Only tested:**
 - That a stated repeat is accepted when the field shows a clear copy of it, and refused when it breaks
-  a rule on corner pieces.
+  a rule on corner pieces, or the field's sides leave out its motifs.
 - Which grounds can't be cut.
 - That an arch which reaches below the middle row is refused.
 - Which repeat is found beside a centerpiece, and which lines don't repeat there.
@@ -252,6 +261,8 @@ field of its first carpet at a new size.
 - **Part of a corner piece can be taken for ground,** and repeated over the field, if the chart shows
   only one clear copy of the repeat. It can also pass for part of a repeat that turns at the middle.
   `inspect` may not show either.
+- **Half flowers that were left out can be added,** if the field is stated and its corner pieces hide
+  nearly all the places where they'd be.
 - **A deep arch can pass for a border,** and be stretched, if it has only one step above the middle
   row, or if it's too narrow there to show the ground's repeat twice. So can one that a `field` line
   leaves outside the field.

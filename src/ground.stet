@@ -28,6 +28,17 @@ pub fn Ground.repeats_both_ways(self) -> Bool { @across is not :once and @along 
 
 pub fn Ground.is_rigid(self) -> Bool { @across is :once and @along is :once }
 
+// The commonest wool of a patterned ground is taken for the one between its motifs.
+pub fn Ground.bare_wool(self) -> Knot? {
+  var counts = Map<Knot, Int>()
+  for row in @tile {
+    for knot in row { counts.increment(knot) }
+  }
+
+  if counts.size == 1 { return none }
+  counts.entry_list().max_by(entry => entry.value)?.key
+}
+
 // A repeat that the ground may have in one direction, and the part of each line that follows it.
 pub data Guess { repeat: Repeat, spans: List<Span> }
 

@@ -681,3 +681,16 @@ test "a ground that shows in a corner piece changes only by whole repeats" (
   expect rows.map(row => letters(row)).join("\n")
     == pattern.ornamented(pattern.cut(extent + wider, extent + longer, wider, longer), ornament)
 }
+
+test "a stated field's sides can't have another motif in every repeat either" {
+  (dots, bare) = ("grrrwrrrwrrrg\n", "rrrrrrrrrrrrr\n")
+  chart = "field: 13x13\nrepeat: 4x2\n{(bare + dots).repeat(6)}{bare}"
+  expect design_of(chart) fails _
+  expect resized(chart.replace("g", "w"), 17, 17) is not none
+}
+
+test "a stated field can leave out a motif in its corners, if its sides have it" {
+  (dots, bare, end) = ("wrrrwrrrwrrrw\n", "rrrrrrrrrrrrr\n", "rrrrwrrrwrrrr")
+  chart = "field: 13x9\nrepeat: 4x2\n{end}\n{(bare + dots).repeat(3)}{bare}{end}"
+  expect resized(chart, 13, 13) == "{end}\n{(bare + dots).repeat(5)}{bare}{end}"
+}

@@ -15,21 +15,10 @@ fn find_seam(
   column_stripes: [Stripe?],
 ) -> Seam? {
   if not field.ground.repeats_both_ways() { return none }
-  bare = try bare_wool(field.ground)
+  bare = try field.ground.bare_wool()
   if runs_into_border(chart, field, bare, row_stripes, column_stripes) { return :at_border }
   if shows_on_outline(chart, field, bare) or shows_inside_corner(chart, field) { return :at_corner }
   none
-}
-
-// The commonest wool of a patterned ground is taken for the one between its motifs.
-fn bare_wool(ground: Ground) -> Knot? {
-  var counts = Map<Knot, Int>()
-  for row in ground.tile {
-    for knot in row { counts.increment(knot) }
-  }
-
-  if counts.size == 1 { return none }
-  counts.entry_list().max_by(entry => entry.value)?.key
 }
 
 fn runs_into_border(

@@ -30,15 +30,51 @@ pub fn Field.stated(chart: Chart, stated: Stated) -> Field {
   claim if succeeds { result.is_as_stated(stated, chart.size) } else { stated.repeat is not none }
 
   inside = chart.cropped(stated.field)
-  field = match stated.repeat {
-    some(periods) => best_reading(inside, periods) else fail UnfollowedRepeat {}
-    none => {
-      survey = Survey { chart: inside, rows: [], columns: [], is_all_field: true }
-      survey.find_field() else return Field.rigid(chart)
-    }
+  reading = match stated.repeat {
+    some(periods) => best_reading(inside, periods)
+    none => Survey { chart: inside, rows: [], columns: [], is_all_field: true }.find_field()
   }
 
-  field.centered_in(chart.size)
+  if reading is some(field) and not field.leaves_out_motifs(inside) {
+    return field.centered_in(chart.size)
+  }
+
+  if stated.repeat is not none { fail UnfollowedRepeat {} }
+  Field.rigid(chart)
+}
+
+// Where a side of the field leaves out a motif in every repeat, as it may half flowers, those
+// places pass for the tips of long corner pieces. A larger carpet would have the motif, between
+// them.
+fn Field.leaves_out_motifs(self, chart: Chart) -> Bool {
+  bare = @ground.bare_wool() else return false
+  Ground { across, along, .. } = @ground
+  (any y, row in chart.rows {
+    leaves_out(row, across, bare, x => is_open(chart, @ground, x, y))
+  })
+    or any x, column in chart.columns() {
+      leaves_out(column, along, bare, y => is_open(chart, @ground, x, y))
+    }
+}
+
+// Looks at where a line first stops following the ground, if it hasn't yet shown that point in the
+// repeat. It's no corner piece if it's bare ground, or if the line goes on to repeat itself.
+fn leaves_out(line: [Knot], repeat: Repeat, bare: Knot, follows: fn(Size) -> Bool) -> Bool {
+  (:running(period) | :mirrored(period)) = repeat else return false
+  middle = Span.middle(line.size)
+  shown = middle.grown(line.size, follows)
+  [(shown.start - 1, -period), (shown.end, period)].any(((tip, outward)) => {
+    knot = line.get(tip) else return false
+    is_shown = any at in shown.start..shown.end {
+      repeat.phase(at, line.size) == repeat.phase(tip, line.size)
+    }
+
+    is_drawn_again = every at in min(tip, middle.start)..max(tip + 1, middle.end) {
+      line.get(at + outward) == line[at]
+    }
+
+    not is_shown and (knot == bare or is_drawn_again)
+  })
 }
 
 // Finds out whether a stated repeat turns at the middle. A tie goes to the one that runs straight.
