@@ -1131,3 +1131,48 @@ test "a stated field whose sides leave out half flowers doesn't follow its repea
     expect right.contains("\nkrrrnynrnynrnynrnynrrrk  # row 32:") and right.ends_with(", y 59\n")
   })
 }
+
+test "stating the field that's found doesn't lose a sparse ground" with scenarios {
+  chart = """
+    mirror right: shared
+    mirror down: shared
+    kkkkkkkkkkkk
+    krwrrrrwrrrr
+    krrrrrrrrrrW
+    krrrrrrrrrWY
+    krrrrrrrrWYY
+    krrrrrrrWYYY
+    krwrrrrWYYYY
+    krrrrrWYYYYY
+    krrrrWYYYYYY
+    krrrWYYYYYYY
+    krrWYYYYYYYY
+    krWYYYYYYYYY
+    """
+  wanted = """
+    mirror right: shared
+    mirror down: shared
+    kkkkkkkkkkkkkkkkk
+    krwrrrrwrrrrwrrrr
+    krrrrrrrrrrrrrrrr
+    krrrrrrrrrrrrrrrr
+    krrrrrrrrrrrrrrrr
+    krrrrrrrrrrrrrrrr
+    krwrrrrwrrrrwrrrr
+    krrrrrrrrrrrrrrrW
+    krrrrrrrrrrrrrrWY
+    krrrrrrrrrrrrrWYY
+    krrrrrrrrrrrrWYYY
+    krwrrrrwrrrrWYYYY
+    krrrrrrrrrrWYYYYY
+    krrrrrrrrrWYYYYYY
+    krrrrrrrrWYYYYYYY
+    krrrrrrrWYYYYYYYY
+    krwrrrrWYYYYYYYYY
+    """
+  settings = each("", "field: 21x21\n", "field: 21x21\ncenterpiece: 1x1\n")
+  with_tool(() => {
+    expect run_command("resize - 33x33", input: settings + chart)
+      == CommandResult { stdout: run_command("unfold -", input: wanted).stdout }
+  })
+}
