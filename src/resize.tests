@@ -694,3 +694,28 @@ test "a stated field can leave out a motif in its corners, if its sides have it"
   chart = "field: 13x9\nrepeat: 4x2\n{end}\n{(bare + dots).repeat(3)}{bare}{end}"
   expect resized(chart, 13, 13) == "{end}\n{(bare + dots).repeat(5)}{bare}{end}"
 }
+
+// Adds a line for the field that's found, and compares the carpets at sizes that fit both ways.
+fn expect_same_if_stated(text: Str) {
+  found = design_of(text)
+  Dimensions { width, length } = found.chart.size
+  (rows, columns) = (found.field.rows, found.field.columns)
+  if not (rows.is_symmetric(length) and columns.is_symmetric(width)) { return }
+
+  stated = design_of("field: {columns.size()}x{rows.size()}\n{text}")
+  for cuts in Cuts.all {
+    for size in nearest(found, Dimensions { width: width + 9, length: length + 9 }, 4, cuts) {
+      carpet = Resized.of(stated, size, cuts) else continue
+      expect List.filled_by(size.length, y => carpet.row(y)) == nearest_rows(found, size, cuts)
+    }
+  }
+}
+
+test "stating the field that's found changes no knot of a sparse ground" (seed: u64) {
+  (pattern, side) = Pattern.sparse(seed)
+  expect_same_if_stated(pattern.draw(side + 2, side + 2))
+}
+
+test "stating the field that's found changes no knot of an untidy chart" (seed: u64) {
+  expect_same_if_stated(untidy_chart(seed))
+}

@@ -74,6 +74,26 @@ pub fn Pattern.flowered(seed: u64) -> Pattern {
   Pattern { borders: [Border { motif: line, corner: line }], ground, spandrel, medallion: none }
 }
 
+// Its ground has one dot in each repeat, and its medallion nearly spans a square field. Returns the
+// side of that too.
+pub fn Pattern.sparse(seed: u64) -> (Pattern, Int) {
+  var rng = random.new(seed)
+  period = 3 + rng.below(4)
+  dot = rng.below(period)
+  rows = List.filled_by(period, y => {
+    List.filled_by(period, x => "af"[if x == dot and y == dot { 1 } else { 0 }]).utf8_lossy()
+  })
+
+  half = 2 * period + rng.below(3)
+  pattern = Pattern {
+    ..Pattern.flowered(seed),
+    ground: Motif { rows, turns_across: rng.below(3) > 0, turns_along: rng.below(3) > 0 },
+    medallion: random_motif(edit rng, 1, half - rng.below(3), "M"),
+  }
+
+  (pattern, 2 * half + 1)
+}
+
 // Its medallion reaches `radius` knots from the middle, and its ground has a long repeat.
 pub fn Pattern.with_medallion(seed: u64, radius: Int) -> Pattern {
   var rng = random.new(seed)
