@@ -24,6 +24,8 @@
 14. Inside a plain edge is the very carpet that `resize` gives at that size.
 15. An order that fits gets no edge.
 16. A ground that can't be cut changes only by whole repeats, in every size that I'm offered or given.
+17. Adding only a `field` line, for the very field that's found without it, never changes a knot of a
+    carpet at a size that fits both ways.
 
 ## Other rules
 - A discovered repeat counts if it's drawn twice in a row, crosses the middle and takes up a quarter
@@ -60,9 +62,12 @@
   by `< chart`. It can't tell which file a pipe was filled from.
 
 ### A stated field and repeat
-- A stated field's ground is looked for in that field alone, however little of the carpet that is.
-  If there's none, or the likeliest one has motifs that its sides leave out, the chart only comes in
-  its own size.
+- With no `repeat`, a stated field that's found anyway keeps the ground that's found with it. If that
+  repeats only one way, it can give way to one that weaves the same and repeats both ways, and with a
+  `centerpiece` line, to any that the field has.
+- Any other stated field's ground is looked for in that field alone, however little of the carpet that
+  is. If there's none, or the likeliest one has motifs that its sides leave out, the chart only comes
+  in its own size.
 - A stated repeat needs each of its knots to be seen somewhere, though not all in one copy. If the
   medallion or the corner pieces hide one in every copy, that's a mistake in the `repeat` line.
 - Of the straight and turning readings of a stated repeat, the one with the smallest corner pieces

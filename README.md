@@ -133,7 +133,8 @@ Both lines are optional, and count knots of the whole, unfolded carpet. A writte
 
 - `field` is the field's width and length. It's centered, and has to hold every capital. Every knot
   outside it belongs to a border or a border's corner, whatever its color. `inspect` reports that
-  field, if a ground is found in it.
+  field, if a ground is found in it. If it's the field that `inspect` finds anyway, this line alone
+  changes no knot, though it can allow more sizes. To correct the ground, add `repeat`.
 - `repeat` is the ground's repeat, across and along, and needs `field` too. Just those periods are
   used. One whole copy is then enough, clear of the medallion and the corner pieces, or one in each
   half if it turns at the middle. Whether it turns is discovered, and if both readings fit equally,
@@ -239,6 +240,7 @@ stated centerpiece, with a whole repeat on both sides. The program stops if one 
 **Only tested:**
 - That a stated repeat is accepted when the field shows a clear copy of it, and refused when it breaks
   a rule on corner pieces, or the field's sides leave out its motifs.
+- That a `field` line for the field that's found without it changes no knot.
 - Which grounds can't be cut.
 - That an arch which reaches below the middle row is refused.
 - Which repeat is found beside a centerpiece, and which lines don't repeat there.
@@ -256,8 +258,9 @@ stated centerpiece, with a whole repeat on both sides. The program stops if one 
 These can give a wrong carpet **with no warning.** So look over `inspect` for each new chart, and the
 field of its first carpet at a new size.
 - **A repeat can be missed or mistaken,** most often when a chart shows few repeats or few motifs. Sizes
-  may then be refused, or motifs left out or spaced wrongly. Stating `field` without `repeat` can make
-  this worse, so state both.
+  may then be refused, or motifs left out or spaced wrongly. Then state both `field` and `repeat`, for
+  the part that the repeat fills right up to its sides. A `field` line alone doesn't help if it's the
+  field that's found, and can make this worse if it's another.
 - **Part of a corner piece can be taken for ground,** and repeated over the field, if the chart shows
   only one clear copy of the repeat. It can also pass for part of a repeat that turns at the middle.
   `inspect` may not show either.

@@ -184,7 +184,7 @@ pub fn Design.new(take chart: Chart) -> Design {
 
   survey = Survey(chart)
   field = match survey.chart.stated {
-    some(stated) => Field.stated(survey.chart, stated)
+    some(stated) => survey.stated_field(stated)
     none => survey.find_field() else Field.rigid(survey.chart)
   }
 

@@ -719,3 +719,24 @@ test "stating the field that's found changes no knot of a sparse ground" (seed: 
 test "stating the field that's found changes no knot of an untidy chart" (seed: u64) {
   expect_same_if_stated(untidy_chart(seed))
 }
+
+test "stating the field that's found still lets its ground be cut beside a signature" {
+  // Without the line, the signature leaves the ground repeating only along, so it can't be cut.
+  signed = """
+    kkkkayşekkkk
+    cabababababc
+    dfgfgfgfgfgd
+    chihihihihic
+    dabababababd
+    cfgfgfgfgfgc
+    dhihihihihid
+    cabababababc
+    dfgfgfgfgfgd
+    chihihihihic
+    kkkkkkkkkkkk
+    """
+  expect design_of(signed).field.columns.size() == 10
+  expect resized(signed, 12, 13, :allowed) is none
+  expect resized("field: 10x9\n{signed}", 12, 13, :allowed) is not none
+  expect_same_if_stated(signed)
+}

@@ -1,5 +1,4 @@
-// Finds the ground of a field that the chart states. The field is cut out and searched by itself,
-// so the borders have no say in it.
+// Finds the ground of a field that the chart states.
 part of field
 
 pub data UnfollowedRepeat {}
@@ -26,21 +25,50 @@ pub spec fn has_periods(ground: Ground, periods: Dimensions) -> Bool {
     and (ground.along == :running(periods.length) or ground.along == :mirrored(periods.length))
 }
 
-pub fn Field.stated(chart: Chart, stated: Stated) -> Field {
-  claim if succeeds { result.is_as_stated(stated, chart.size) } else { stated.repeat is not none }
+pub fn Survey.stated_field(self, stated: Stated) -> Field {
+  claim if succeeds { result.is_as_stated(stated, @chart.size) } else { stated.repeat is not none }
+
+  if stated.repeat is not none {
+    return read_inside(@chart, stated) else fail UnfollowedRepeat {}
+  }
+
+  rows = Span.centered(stated.field.length, @chart.size.length)
+  columns = Span.centered(stated.field.width, @chart.size.width)
+
+  // If it's the field that's found anyway, saying so mustn't change the carpet.
+  if @find_field() is some(found) and found.rows == rows and found.columns == columns {
+    if found.ground.repeats_both_ways() { return found }
+    own = read_inside(@chart, stated) else return found
+    return if stated.centerpieces is not none or own.only_adds_sizes_to(found) {
+      own
+    } else {
+      found
+    }
+  }
+
+  read_inside(@chart, stated) else Field.rigid(@chart)
+}
+
+// A border can keep a discovered ground from repeating one way. A stated one that does is otherwise
+// the same if it has the same corner pieces and the same repeat the other way, since both then
+// agree with the chart at every point of that repeat.
+fn Field.only_adds_sizes_to(self, found: Field) -> Bool {
+  (found.ground.across is :once or found.ground.across == @ground.across)
+    and (found.ground.along is :once or found.ground.along == @ground.along)
+    and @clearing[@rows.start..@rows.end] == found.clearing[@rows.start..@rows.end]
+}
+
+// Cuts the field out and searches it by itself, so the borders have no say in it.
+fn read_inside(chart: Chart, stated: Stated) -> Field? {
+  claim if result is some(field) { field.is_as_stated(stated, chart.size) }
 
   inside = chart.cropped(stated.field)
-  reading = match stated.repeat {
+  field = try match stated.repeat {
     some(periods) => best_reading(inside, periods)
     none => Survey { chart: inside, rows: [], columns: [], is_all_field: true }.find_field()
   }
 
-  if reading is some(field) and not field.leaves_out_motifs(inside) {
-    return field.centered_in(chart.size)
-  }
-
-  if stated.repeat is not none { fail UnfollowedRepeat {} }
-  Field.rigid(chart)
+  if field.leaves_out_motifs(inside) { none } else { field.centered_in(chart.size) }
 }
 
 // Where a side of the field leaves out a motif in every repeat, as it may half flowers, those
