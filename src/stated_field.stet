@@ -32,30 +32,36 @@ pub fn Survey.stated_field(self, stated: Stated) -> Field {
     return read_inside(@chart, stated) else fail UnfollowedRepeat {}
   }
 
-  rows = Span.centered(stated.field.length, @chart.size.length)
-  columns = Span.centered(stated.field.width, @chart.size.width)
-
-  // If it's the field that's found anyway, saying so mustn't change the carpet.
-  if @find_field() is some(found) and found.rows == rows and found.columns == columns {
-    if found.ground.repeats_both_ways() { return found }
-    own = read_inside(@chart, stated) else return found
-    return if stated.centerpieces is not none or own.only_adds_sizes_to(found) {
-      own
-    } else {
-      found
-    }
+  found = @field_found_at(stated.field) else {
+    return read_inside(@chart, stated) else Field.rigid(@chart)
   }
 
-  read_inside(@chart, stated) else Field.rigid(@chart)
+  // Stating the field that's found anyway mustn't change the carpet. But if a border kept its
+  // ground from repeating one way, that's lifted.
+  if not found.ground.repeats_both_ways()
+      and read_inside(@chart, stated) is some(freed)
+      and (stated.centerpieces is not none or freed.weaves_like(found)) {
+    return freed
+  }
+
+  found
 }
 
-// A border can keep a discovered ground from repeating one way. A stated one that does is otherwise
-// the same if it has the same corner pieces and the same repeat the other way, since both then
-// agree with the chart at every point of that repeat.
-fn Field.only_adds_sizes_to(self, found: Field) -> Bool {
-  (found.ground.across is :once or found.ground.across == @ground.across)
-    and (found.ground.along is :once or found.ground.along == @ground.along)
-    and @clearing[@rows.start..@rows.end] == found.clearing[@rows.start..@rows.end]
+// Returns the field that's found with nothing stated, if it's centered and has this size.
+fn Survey.field_found_at(self, size: Dimensions) -> Field? {
+  field = try @find_field()
+  is_there = field.rows == Span.centered(size.length, @chart.size.length)
+    and field.columns == Span.centered(size.width, @chart.size.width)
+  if is_there { field } else { none }
+}
+
+// Says whether another reading of this field gives the same carpets, in the sizes that it has. With
+// the same corner pieces and repeat, they agree with the chart, and so with each other, at every
+// point in that repeat.
+fn Field.weaves_like(self, other: Field) -> Bool {
+  (other.ground.across is :once or other.ground.across == @ground.across)
+    and (other.ground.along is :once or other.ground.along == @ground.along)
+    and @clearing[@rows.start..@rows.end] == other.clearing[@rows.start..@rows.end]
 }
 
 // Cuts the field out and searches it by itself, so the borders have no say in it.
@@ -77,12 +83,15 @@ fn read_inside(chart: Chart, stated: Stated) -> Field? {
 fn Field.leaves_out_motifs(self, chart: Chart) -> Bool {
   bare = @ground.bare_wool() else return false
   Ground { across, along, .. } = @ground
-  (any y, row in chart.rows {
-    leaves_out(row, across, bare, x => is_open(chart, @ground, x, y))
-  })
-    or any x, column in chart.columns() {
-      leaves_out(column, along, bare, y => is_open(chart, @ground, x, y))
-    }
+  between_corners = @clearing[0].overlap(@clearing[chart.size.length - 1])
+  in_a_row = any y, row in chart.rows {
+    @clearing[y] != @columns and leaves_out(row, across, bare, x => is_open(chart, @ground, x, y))
+  }
+
+  in_a_row or any x in 0..chart.size.width {
+    not between_corners.has(x)
+      and leaves_out(chart.rows.map(row => row[x]), along, bare, y => is_open(chart, @ground, x, y))
+  }
 }
 
 // Looks at where a line first stops following the ground, if it hasn't yet shown that point in the
