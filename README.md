@@ -68,9 +68,10 @@ ground, and the others for its motifs.
   the field has a knot that a motif would put there, in every repeat between its corners. A plain line
   never counts. A patterned one that's in step with the ground can match by chance, and lose cut sizes.
 - **It lies behind or between the parts of a corner piece,** as with a finial, a detached rosette or
-  one stray knot. A corner piece takes in all the knots between it and its corner. Ground shows there
-  if that outline has a knot of ground, unless it's in a motif's wool that the outline is drawn in, or
-  if three knots by three inside it are the ground's pattern. A smaller or bare hollow passes for solid.
+  one stray knot. A corner piece takes in all the knots between it and its corner, and it isn't solid
+  if ground shows in those. That's a knot of ground on their outline, other than a motif's that's the
+  outline's own wool, or three knots by three of the ground's pattern inside. So a smaller or a bare
+  hollow passes for solid.
 
 So a patterned ground inside a plain line, with solid, outlined corner pieces or none, can be cut. Any
 knot that was taken for ground because it matches moves with it. So give a corner piece an outline that
@@ -123,7 +124,8 @@ stretched, so that chart only comes in its own size, and `inspect` finds no fiel
 
 With no outline, such an arch is known by a line beside the field that runs up past a corner piece at
 one end, while at the other its repeat stops short and the ground's wools reach out to it. The same
-goes for an arch that points down or sideways.
+goes for an arch that points down or sideways. A border that does that by chance is refused too, so
+state the field of such a chart.
 
 ### Stating the field and the repeat
 Both lines are optional, and count knots of the whole, unfolded carpet. A written chart has neither.
@@ -145,7 +147,8 @@ repeat that the field doesn't follow, though `unfold` doesn't check that. No oth
 
 **The ground has to run right up to a stated field's sides.** If you leave out the half flowers there,
 that field doesn't follow its repeat. With `repeat` that's a mistake, and with only `field` the chart
-only comes in its own size, unless its ground repeats just one way. So state neither, or the field that `inspect` finds.
+only comes in its own size, unless its ground repeats just one way. So leave both lines out, or state
+the field that `inspect` finds without them.
 
 To tell that from a corner piece, each line is followed from the middle to its first knot that isn't the
 ground's. If it hasn't shown that point of the repeat by then, the knot mustn't be bare ground, which
@@ -264,6 +267,8 @@ field of its first carpet at a new size.
 - **Part of a corner piece can be taken for ground,** and repeated over the field, if the chart shows
   only one clear copy of the repeat. It can also pass for part of a repeat that turns at the middle.
   `inspect` may not show either.
+- **A corner's finial or rosette can be taken for a repeat,** with its mirror image, if it lies a
+  quarter of the way across the field or more. That usually gets the warning, so state both lines.
 - **Half flowers that were left out can be added,** if the field is stated and its corner pieces hide
   nearly all the places where they'd be.
 - **A deep arch can pass for a border,** and be stretched, if it has only one step above the middle
