@@ -58,12 +58,7 @@ fn Field.is_mirrored_along(self, length: Extent) -> Bool {
 // A row or a column, and its own repeat if it has one.
 pub data Line { knots: List<Knot>, run: Run? }
 
-pub data Survey {
-  chart: Chart,
-  rows: List<Line>,
-  columns: List<Line>,
-  is_all_field: Bool = false,  // If so, no line can be a border, and none is surveyed.
-}
+pub data Survey { chart: Chart, rows: List<Line>, columns: List<Line> }
 
 pub fn Survey.new(take chart: Chart) -> Survey {
   rows = chart.rows.map(row => surveyed(row))
@@ -78,37 +73,38 @@ fn surveyed(knots: [Knot]) -> Line {
 
 // No other field is tried for a deep arch, since any that fits it would stretch it too.
 pub fn Survey.find_field(self) -> Field? {
-  claim if @is_all_field and result is some(field) { field.is_whole(@chart.size) }
-
-  field = try @likeliest_field()
+  field = try likeliest_field(@chart, ground => @field_of(ground))
   if @has_deep_arch(field) { none } else { field }
 }
 
-// Tries each likely ground, and keeps the one that accounts for the most knots.
-fn Survey.likeliest_field(self) -> Field? {
-  claim if @is_all_field and result is some(field) { field.is_whole(@chart.size) }
-
-  columns = @chart.columns()
-  (across, along) = (likely_repeats(@chart.rows), likely_repeats(columns))
-  if @best_field(across, along) is some(field) { return field }
+// Tries each likely ground, and keeps the one that accounts for the most knots. `field_of` says
+// where the field would lie if it had that ground. This and `best_field` are inline so that a
+// caller's proof can see that the result is one of those.
+inline fn likeliest_field(chart: Chart, field_of: fn(Ground) -> Field?) -> Field? {
+  columns = chart.columns()
+  (across, along) = (likely_repeats(chart.rows), likely_repeats(columns))
+  if best_field(chart, across, along, field_of) is some(field) { return field }
 
   // A runner with a single file of motifs only repeats one way. That isn't tried around a
   // medallion, where it could hide a part that wasn't marked.
-  if @chart.has_medallion { return none }
-  @best_field([Guess.no_repeat(@chart.rows)], along)
-    else @best_field(across, [Guess.no_repeat(columns)])
+  if chart.has_medallion { return none }
+  best_field(chart, [Guess.no_repeat(chart.rows)], along, field_of)
+    else best_field(chart, across, [Guess.no_repeat(columns)], field_of)
 }
 
-fn Survey.best_field(self, across: [Guess], along: [Guess]) -> Field? {
-  claim if @is_all_field and result is some(field) { field.is_whole(@chart.size) }
-
+inline fn best_field(
+  chart: Chart,
+  across: [Guess],
+  along: [Guess],
+  field_of: fn(Ground) -> Field?,
+) -> Field? {
   var best: Field? = none, best_evidence = 0
   for across_guess in across {
     for along_guess in along {
-      for ground in likely_grounds(@chart, across_guess, along_guess) {
-        field = @field_of(ground) else continue
-        if not @is_plausible(field) { continue }
-        if field.evidence(@chart) is some(evidence) and evidence > best_evidence {
+      for ground in likely_grounds(chart, across_guess, along_guess) {
+        field = field_of(ground) else continue
+        if not field.is_plausible(chart) { continue }
+        if field.evidence(chart) is some(evidence) and evidence > best_evidence {
           best = field
           best_evidence = evidence
         }
@@ -122,8 +118,6 @@ fn Survey.best_field(self, across: [Guess], along: [Guess]) -> Field? {
 // The field reaches as far from the middle as the ground does. But a border can match the ground
 // there by chance, so it also ends at any line that has a repeat of its own.
 fn Survey.field_of(self, take ground: Ground) -> Field? {
-  if @is_all_field { return Field.filling(@chart, ground) }
-
   size = @chart.size
   reach = ground_reach(@chart, ground)
   middle = Span.middle(size.length)
@@ -139,6 +133,8 @@ fn Survey.field_of(self, take ground: Ground) -> Field? {
     waist.has(x) and not @columns[x].repeats_unlike(spine, y => ground.knot(size, x, y))
   })
 
+  if ground.across is not :once and not is_framed(@rows, rows) { return none }
+  if ground.along is not :once and not is_framed(@columns, columns) { return none }
   Field { rows, columns, ground, clearing: reach.map(span => span.overlap(columns)) }
 }
 
@@ -175,16 +171,11 @@ fn is_open(chart: Chart, ground: Ground, x: Size, y: Size) -> Bool {
   chart.medallion[y].has(x) or ground.matches(chart, x, y)
 }
 
-fn Survey.is_plausible(self, field: Field) -> Bool {
-  Field { rows, columns, ground, .. } = field
-  can_widen = is_believable(ground.across, columns, @chart.size.width) and is_framed(@rows, rows)
-  can_lengthen =
-    is_believable(ground.along, rows, @chart.size.length) and is_framed(@columns, columns)
-
-  (can_widen or ground.across is :once)
-    and (can_lengthen or ground.along is :once)
-    and field.shows_each_lines_repeat(@chart.size)
-    and field.is_sound(@chart)
+fn Field.is_plausible(self, chart: Chart) -> Bool {
+  (@ground.across is :once or is_believable(@ground.across, @columns, chart.size.width))
+    and (@ground.along is :once or is_believable(@ground.along, @rows, chart.size.length))
+    and @shows_each_lines_repeat(chart.size)
+    and @is_sound(chart)
 }
 
 // The rules on corner pieces and mirror lines, which a stated repeat has to keep too.

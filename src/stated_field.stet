@@ -71,10 +71,17 @@ fn read_inside(chart: Chart, stated: Stated) -> Field? {
   inside = chart.cropped(stated.field)
   field = try match stated.repeat {
     some(periods) => best_reading(inside, periods)
-    none => Survey { chart: inside, rows: [], columns: [], is_all_field: true }.find_field()
+    none => likeliest_filling(inside)
   }
 
   if field.leaves_out_motifs(inside) { none } else { field.centered_in(chart.size) }
+}
+
+// Discovers the ground of a chart that's all field.
+fn likeliest_filling(chart: Chart) -> Field? {
+  claim if result is some(field) { field.is_whole(chart.size) }
+
+  likeliest_field(chart, ground => Field.filling(chart, ground))
 }
 
 // Where a side of the field leaves out a motif in every repeat, as it may half flowers, those
