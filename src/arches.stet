@@ -1,7 +1,7 @@
 // Finds a prayer arch that reaches the middle of the carpet, where knots are added or taken out.
 // Each line of its spandrels crosses the middle with a repeat of its own, and so passes for a
 // border. But a border goes all along the field, and such a line gives way to the ground.
-part of field
+part of survey
 
 fn Survey.has_deep_arch(self, field: Field) -> Bool {
   Field { rows, columns, clearing, .. } = field

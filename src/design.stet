@@ -2,11 +2,13 @@
 part seams
 
 import ./chart { CenterpieceSize, Chart, Knot }
-import ./field { Field, Line, Survey }
+import ./field { Field }
 import ./geometry { Dimensions, Extent, Span, toward_middle }
 import ./ground { Ground }
 import ./repeat { Cuts, Repeat }
 import ./runs { Run, best_run_beside }
+import ./stated_field { is_as_stated, stated_field }
+import ./survey { Line, Survey }
 
 // One row or column of a border. The knots outside its span belong to the corners. Few have
 // a centerpiece, and a long carpet has many rows, so that's kept behind a pointer.
@@ -176,7 +178,7 @@ pub type Design {
     not chart.is_mirrored_across() or are_mirrored(row_stripes, column_stripes, chart.size.width),
     not chart.is_mirrored_along() or are_mirrored(column_stripes, row_stripes, chart.size.length)
   // Every carpet is made from a Design, so none has any field or repeat but the stated ones.
-  claim if @chart.stated is some(stated) { @field.is_as_stated(stated, @chart.size) }
+  claim if @chart.stated is some(stated) { is_as_stated(@field, stated, @chart.size) }
 
 pub fn Design.new(take chart: Chart) -> Design {
   claim if succeeds { result.chart == old chart }
@@ -184,7 +186,7 @@ pub fn Design.new(take chart: Chart) -> Design {
 
   survey = Survey(chart)
   field = match survey.chart.stated {
-    some(stated) => survey.stated_field(stated)
+    some(stated) => stated_field(survey, stated)
     none => survey.find_field() else Field.rigid(survey.chart)
   }
 

@@ -1,13 +1,8 @@
-// Finds a chart's field: the rectangle inside the borders, which holds the ground, the medallion
-// and a piece in each corner.
-part arches, stated_field
-
-import ./chart { Chart, Knot, Stated, marked_span }
-import ./copies { each_copy }
-import ./geometry { Dimensions, Extent, Span, halves, toward_middle }
-import ./ground { Ground, Guess, likely_grounds, likely_repeats }
-import ./repeat { Repeat }
-import ./runs { Run, best_run, is_believable }
+// A chart's field: the rectangle inside the borders, which holds the ground, the medallion and a
+// piece in each corner. survey.stet finds it, or stated_field.stet if the chart states it.
+import ./chart { Chart }
+import ./geometry { Dimensions, Extent, Span, toward_middle }
+import ./ground { Ground }
 
 pub data Field {
   rows: Span,
@@ -55,141 +50,8 @@ fn Field.is_mirrored_along(self, length: Extent) -> Bool {
     }
 }
 
-// A row or a column, and its own repeat if it has one.
-pub data Line { knots: List<Knot>, run: Run? }
-
-pub data Survey { chart: Chart, rows: List<Line>, columns: List<Line> }
-
-pub fn Survey.new(take chart: Chart) -> Survey {
-  rows = chart.rows.map(row => surveyed(row))
-  columns = chart.columns().map(column => surveyed(column))
-  Survey { chart, rows, columns }
-}
-
-// A line through the medallion is given no run, so that it's never taken for a border.
-fn surveyed(knots: [Knot]) -> Line {
-  Line { knots, run: if marked_span(knots).is_empty() { best_run(knots) } else { none } }
-}
-
-// No other field is tried for a deep arch, since any that fits it would stretch it too.
-pub fn Survey.find_field(self) -> Field? {
-  field = try likeliest_field(@chart, ground => @field_of(ground))
-  if @has_deep_arch(field) { none } else { field }
-}
-
-// Tries each likely ground, and keeps the one that accounts for the most knots. `field_of` says
-// where the field would lie if it had that ground. This and `best_field` are inline so that a
-// caller's proof can see that the result is one of those.
-inline fn likeliest_field(chart: Chart, field_of: fn(Ground) -> Field?) -> Field? {
-  columns = chart.columns()
-  (across, along) = (likely_repeats(chart.rows), likely_repeats(columns))
-  if best_field(chart, across, along, field_of) is some(field) { return field }
-
-  // A runner with a single file of motifs only repeats one way. That isn't tried around a
-  // medallion, where it could hide a part that wasn't marked.
-  if chart.has_medallion { return none }
-  best_field(chart, [Guess.no_repeat(chart.rows)], along, field_of)
-    else best_field(chart, across, [Guess.no_repeat(columns)], field_of)
-}
-
-inline fn best_field(
-  chart: Chart,
-  across: [Guess],
-  along: [Guess],
-  field_of: fn(Ground) -> Field?,
-) -> Field? {
-  var best: Field? = none, best_evidence = 0
-  for across_guess in across {
-    for along_guess in along {
-      for ground in likely_grounds(chart, across_guess, along_guess) {
-        field = field_of(ground) else continue
-        if not field.is_plausible(chart) { continue }
-        if field.evidence(chart) is some(evidence) and evidence > best_evidence {
-          best = field
-          best_evidence = evidence
-        }
-      }
-    }
-  }
-
-  best
-}
-
-// The field reaches as far from the middle as the ground does. But a border can match the ground
-// there by chance, so it also ends at any line that has a repeat of its own.
-fn Survey.field_of(self, take ground: Ground) -> Field? {
-  size = @chart.size
-  reach = ground_reach(@chart, ground)
-  middle = Span.middle(size.length)
-  waist = reach[middle.start].overlap(reach[middle.end - 1])
-  if waist.is_empty() { return none }
-
-  spine = middle.grown(size.length, y => not reach[y].is_empty())
-  rows = middle.grown(size.length, y => {
-    spine.has(y) and not @rows[y].repeats_unlike(waist, x => ground.knot(size, x, y))
-  })
-
-  columns = Span.middle(size.width).grown(size.width, x => {
-    waist.has(x) and not @columns[x].repeats_unlike(spine, y => ground.knot(size, x, y))
-  })
-
-  if ground.across is not :once and not is_framed(@rows, rows) { return none }
-  if ground.along is not :once and not is_framed(@columns, columns) { return none }
-  Field { rows, columns, ground, clearing: reach.map(span => span.overlap(columns)) }
-}
-
-// A line of the field can also repeat by chance, with a few knots of a corner piece or a border.
-// So its own repeat only counts if, within the field, it goes a whole period beyond the ground and
-// is drawn twice. Two corner pieces with one gap between them fall short of that.
-fn Line.repeats_unlike(self, field: Span, ground: fn(Size) -> Knot) -> Bool {
-  run = @run else return false
-  extent = @knots.size
-  like_ground = Span.middle(extent).grown(extent, at => @knots[at] == ground(at))
-  period = run.repeat.phase_count(extent)
-  run.span.overlap(field).size() >= max(like_ground.size(), period) + period
-}
-
-// For each row, returns the columns that are ground or medallion all the way from the middle.
-// Whatever lies beyond any other knot belongs to a corner, even if it looks like ground.
-fn ground_reach(chart: Chart, ground: Ground) -> List<Span> {
-  Dimensions { width, length } = chart.size
-  middle = Span.middle(width)
-  var reach = List.filled(length, Span.whole(0))
-  for half in halves(length) {
-    var limit = Span.whole(width)
-    for y in half {
-      if any x in middle.start..middle.end { not is_open(chart, ground, x, y) } { break }
-      reach[y] = middle.grown(width, x => limit.has(x) and is_open(chart, ground, x, y))
-      limit = reach[y]
-    }
-  }
-
-  reach
-}
-
-fn is_open(chart: Chart, ground: Ground, x: Size, y: Size) -> Bool {
-  chart.medallion[y].has(x) or ground.matches(chart, x, y)
-}
-
-fn Field.is_plausible(self, chart: Chart) -> Bool {
-  (@ground.across is :once or is_believable(@ground.across, @columns, chart.size.width))
-    and (@ground.along is :once or is_believable(@ground.along, @rows, chart.size.length))
-    and @shows_each_lines_repeat(chart.size)
-    and @is_sound(chart)
-}
-
-// The rules on corner pieces and mirror lines, which a stated repeat has to keep too.
-fn Field.is_sound(self, chart: Chart) -> Bool {
-  // With less, the "ground" is only the gaps between a real ground's motifs.
-  3 * @open_knots() >= @rows.size() * @columns.size()
-    and @keeps_mirror_lines(chart)
-    and every y, medallion in chart.medallion {
-      medallion.is_empty() or @has_room(y, medallion.start, medallion.end)
-    }
-}
-
 // Counts the knots that aren't in a corner piece.
-fn Field.open_knots(self) -> Int { @clearing[@rows.start..@rows.end].sum(span => span.size()) }
+pub fn Field.open_knots(self) -> Int { @clearing[@rows.start..@rows.end].sum(span => span.size()) }
 
 // Lists the column and the row of each knot of a corner piece that touches the ground.
 pub fn Field.outlines(self, length: Extent) -> List<(Size, Size)> {
@@ -206,28 +68,6 @@ pub fn Field.outlines(self, length: Extent) -> List<(Size, Size)> {
   places
 }
 
-// In a ground that only repeats one way, each line has knots of its own, so it has to show that
-// they repeat. Otherwise a border's centerpiece passes for ground, and the rest of that border for
-// corner pieces. The field's outermost lines show the least.
-fn Field.shows_each_lines_repeat(self, size: Dimensions) -> Bool {
-  if @ground.across is :once {
-    [@columns.start, @columns.end - 1].all(x => {
-      open = Span.middle(size.length).grown(size.length, y => @rows.has(y) and @clearing[y].has(x))
-      is_believable(@ground.along, open, size.length)
-    })
-  } else if @ground.along is :once {
-    [@rows.start, @rows.end - 1].all(y => is_believable(@ground.across, @clearing[y], size.width))
-  } else {
-    true
-  }
-}
-
-// If the line just outside the field doesn't repeat, it was no border that stopped the ground. It
-// may be a pendant that wasn't marked, which resizing would tear from its medallion.
-fn is_framed(lines: [Line], field: Span) -> Bool {
-  [field.start - 1, field.end].all(at => not (lines.get(at) is some(line) and line.run is none))
-}
-
 // Says whether a row can hold a medallion with these edges. It may touch a border, but needs a
 // knot of ground between it and a corner piece, or the two couldn't be told apart.
 pub fn Field.has_room(self, row: Size, left: Int, right: Int) -> Bool {
@@ -237,31 +77,25 @@ pub fn Field.has_room(self, row: Size, left: Int, right: Int) -> Bool {
     and (right < end or right == end == @columns.end)
 }
 
-// Counts the knots of ground beyond the first repeat of each row, and again of each column. So a
-// long repeat costs something in every line, and can't win just by taking in a line of the border.
-// Returns none if part of the tile is never seen, since a larger carpet would then have knots that
-// were made up.
-fn Field.evidence(self, chart: Chart) -> Int? {
-  Dimensions { width, length } = chart.size
-  var seen = @ground.tile.map(row => List.filled(row.size, false))
-  var in_row = List.filled(length, 0), in_column = List.filled(width, 0)
-  for y in @rows.start..@rows.end {
-    edit seen_in_row = seen[@ground.along.phase(y, length)]
-    for x in @clearing[y].start..@clearing[y].end {
-      if chart.medallion[y].has(x) { continue }
-      seen_in_row[@ground.across.phase(x, width)] = true
-      in_row[y] += 1
-      in_column[x] += 1
-    }
-  }
+// Takes a field that was cut out of a carpet of this size, and puts it back.
+pub fn Field.centered_in(self, size: Dimensions) -> Field {
+  rows = Span.centered(@rows.size(), size.length)
+  columns = Span.centered(@columns.size(), size.width)
 
-  is_complete = every y in @rows.start..@rows.end {
-    every x in @columns.start..@columns.end {
-      seen[@ground.along.phase(y, length)][@ground.across.phase(x, width)]
-    }
-  }
+  // A repeat is counted from the carpet's edge, so the tile shifts by the borders' depth.
+  Ground { across, along, tile } = @ground
+  shifted = List.filled_by(along.phase_count(size.length), y => {
+    row = tile[(y - rows.start).floor_mod(tile.size)]
+    List.filled_by(
+      across.phase_count(size.width),
+      x => row[(x - columns.start).floor_mod(row.size)],
+    )
+  })
 
-  if not is_complete { return none }
-  in_row.sum(knots => max(knots - @ground.across.phase_count(width), 0))
-    + in_column.sum(knots => max(knots - @ground.along.phase_count(length), 0))
+  clearing = List.filled_by(size.length, y => {
+    span = @clearing.get(y - rows.start) else return Span.whole(0)
+    Span { start: span.start + columns.start, end: span.end + columns.start }
+  })
+
+  Field { rows, columns, ground: Ground { across, along, tile: shifted }, clearing }
 }

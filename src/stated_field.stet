@@ -1,46 +1,59 @@
 // Finds the ground of a field that the chart states.
-part of field
+import ./chart { Chart, Knot, Stated }
+import ./copies { each_copy }
+import ./evidence { evidence }
+import ./field { Field }
+import ./field_search { ground_reach, is_open, likeliest_field }
+import ./geometry { Dimensions, Extent, Span }
+import ./ground { Ground }
+import ./plausibility { is_sound }
+import ./repeat { Repeat }
+import ./survey { Survey }
 
 pub data UnfollowedRepeat {}
 
 // A field that's stated without a repeat may have no ground, and then the chart isn't resized.
-pub spec fn Field.is_as_stated(self, stated: Stated, carpet: Dimensions) -> Bool {
-  is_in_place = @columns.size() == stated.field.width
-    and @rows.size() == stated.field.length
-    and @columns.is_symmetric(carpet.width)
-    and @rows.is_symmetric(carpet.length)
+pub spec fn is_as_stated(field: Field, stated: Stated, carpet: Dimensions) -> Bool {
+  is_in_place = field.columns.size() == stated.field.width
+    and field.rows.size() == stated.field.length
+    and field.columns.is_symmetric(carpet.width)
+    and field.rows.is_symmetric(carpet.length)
 
   match stated.repeat {
-    some(periods) => is_in_place and has_periods(@ground, periods)
-    none => is_in_place or @ground.is_rigid()
+    some(periods) => is_in_place and has_periods(field.ground, periods)
+    none => is_in_place or field.ground.is_rigid()
   }
 }
 
-spec fn Field.is_whole(self, size: Dimensions) -> Bool {
-  @rows == Span.whole(size.length) and @columns == Span.whole(size.width)
+spec fn is_whole(field: Field, size: Dimensions) -> Bool {
+  field.rows == Span.whole(size.length) and field.columns == Span.whole(size.width)
 }
 
-pub spec fn has_periods(ground: Ground, periods: Dimensions) -> Bool {
+spec fn has_periods(ground: Ground, periods: Dimensions) -> Bool {
   (ground.across == :running(periods.width) or ground.across == :mirrored(periods.width))
     and (ground.along == :running(periods.length) or ground.along == :mirrored(periods.length))
 }
 
-pub fn Survey.stated_field(self, stated: Stated) -> Field {
-  claim if succeeds { result.is_as_stated(stated, @chart.size) } else { stated.repeat is not none }
-
-  if stated.repeat is not none {
-    return read_inside(@chart, stated) else fail UnfollowedRepeat {}
+pub fn stated_field(survey: Survey, stated: Stated) -> Field {
+  claim if succeeds {
+    is_as_stated(result, stated, survey.chart.size)
+  } else {
+    stated.repeat is not none
   }
 
-  found = @field_found_at(stated.field) else {
-    return read_inside(@chart, stated) else Field.rigid(@chart)
+  if stated.repeat is not none {
+    return read_inside(survey.chart, stated) else fail UnfollowedRepeat {}
+  }
+
+  found = field_found_at(survey, stated.field) else {
+    return read_inside(survey.chart, stated) else Field.rigid(survey.chart)
   }
 
   // Stating the field that's found anyway mustn't change the carpet. But if a border kept its
   // ground from repeating one way, that's lifted.
   if not found.ground.repeats_both_ways()
-      and read_inside(@chart, stated) is some(freed)
-      and (stated.centerpieces is not none or freed.weaves_like(found)) {
+      and read_inside(survey.chart, stated) is some(freed)
+      and (stated.centerpieces is not none or weaves_like(freed, found)) {
     return freed
   }
 
@@ -48,25 +61,26 @@ pub fn Survey.stated_field(self, stated: Stated) -> Field {
 }
 
 // Returns the field that's found with nothing stated, if it's centered and has this size.
-fn Survey.field_found_at(self, size: Dimensions) -> Field? {
-  field = try @find_field()
-  is_there = field.rows == Span.centered(size.length, @chart.size.length)
-    and field.columns == Span.centered(size.width, @chart.size.width)
+fn field_found_at(survey: Survey, size: Dimensions) -> Field? {
+  field = try survey.find_field()
+  is_there = field.rows == Span.centered(size.length, survey.chart.size.length)
+    and field.columns == Span.centered(size.width, survey.chart.size.width)
   if is_there { field } else { none }
 }
 
 // Says whether another reading of this field gives the same carpets, in the sizes that it has. With
 // the same corner pieces and repeat, they agree with the chart, and so with each other, at every
 // point in that repeat.
-fn Field.weaves_like(self, other: Field) -> Bool {
-  (other.ground.across is :once or other.ground.across == @ground.across)
-    and (other.ground.along is :once or other.ground.along == @ground.along)
-    and @clearing[@rows.start..@rows.end] == other.clearing[@rows.start..@rows.end]
+fn weaves_like(field: Field, other: Field) -> Bool {
+  (other.ground.across is :once or other.ground.across == field.ground.across)
+    and (other.ground.along is :once or other.ground.along == field.ground.along)
+    and field.clearing[field.rows.start..field.rows.end]
+      == other.clearing[field.rows.start..field.rows.end]
 }
 
 // Cuts the field out and searches it by itself, so the borders have no say in it.
 fn read_inside(chart: Chart, stated: Stated) -> Field? {
-  claim if result is some(field) { field.is_as_stated(stated, chart.size) }
+  claim if result is some(field) { is_as_stated(field, stated, chart.size) }
 
   inside = chart.cropped(stated.field)
   field = try match stated.repeat {
@@ -74,30 +88,36 @@ fn read_inside(chart: Chart, stated: Stated) -> Field? {
     none => likeliest_filling(inside)
   }
 
-  if field.leaves_out_motifs(inside) { none } else { field.centered_in(chart.size) }
+  if leaves_out_motifs(field, inside) { none } else { field.centered_in(chart.size) }
 }
 
 // Discovers the ground of a chart that's all field.
 fn likeliest_filling(chart: Chart) -> Field? {
-  claim if result is some(field) { field.is_whole(chart.size) }
+  claim if result is some(field) { is_whole(field, chart.size) }
 
-  likeliest_field(chart, ground => Field.filling(chart, ground))
+  likeliest_field(chart, ground => filling(chart, ground))
 }
 
 // Where a side of the field leaves out a motif in every repeat, as it may half flowers, those
 // places pass for the tips of long corner pieces. A larger carpet would have the motif, between
 // them.
-fn Field.leaves_out_motifs(self, chart: Chart) -> Bool {
-  bare = @ground.bare_wool() else return false
-  Ground { across, along, .. } = @ground
-  between_corners = @clearing[0].overlap(@clearing[chart.size.length - 1])
+fn leaves_out_motifs(field: Field, chart: Chart) -> Bool {
+  bare = field.ground.bare_wool() else return false
+  Ground { across, along, .. } = field.ground
+  between_corners = field.clearing[0].overlap(field.clearing[chart.size.length - 1])
   in_a_row = any y, row in chart.rows {
-    @clearing[y] != @columns and leaves_out(row, across, bare, x => is_open(chart, @ground, x, y))
+    field.clearing[y] != field.columns
+      and leaves_out(row, across, bare, x => is_open(chart, field.ground, x, y))
   }
 
   in_a_row or any x in 0..chart.size.width {
     not between_corners.has(x)
-      and leaves_out(chart.rows.map(row => row[x]), along, bare, y => is_open(chart, @ground, x, y))
+      and leaves_out(
+        chart.rows.map(row => row[x]),
+        along,
+        bare,
+        y => is_open(chart, field.ground, x, y),
+      )
   }
 }
 
@@ -124,7 +144,7 @@ fn leaves_out(line: [Knot], repeat: Repeat, bare: Knot, follows: fn(Size) -> Boo
 // Finds out whether a stated repeat turns at the middle. A tie goes to the one that runs straight.
 fn best_reading(chart: Chart, periods: Dimensions) -> Field? {
   claim if result is some(field) {
-    field.is_whole(chart.size) and has_periods(field.ground, periods)
+    is_whole(field, chart.size) and has_periods(field.ground, periods)
   }
 
   var fields = List<Field>()
@@ -142,15 +162,15 @@ fn best_reading(chart: Chart, periods: Dimensions) -> Field? {
   // so seem to explain more. But a corner piece that stands out all along its outline is a real
   // one.
   if has_corners and width < 4 * periods.width and length < 4 * periods.length {
-    fields.first_where(field => field.has_outlined_corners(chart)) else fullest
+    fields.first_where(field => has_outlined_corners(field, chart)) else fullest
   } else {
     fullest
   }
 }
 
 // Says whether each knot of a corner piece that touches the ground differs from the ground there.
-fn Field.has_outlined_corners(self, chart: Chart) -> Bool {
-  @outlines(chart.size.length).all(((x, y)) => not @ground.matches(chart, x, y))
+fn has_outlined_corners(field: Field, chart: Chart) -> Bool {
+  field.outlines(chart.size.length).all(((x, y)) => not field.ground.matches(chart, x, y))
 }
 
 // A repeat can only turn if each half has room for a whole one.
@@ -165,48 +185,25 @@ fn readings(period: Extent, extent: Extent) -> List<Repeat> {
 // Of the grounds with these repeats, keeps the one that leaves the smallest corner pieces.
 fn field_with(chart: Chart, across: Repeat, along: Repeat) -> Field? {
   claim if result is some(field) {
-    field.is_whole(chart.size) and field.ground.across == across and field.ground.along == along
+    is_whole(field, chart.size) and field.ground.across == across and field.ground.along == along
   }
 
   var best: Field? = none
   each_copy(chart, across, along, ground => {
-    field = Field.filling(chart, ground) else return
+    field = filling(chart, ground) else return
     if best is some(other) and other.open_knots() >= field.open_knots() { return }
-    if field.is_sound(chart) and field.evidence(chart) is not none { best = field }
+    if is_sound(field, chart) and evidence(field, chart) is not none { best = field }
   })
 
   best
 }
 
 // Returns the whole chart as a field, if all but its corners are this ground or the medallion.
-fn Field.filling(chart: Chart, take ground: Ground) -> Field? {
+fn filling(chart: Chart, take ground: Ground) -> Field? {
   (rows, columns) = (Span.whole(chart.size.length), Span.whole(chart.size.width))
   clearing = ground_reach(chart, ground)
   middle = Span.middle(chart.size.length)
   if clearing[middle.start..middle.end].any(span => span != columns) { return none }
   if clearing.any(span => span.is_empty()) { return none }
   Field { rows, columns, ground, clearing }
-}
-
-// Takes a field that was cut out of a carpet of this size, and puts it back.
-fn Field.centered_in(self, size: Dimensions) -> Field {
-  rows = Span.centered(@rows.size(), size.length)
-  columns = Span.centered(@columns.size(), size.width)
-
-  // A repeat is counted from the carpet's edge, so the tile shifts by the borders' depth.
-  Ground { across, along, tile } = @ground
-  shifted = List.filled_by(along.phase_count(size.length), y => {
-    row = tile[(y - rows.start).floor_mod(tile.size)]
-    List.filled_by(
-      across.phase_count(size.width),
-      x => row[(x - columns.start).floor_mod(row.size)],
-    )
-  })
-
-  clearing = List.filled_by(size.length, y => {
-    span = @clearing.get(y - rows.start) else return Span.whole(0)
-    Span { start: span.start + columns.start, end: span.end + columns.start }
-  })
-
-  Field { rows, columns, ground: Ground { across, along, tile: shifted }, clearing }
 }
