@@ -1,11 +1,12 @@
 // Finds the ground of a field that the chart states.
-import ./chart { Chart, Knot, Stated }
+import ./chart { Chart, Stated }
 import ./copies { each_copy }
 import ./evidence { evidence }
 import ./field { Field }
-import ./field_search { ground_reach, is_open, likeliest_field }
+import ./field_search { ground_reach, likeliest_field }
 import ./geometry { Dimensions, Extent, Span }
 import ./ground { Ground }
+import ./left_out_motifs { leaves_out_motifs }
 import ./plausibility { is_sound }
 import ./repeat { Repeat }
 import ./survey { Survey }
@@ -96,49 +97,6 @@ fn likeliest_filling(chart: Chart) -> Field? {
   claim if result is some(field) { is_whole(field, chart.size) }
 
   likeliest_field(chart, ground => filling(chart, ground))
-}
-
-// Where a side of the field leaves out a motif in every repeat, as it may half flowers, those
-// places pass for the tips of long corner pieces. A larger carpet would have the motif, between
-// them.
-fn leaves_out_motifs(field: Field, chart: Chart) -> Bool {
-  bare = field.ground.bare_wool() else return false
-  Ground { across, along, .. } = field.ground
-  between_corners = field.clearing[0].overlap(field.clearing[chart.size.length - 1])
-  in_a_row = any y, row in chart.rows {
-    field.clearing[y] != field.columns
-      and leaves_out(row, across, bare, x => is_open(chart, field.ground, x, y))
-  }
-
-  in_a_row or any x in 0..chart.size.width {
-    not between_corners.has(x)
-      and leaves_out(
-        chart.rows.map(row => row[x]),
-        along,
-        bare,
-        y => is_open(chart, field.ground, x, y),
-      )
-  }
-}
-
-// Looks at where a line first stops following the ground, if it hasn't yet shown that point in the
-// repeat. It's no corner piece if it's bare ground, or if the line goes on to repeat itself.
-fn leaves_out(line: [Knot], repeat: Repeat, bare: Knot, follows: fn(Size) -> Bool) -> Bool {
-  (:running(period) | :mirrored(period)) = repeat else return false
-  middle = Span.middle(line.size)
-  shown = middle.grown(line.size, follows)
-  [(shown.start - 1, -period), (shown.end, period)].any(((tip, outward)) => {
-    knot = line.get(tip) else return false
-    is_shown = any at in shown.start..shown.end {
-      repeat.phase(at, line.size) == repeat.phase(tip, line.size)
-    }
-
-    is_drawn_again = every at in min(tip, middle.start)..max(tip + 1, middle.end) {
-      line.get(at + outward) == line[at]
-    }
-
-    not is_shown and (knot == bare or is_drawn_again)
-  })
 }
 
 // Finds out whether a stated repeat turns at the middle. A tie goes to the one that runs straight.

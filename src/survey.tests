@@ -56,3 +56,12 @@ test "finds the field of a made-up carpet" (seed: u64, extra_width: u8, extra_le
 test "a column of the field that repeats by chance isn't taken for a border" {
   expect field_in(Pattern(3895).draw(53, 50))?.columns == Span { start: 9, end: 44 }
 }
+
+test "the arch that arches.stet draws would pass for a field and its borders" {
+  half = "kkkkkkkk\nkggggggg\nkggggggr\nkgggggrr\nkggggrrr\nkgggrrrr\nkggrrrrr\nkgrrrrrr\n"
+    + "krrrrrrr\nkrrrrrrr\nkkkkkkkk"
+  survey = Survey(chart_file.parse("mirror right: shared\n{half}").chart)
+  field = likeliest_field(survey.chart, ground => survey.field_of(ground)) else panic("it has one")
+  expect (field.columns, field.rows) == (Span { start: 4, end: 11 }, Span { start: 2, end: 10 })
+  expect survey.has_deep_arch(field)
+}
