@@ -9,7 +9,7 @@ import ./plausibility { is_plausible }
 // Tries each likely ground, and keeps the one that accounts for the most knots. `field_of` says
 // where the field would lie if it had that ground. This and `best_field` are inline so that a
 // caller's proof can see that the result is one of those.
-pub inline fn likeliest_field(chart: Chart, field_of: fn(Ground) -> Field?) -> Field? {
+pub inline fn likeliest_field(chart: Chart, field_of: fn(take Ground) -> Field?) -> Field? {
   columns = chart.columns()
   (across, along) = (likely_repeats(chart.rows), likely_repeats(columns))
   if best_field(chart, across, along, field_of) is some(field) { return field }
@@ -25,7 +25,7 @@ inline fn best_field(
   chart: Chart,
   across: [Guess],
   along: [Guess],
-  field_of: fn(Ground) -> Field?,
+  field_of: fn(take Ground) -> Field?,
 ) -> Field? {
   var best: Field? = none, best_evidence = 0
   for across_guess in across {
