@@ -1,3 +1,4 @@
+import ./testing/grids { grid, text_of }
 import ./weaving { letters }
 
 fn rows_of(text: Str) -> Text { parse(text).chart.rows.map(row => letters(row)).join(" ") }
@@ -66,9 +67,9 @@ test "says why a field doesn't suit its chart" {
 
 test "a field is refused just if it leaves out a capital" {
   (x, y) = (each(0..5), each(0..6))
-  var rows = List.filled(6, copy "rrrrr".bytes)
+  var rows = grid(5, 6, (_, _) => 'r')
   rows[y][x] = 'M'
-  expect complaint("field: 3x2\n" + rows.map(row => row.utf8_lossy()).join("\n"))
+  expect complaint("field: 3x2\n" + text_of(rows))
     == if x is 1..=3 and y is 2..=3 {
       "accepted"
     } else {

@@ -1,4 +1,5 @@
 import ./chart_file
+import ./testing/grids { grid, text_of }
 
 fn seam_of(text: Str) -> Seam? { Design(chart_file.parse(text).chart).seam }
 
@@ -33,16 +34,12 @@ test "a centerpiece can hide one of the motifs in a border line" {
 // A ground with a dot of n every 3 knots, under a corner piece that's drawn over its top left. A
 // full stop in that leaves the ground as it is.
 fn dots_under(piece: [Str]) -> Text {
-  rows = List.filled_by(24, y => {
-    List
-      .filled_by(24, x => match piece.get(y)?.get(x) {
-        some('.') | none => if x % 3 == 1 and y % 3 == 1 { 'n' } else { 'r' }
-        some(knot) => knot
-      })
-      .utf8_lossy()
+  rows = grid(24, 24, (x, y) => match piece.get(y)?.get(x) {
+    some('.') | none => if x % 3 == 1 and y % 3 == 1 { 'n' } else { 'r' }
+    some(knot) => knot
   })
 
-  "field: 24x24\nrepeat: 3x3\n{rows.join("\n")}"
+  "field: 24x24\nrepeat: 3x3\n{text_of(rows)}"
 }
 
 test "a solid corner piece can be cut under, even if it shares the ground's wools" {

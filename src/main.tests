@@ -1,6 +1,7 @@
 // These tests run the real main on a simulated machine.
 import server/scenarios { CommandResult, check_all_or_nothing, read_file, run_command }
-import ./workshop { Pattern }
+import ./testing/grids { grid, grid_of, text_of }
+import ./testing/workshop { Pattern }
 
 const mat = """
   kababababak
@@ -237,12 +238,9 @@ test "a repeat that can't be used is refused, and no other is tried" with scenar
 
 test "sizes names whichever line of a border has a slip" with scenarios {
   (at, is_row) = (each(0, 1, 2, 12, 13, 14), each(true, false))
-  var rows = List.filled_by(15, y => {
-    List.filled_by(15, x => "kbkr"[min(min(min(x, 14 - x), min(y, 14 - y)), 3)])
-  })
-
+  var rows = grid(15, 15, (x, y) => "kbkr"[min(min(min(x, 14 - x), min(y, 14 - y)), 3)])
   if is_row { rows[at][7] = 'z' } else { rows[7][at] = 'z' }
-  chart = rows.map(row => row.utf8_lossy()).join("\n")
+  chart = text_of(rows)
   reason = if is_row {
     "The width can't change, because row {at + 1} from the top doesn't repeat."
   } else {
@@ -1052,9 +1050,9 @@ test "a ground that lies behind a corner piece isn't cut" with scenarios {
 }
 
 test "a ground with one stray knot isn't cut" with scenarios {
-  var rows = guls(5, 5).lines().map(row => copy row.bytes)
+  var rows = grid_of(guls(5, 5))
   rows[7][8] = 'g'
-  chart = rows.map(row => row.utf8_lossy()).join("\n")
+  chart = text_of(rows)
   with_tool(() => {
     expect run_command("resize - 35x35 --cut", input: guls(5, 5)).exit_code == 0
     expect run_command("resize - 35x35 --cut", input: chart).exit_code == 1

@@ -1,5 +1,5 @@
 import random
-import ./workshop { patchy_line }
+import ./testing/patchy_lines { patchy_line }
 
 test "skipping ahead finds the same spans as comparing every knot" (seed: u64) {
   var rng = random.new(seed)

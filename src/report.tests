@@ -1,4 +1,5 @@
 import ./chart_file
+import ./testing/grids { grid, text_of }
 
 type Place = Int where 0 <= it < 9
 
@@ -6,7 +7,7 @@ test "a medallion's size is that of the least box around its capitals" (
   first: (Place, Place),
   others: List<(Place, Place)>,
 ) {
-  var rows = List.filled(9, copy "rrrrrrrrr".bytes)
+  var rows = grid(9, 9, (_, _) => 'r')
   var (left, top) = first, (right, bottom) = first
   for (x, y) in others + [first] {
     rows[y][x] = 'M'
@@ -14,6 +15,6 @@ test "a medallion's size is that of the least box around its capitals" (
     (top, bottom) = (min(top, y), max(bottom, y))
   }
 
-  chart = chart_file.parse(rows.map(row => row.utf8_lossy()).join("\n")).chart
+  chart = chart_file.parse(text_of(rows)).chart
   expect medallion(chart).cut(',').0 == "{right - left + 1}x{bottom - top + 1}"
 }

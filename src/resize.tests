@@ -1,8 +1,12 @@
 import ./chart_file
 import ./report
 import ./sizes { nearest }
+import ./testing/grids { grid, text_of }
+import ./testing/meadows { Meadow }
+import ./testing/prayer_rugs { PrayerRug }
+import ./testing/untidy_charts { untidy_chart }
+import ./testing/workshop { Ornament, Pattern, one_clear_copy }
 import ./weaving { letters }
-import ./workshop { Meadow, Ornament, Pattern, PrayerRug, one_clear_copy, untidy_chart }
 
 fn design_of(text: Str) -> Design { Design(chart_file.parse(text).chart) }
 
@@ -97,18 +101,16 @@ test "a centerpiece in a side border isn't stretched into a bar" {
 test "a centerpiece in any line of any border keeps its size" {
   (at, is_in_row, knots) = (each(0, 1, 2, 18, 19, 20), each(true, false), each(1, 2, 5))
   ground = each("r", "rw")
-  var rows = List.filled_by(21, y => {
-    List.filled_by(21, x => {
-      depth = min(min(x, 20 - x), min(y, 20 - y))
-      if depth < 3 { "kbk"[depth] } else { ground[(x + y) % ground.size] }
-    })
+  var rows = grid(21, 21, (x, y) => {
+    depth = min(min(x, 20 - x), min(y, 20 - y))
+    if depth < 3 { "kbk"[depth] } else { ground[(x + y) % ground.size] }
   })
 
   for place in 10 - knots / 2..=10 + (knots - 1) / 2 {
     if is_in_row { rows[at][place] = 'z' } else { rows[place][at] = 'z' }
   }
 
-  design = design_of(rows.map(row => row.utf8_lossy()).join("\n"))
+  design = design_of(text_of(rows))
   woven = nearest_rows(design, Dimensions { width: 41, length: 41 })
   expect woven.sum(row => row.count(knot => knot == 'z')) == knots
 }
@@ -302,8 +304,7 @@ test "an untidy chart is handled soundly" (seed: u64) { expect_sound(untidy_char
 test "every tiny chart is handled soundly" {
   (width, length) = each((1, 1), (1, 6), (6, 1), (2, 2), (2, 3), (4, 2))
   for number in 0..3.pow(width * length) {
-    knots: List<Knot> = List.filled_by(width * length, at => Char("abM"[number / 3.pow(at) % 3]))
-    expect_sound(knots.chunks(width).map(row => letters(row)).join("\n"))
+    expect_sound(text_of(grid(width, length, (x, y) => "abM"[number / 3.pow(y * width + x) % 3])))
   }
 }
 

@@ -1,5 +1,5 @@
 import random
-import ./workshop { patchy_line }
+import ./testing/patchy_lines { patchy_line }
 
 fn found(line: Str) -> (Repeat, Int, Int)? {
   run = try best_run(line.char_list())

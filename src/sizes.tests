@@ -1,5 +1,5 @@
 import ./chart_file
-import ./workshop { Pattern }
+import ./testing/workshop { Pattern }
 
 const rug: Str = embed "../charts/medallion.txt"
 

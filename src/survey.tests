@@ -1,5 +1,5 @@
 import ./chart_file
-import ./workshop { Pattern }
+import ./testing/workshop { Pattern }
 
 fn field_in(text: Str) -> Field? { Survey(chart_file.parse(text).chart).find_field() }
 

@@ -1,6 +1,7 @@
 // A model of the workshop's designer, who makes up a carpet from its parts and can draw it at any
 // size. It shares no code with the program, which has to find those parts again.
 import random { Rng }
+import ./grids { grid, grid_of, text_of }
 
 pub data Motif { rows: List<Text>, turns_across: Bool, turns_along: Bool }
 
@@ -150,7 +151,7 @@ pub fn Pattern.clear(seed: u64) -> Pattern {
   Pattern { ..Pattern(seed), ground, spandrel: random_motif(edit rng, reach, reach, "stu") }
 }
 
-fn random_motif(edit rng: Rng, width: Int, length: Int, colors: Str) -> Motif {
+pub fn random_motif(edit rng: Rng, width: Int, length: Int, colors: Str) -> Motif {
   var rows: List<Text> = List.filled(length, "")
   for edit row in rows {
     for _ in 0..width { row.push(colors[rng.below(colors.size)]) }
@@ -175,14 +176,7 @@ pub fn Pattern.draw(self, width: Int, length: Int) -> Text { @cut(width, length,
 // Draws a carpet that has been cut to this size, from one that was `wider` and `longer` knots less.
 pub fn Pattern.cut(self, width: Int, length: Int, wider: Int, longer: Int) -> Text {
   edges = @ground_edges(wider, longer) else panic("the ground can be cut to this size")
-  var rows: List<Text> = List.filled(length, "")
-  for y in 0..length {
-    for x in 0..width {
-      rows[y].push(@knot(x, y, width, length, (wider, longer), edges))
-    }
-  }
-
-  rows.join("\n")
+  text_of(grid(width, length, (x, y) => @knot(x, y, width, length, (wider, longer), edges)))
 }
 
 // The knots that the ground gains at each side and each end, if it can change by this much.
@@ -249,7 +243,7 @@ fn Pattern.knot(
 // Writes a signature over the middle of each border line, `across` knots long in the top and bottom
 // ones and `along` in the side ones. It has no mirror line, and is different on each side.
 pub fn Pattern.signed(self, drawing: Str, across: Int, along: Int) -> Text {
-  var rows = drawing.lines().map(row => copy row.bytes)
+  var rows = grid_of(drawing)
   (width, length) = (rows[0].size, rows.size)
   for depth in 0..@border_depth() {
     for at in 0..across {
@@ -263,7 +257,7 @@ pub fn Pattern.signed(self, drawing: Str, across: Int, along: Int) -> Text {
     }
   }
 
-  rows.map(row => row.utf8_lossy()).join("\n")
+  text_of(rows)
 }
 
 // Knots of s in the top left corner of a field, with ground behind or between them.
@@ -283,182 +277,12 @@ fn Ornament.has(self, x: Int, y: Int) -> Bool {
 
 pub fn Pattern.ornamented(self, drawing: Str, ornament: Ornament) -> Text {
   (rows, inset) = (drawing.lines(), @border_depth())
-  grid(rows[0].size, rows.size, (x, y) => {
+  text_of(grid(rows[0].size, rows.size, (x, y) => {
     if min(x, y) >= inset and ornament.has(x - inset, y - inset) { 's' } else { rows[y][x] }
-  })
-    .map(row => row.utf8_lossy())
-    .join("\n")
-}
-
-// A niche under an arch of g that has no outline, in a line of k. Its ground may have dots, which
-// may be the arch's wool.
-pub data PrayerRug {
-  width: Int,
-  arch: List<Int>,  // How many rows of g each column has, from the side to the middle.
-  dot: u8,
-  has_medallion: Bool,
-  quarter_turns: Int,
-}
-
-pub fn PrayerRug.new(seed: u64) -> PrayerRug {
-  var rng = random.new(seed)
-  (half, top, (rise, tread)) =
-    (18 + rng.below(6), rng.below(3), [(1, 1), (2, 1), (1, 2), (2, 2)][rng.below(4)])
-  PrayerRug {
-    width: 2 * half - rng.below(2),
-    arch: List.filled_by(half, x => top + (half - 1 - x) / tread * rise),
-    dot: "rrwg"[rng.below(4)],
-    has_medallion: rng.below(3) == 0,
-    quarter_turns: rng.below(4),
-  }
-}
-
-// Draws it around a field of this length.
-pub fn PrayerRug.draw(self, length: Int) -> Text {
-  var rows = grid(@width, length, (x, y) => {
-    from_side = min(x, @width - 1 - x)
-    is_middle = (2 * x + 1 - @width).abs() <= 1 and (2 * y + 1 - length).abs() <= 1
-    if y < @arch[from_side] { return 'g' }
-    if @has_medallion and is_middle { return 'M' }
-    if x % 2 == 0 and y % 2 == 0 { @dot } else { 'r' }
-  })
-
-  for _ in 0..@quarter_turns { rows = turned(rows) }
-  framed(rows)
-}
-
-// A ground of whole flowers in staggered rows, in a line of k. The half flowers that would end
-// every other row are left out.
-pub data Meadow {
-  radius: Int,  // How far a flower's petals reach from its heart.
-  across: Int,  // The ground's repeat, which holds a long row and a short one.
-  along: Int,
-  margin: Int,  // The bare knots around the flowers. At -1, the outer petals lie in the line of k.
-  is_turned: Bool,
-}
-
-pub fn Meadow.new(seed: u64) -> Meadow {
-  var rng = random.new(seed)
-  radius = 1 + rng.below(3)
-  Meadow {
-    radius,
-    across: 2 * (radius + 1 + rng.below(radius)),
-    along: 4 * (radius + 1) + 2 * rng.below(2),
-    margin: rng.below(3) - 1,
-    is_turned: rng.below(2) == 0,
-  }
-}
-
-// Draws it with this many flowers in each long row, and this many long rows.
-pub fn Meadow.draw(self, flowers: Int, long_rows: Int) -> Text {
-  inset = 1 + @margin + @radius
-  (width, length) =
-    (@across * (flowers - 1) + 2 * inset + 1, @along * (long_rows - 1) + 2 * inset + 1)
-  var rows = grid(width, length, (x, y) => {
-    if 0 < x < width - 1 and 0 < y < length - 1 { 'r' } else { 'k' }
-  })
-
-  for row in 0..2 * long_rows - 1 {
-    for place in 0..flowers - row % 2 {
-      (x, y) = (inset + (2 * place + row % 2) * @across / 2, inset + row * @along / 2)
-      for down in -@radius..=@radius {
-        for right in down.abs() - @radius..=@radius - down.abs() { rows[y + down][x + right] = 'n' }
-      }
-
-      rows[y][x] = 'y'
-    }
-  }
-
-  (if @is_turned { turned(rows) } else { rows }).map(row => row.utf8_lossy()).join("\n")
-}
-
-type Grid = List<List<u8>>
-
-fn grid(width: Int, length: Int, knot: fn(Int, Int) -> u8) -> Grid {
-  List.filled_by(length, y => List.filled_by(width, x => knot(x, y)))
-}
-
-fn turned(rows: Grid) -> Grid {
-  grid(rows.size, rows[0].size, (x, y) => rows[rows.size - 1 - x][y])
-}
-
-fn framed(rows: Grid) -> Text {
-  edge = "k".repeat(rows[0].size + 2)
-  "{edge}\n{rows.map(row => "k{row.utf8_lossy()}k\n").join("")}{edge}"
-}
-
-// Draws a chart that a careful designer wouldn't: cramped, in few colors, and with stray knots.
-// Three in four have a mirror line or two.
-pub fn untidy_chart(seed: u64) -> Text {
-  var rng = random.new(seed)
-  drawn = if rng.below(2) == 0 { cramped_carpet(edit rng) } else { small_mat(edit rng) }
-  var rows = drawn.lines().map(row => copy row.bytes)
-  (width, length) = (rows[0].size, rows.size)
-  for _ in 0..rng.below(4) {
-    rows[rng.below(length)][rng.below(width)] = "abczZ"[rng.below(5)]
-  }
-
-  if rng.below(2) == 0 {
-    for edit row in rows {
-      for x in 0..width / 2 { row[width - 1 - x] = row[x] }
-    }
-  }
-
-  if rng.below(2) == 0 {
-    for y in 0..length / 2 { rows[length - 1 - y] = rows[y] }
-  }
-
-  rows.map(row => row.utf8_lossy()).join("\n")
-}
-
-fn cramped_carpet(edit rng: Rng) -> Text {
-  pattern = Pattern(u64(rng.below(1_000_000_000)))
-  least = 2 * pattern.border_depth() + 4
-  pattern.draw(least + rng.below(24), least + rng.below(24))
-}
-
-// It may have no border, and a medallion that runs off its edge.
-fn small_mat(edit rng: Rng) -> Text {
-  line = random_motif(edit rng, 1, 1, "k")
-  (across, along, reach, radius) = (1 + rng.below(4), 1 + rng.below(4), rng.below(3), rng.below(5))
-  pattern = Pattern {
-    borders: List.filled(rng.below(2), Border { motif: line, corner: line }),
-    ground: random_motif(edit rng, across, along, "aab"),
-    spandrel: random_motif(edit rng, reach, reach, "bs"),
-    medallion: random_motif(edit rng, radius, radius, "M"),
-  }
-
-  pattern.draw(3 + rng.below(16), 3 + rng.below(16))
+  }))
 }
 
 fn Motif.at(self, x: Int, y: Int) -> u8 {
   row = @rows[y.floor_mod(@rows.size)]
   row[x.floor_mod(row.size)]
 }
-
-// Draws a line of repeats within repeats, in up to three stretches and with a few slips.
-pub fn patchy_line(edit rng: Rng, size: Int) -> List<Char> {
-  var line = List<Char>()
-  for stretches_left in reverse 1..=1 + rng.below(3) {
-    var motif: List<Char> = [any_knot(edit rng)]
-    for _ in 0..rng.below(4) {
-      gap = List.filled_by(1 + rng.below(3), _ => any_knot(edit rng))
-      motif = List.filled_by(motif.size * (1 + rng.below(40)), at => motif[at % motif.size]) + gap
-    }
-
-    for at in 0..(size - line.size) / stretches_left { line.push(motif[at % motif.size]) }
-  }
-
-  for _ in 0..rng.below(4) {
-    line[if rng.below(2) == 0 { size / 2 } else { rng.below(size) }] = 'z'
-  }
-
-  if rng.below(3) == 0 { line[size / 2] = 'M' }
-  if rng.below(2) == 0 {
-    for at in 0..size / 2 { line[size - 1 - at] = line[at] }
-  }
-
-  line
-}
-
-fn any_knot(edit rng: Rng) -> Char { Char("aab"[rng.below(3)]) }
