@@ -1,7 +1,7 @@
-import ./chart_file
+import ./testing/carpets { design_of }
 import ./testing/grids { grid, text_of }
 
-fn seam_of(text: Str) -> Seam? { Design(chart_file.parse(text).chart).seam }
+fn seam_of(text: Str) -> Seam? { design_of(text).seam }
 
 // A ground with a dot of k every 4 knots, whose next row of dots would lie in this top line.
 fn dots_below(line: Str, settings: Str = "") -> Text {

@@ -1,8 +1,8 @@
-import ./chart_file
+import ./testing/carpets { design_of }
 
 // Returns the part of the warning that names a repeat.
 fn doubted(text: Str) -> Text? {
-  message = try warning(Design(chart_file.parse(text).chart))
+  message = try warning(design_of(text))
   copy message.cut_text(", is a guess").0
 }
 

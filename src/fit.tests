@@ -1,9 +1,9 @@
 // Each answer here was worked out by hand, from the rules in NOTES.md.
-import ./chart_file
+import ./testing/carpets { design_of }
 
 // Returns the widths up to 20 that fit a chart at this length.
 fn widths(text: Str, length: Extent, cuts: Cuts = :forbidden) -> List<Int> {
-  design = Design(chart_file.parse(text).chart)
+  design = design_of(text)
   List.filled_by(20, i => i + 1).filter(width => fits(design, Dimensions { width, length }, cuts))
 }
 

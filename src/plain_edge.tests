@@ -1,8 +1,8 @@
 // Each answer here was worked out by hand, from the rules in NOTES.md.
-import ./chart_file
+import ./testing/carpets { design_of }
 
 fn inside(text: Str, order: Str, cuts: Cuts = :forbidden) -> Text {
-  design = Design(chart_file.parse(text).chart)
+  design = design_of(text)
   wanted = Dimensions.parse(order) else panic("a test's order is well formed")
   size = design_size(design, wanted, cuts) else return "refused"
   "{size}"

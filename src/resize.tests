@@ -1,26 +1,15 @@
 import ./chart_file
 import ./report
 import ./sizes { nearest }
+import ./testing/carpets {
+  design_of, drawing_of, expect_as_designed, expect_sound, nearest_rows, resized, rows_of,
+}
 import ./testing/grids { grid, text_of }
 import ./testing/meadows { Meadow }
 import ./testing/prayer_rugs { PrayerRug }
+import ./testing/samples { runner }
 import ./testing/untidy_charts { untidy_chart }
 import ./testing/workshop { Ornament, Pattern, one_clear_copy }
-import ./weaving { letters }
-
-fn design_of(text: Str) -> Design { Design(chart_file.parse(text).chart) }
-
-fn resized(text: Str, width: Int, length: Int, cuts: Cuts = :forbidden) -> Text? {
-  design = design_of(text)
-  carpet = try Resized.of(design, Dimensions { width, length }, cuts)
-  List.filled_by(length, y => letters(carpet.row(y))).join("\n")
-}
-
-fn nearest_rows(design: Design, order: Dimensions, cuts: Cuts = :forbidden) -> List<List<Knot>> {
-  carpet =
-    Resized.of(design, nearest(design, order, 1, cuts)[0], cuts) else panic("what's offered fits")
-  List.filled_by(carpet.size.length, y => carpet.row(y))
-}
 
 const mat = """
   xabcabcabcy
@@ -75,11 +64,8 @@ test "with no medallion, a carpet can grow by a single repeat" {
 }
 
 test "a runner with one file of motifs can be made longer, but not wider" {
-  end = "kkkkkkk"
-  motif = "arrwrra\nbrwywrb\narrwrra\nbrrrrrb\n"
-  runner = "{end}\n{motif.repeat(3)}{end}"
-  expect resized(runner, 7, 22) == "{end}\n{motif.repeat(5)}{end}"
-  expect every width in 8..40 { resized(runner, width, 14) is none }
+  expect resized(runner(3), 7, 22) == runner(5)
+  expect every width in 8..40 { resized(runner(3), width, 14) is none }
 }
 
 test "a band with one row of motifs can be made wider" {
@@ -134,15 +120,6 @@ test "stripes that turn at the middle aren't taken for one motif in each half" {
   // With the black line at each side, a row can also be read as "krrkrrk" twice.
   drawn = "kkrrkrrkkrrkrrkk\n".repeat(5)
   expect resized(drawn, 22, 5) == "kkrrkrrkrrkkrrkrrkrrkk\n".repeat(5).trim()
-}
-
-// Draws a carpet around a field of this size, and expects a larger one to be the designer's too.
-fn expect_as_designed(pattern: Pattern, field_width: Int, field_length: Int) {
-  borders = 2 * pattern.border_depth()
-  (width, length) = (field_width + borders, field_length + borders)
-  (across, along) = pattern.steps()
-  expect resized(pattern.draw(width, length), width + across, length + along)
-    == pattern.draw(width + across, length + along)
 }
 
 test "a striped carpet grows as its designer would draw it" (seed: u64, extra: (u8, u8)) {
@@ -258,35 +235,6 @@ test "no knot is made up for a part of the ground that the medallion hides" {
   expect_sound("babbabbab\naZaaaaaZa\nbabbabbab\nbabbabbab\naZaaaaaZa\nbabbabbab")
 }
 
-// Whatever is made of an odd chart, nothing panics, no knot is invented, and no medallion or mirror
-// line is lost.
-fn expect_sound(text: Str, settings: Str = "") {
-  design = design_of(settings + text)
-  _ = report.describe(design, none)
-  Dimensions { width, length } = design.chart.size
-  expect resized(settings + text, width, length) == text
-
-  small = Dimensions { width: 1, length: 1 }
-  larger = Dimensions { width: width + 9, length: length + 9 }
-  double = Dimensions { width: 2 * width, length: 2 * length }
-  for (order, cuts) in [
-    (small, Cuts.forbidden),
-    (larger, Cuts.forbidden),
-    (double, Cuts.forbidden),
-    (small, Cuts.allowed),
-    (larger, Cuts.allowed),
-  ] {
-    rows = nearest_rows(design, order, cuts)
-    drawn = design.chart.rows
-    if drawn == drawn.reversed() { expect rows == rows.reversed() }
-    if drawn.all(row => row == row.reversed()) { expect rows.all(row => row == row.reversed()) }
-
-    knots = rows.flat_map(row => row)
-    expect Set.of(text.char_list()).has_all(Set.of(knots))
-    expect knots.filter(knot => knot is 'A'..='Z') == text.char_list().filter(c => c is 'A'..='Z')
-  }
-}
-
 test "a chart with slips in it is handled soundly" (seed: u64, slips: [(u16, Bool); 3]) {
   var bytes = Pattern(seed).draw(40, 41).into_bytes()
   for (place, is_capital) in slips {
@@ -312,14 +260,7 @@ test "a carpet with a stated field grows as its designer would draw it" (
   seed: u64,
   extra: (u8, u8),
 ) {
-  pattern = Pattern(seed)
-  (field_width, field_length) = (30 + Int(extra.0) % 16, 30 + Int(extra.1) % 16)
-  borders = 2 * pattern.border_depth()
-  (width, length) = (field_width + borders, field_length + borders)
-  (across, along) = pattern.steps()
-  chart = "field: {field_width}x{field_length}\n{pattern.draw(width, length)}"
-  expect resized(chart, width + across, length + along)
-    == pattern.draw(width + across, length + along)
+  expect_as_designed(Pattern(seed), 30 + Int(extra.0) % 16, 30 + Int(extra.1) % 16, :field)
 }
 
 test "a border in the field's own color keeps its depth if the field is stated" {
@@ -335,11 +276,9 @@ test "a stated field can be a small part of the carpet" {
 }
 
 test "a stated field that only repeats one way is resized that way" {
-  end = "kkkkkkk"
-  motif = "arrwrra\nbrwywrb\narrwrra\nbrrrrrb\n"
-  runner = "field: 5x12\n{end}\n{motif.repeat(3)}{end}"
-  expect resized(runner, 7, 22) == "{end}\n{motif.repeat(5)}{end}"
-  expect every width in 8..40 { resized(runner, width, 14) is none }
+  chart = "field: 5x12\n{runner(3)}"
+  expect resized(chart, 7, 22) == runner(5)
+  expect every width in 8..40 { resized(chart, width, 14) is none }
 }
 
 test "a centerpiece next to a stated field only fixes its own direction" {
@@ -356,36 +295,34 @@ test "if a stated field has no ground, no other field is tried" {
   expect nearest(design, Dimensions { width: 17, length: 11 }, 5, :forbidden) == [design.chart.size]
 }
 
-// Draws a carpet with its field and repeat stated, and expects a larger one to be the designer's.
-fn expect_as_stated(pattern: Pattern, field_width: Int, field_length: Int) {
-  borders = 2 * pattern.border_depth()
-  (width, length) = (field_width + borders, field_length + borders)
-  (across, along) = pattern.steps()
-  chart = "field: {field_width}x{field_length}\n"
-    + "repeat: {pattern.ground.rows[0].size}x{pattern.ground.rows.size}\n"
-    + pattern.draw(width, length)
-  expect resized(chart, width + across, length + along)
-    == pattern.draw(width + across, length + along)
-}
-
 test "a carpet with a stated repeat grows as designed" (seed: u64, extra: (u8, u8)) {
-  expect_as_stated(Pattern(seed), 30 + Int(extra.0) % 16, 30 + Int(extra.1) % 16)
+  expect_as_designed(
+    Pattern(seed),
+    30 + Int(extra.0) % 16,
+    30 + Int(extra.1) % 16,
+    :field_and_repeat,
+  )
 }
 
 test "one clear copy of a stated repeat is enough" (seed: u64) {
   (pattern, width, length) = one_clear_copy(seed)
-  expect_as_stated(pattern, width, length)
+  expect_as_designed(pattern, width, length, :field_and_repeat)
 }
 
 test "a stated repeat is pieced together around a medallion that nearly spans the field" (
   seed: u64,
   extra: (u8, u8),
 ) {
-  expect_as_stated(Pattern.with_medallion(seed, 24), 49 + Int(extra.0) % 4, 49 + Int(extra.1) % 4)
+  expect_as_designed(
+    Pattern.with_medallion(seed, 24),
+    49 + Int(extra.0) % 4,
+    49 + Int(extra.1) % 4,
+    :field_and_repeat,
+  )
 }
 
 test "with many repeats, a chance outline doesn't make a turning repeat run straight" {
-  expect_as_stated(Pattern.with_medallion(12434619794847745893, 24), 51, 51)
+  expect_as_designed(Pattern.with_medallion(12434619794847745893, 24), 51, 51, :field_and_repeat)
 }
 
 test "the clear copy can lie below corner pieces that are only at the top" {
@@ -438,7 +375,7 @@ test "a corner piece isn't woven into the ground of a quarter that shows one rep
   period = 5 + Int(sizes.0) % 8
   field = 2 * period + 1 + Int(sizes.1) % period
   pattern = Pattern.with_guls(seed, period, field, Int(sizes.2) % (period + 1))
-  expect_as_stated(pattern, field, field)
+  expect_as_designed(pattern, field, field, :field_and_repeat)
 }
 
 test "a stated repeat has to keep the rules on corner pieces" {
@@ -521,9 +458,8 @@ test "a running repeat of 6 grows by 10 by gaining two repeats and losing a knot
 }
 
 test "a field that repeats only one way isn't cut, though its borders are" {
-  runner = "kkkkkkk\n{"arrwrra\nbrwywrb\narrwrra\nbrrrrrb\n".repeat(3)}kkkkkkk"
   expect every length in 6..30 {
-    (resized(runner, 7, length, :allowed) is not none) == (length % 4 == 2)
+    (resized(runner(3), 7, length, :allowed) is not none) == (length % 4 == 2)
   }
 
   band = "field: 9x2\nababababa\ncdccdccdc\nefeefeefe\nababababa"
@@ -633,7 +569,7 @@ fn expect_whole_flowers(
 
   (wider, longer) = (rows[0].size - width, rows.size - length)
   (across, along) = if meadow.is_turned { (longer, wider) } else { (wider, longer) }
-  expect rows.map(row => letters(row)).join("\n")
+  expect drawing_of(rows)
     == meadow.draw(flowers + across / meadow.across, long_rows + along / meadow.along)
 }
 
@@ -679,7 +615,7 @@ test "a ground that shows in a corner piece changes only by whole repeats" (
   rows = nearest_rows(design, order, :allowed)
   (wider, longer) = (rows[0].size - extent, rows.size - extent)
   expect pattern.ground_edges(wider, longer) == (0, 0)
-  expect rows.map(row => letters(row)).join("\n")
+  expect drawing_of(rows)
     == pattern.ornamented(pattern.cut(extent + wider, extent + longer, wider, longer), ornament)
 }
 
@@ -707,7 +643,7 @@ fn expect_same_if_stated(text: Str) {
   for cuts in Cuts.all {
     for size in nearest(found, Dimensions { width: width + 9, length: length + 9 }, 4, cuts) {
       carpet = Resized.of(stated, size, cuts) else continue
-      expect List.filled_by(size.length, y => carpet.row(y)) == nearest_rows(found, size, cuts)
+      expect rows_of(carpet) == nearest_rows(found, size, cuts)
     }
   }
 }

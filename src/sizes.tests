@@ -1,10 +1,10 @@
-import ./chart_file
+import ./testing/carpets { design_of }
 import ./testing/workshop { Pattern }
 
 const rug: Str = embed "../charts/medallion.txt"
 
 fn offered(text: Str, width: Int, length: Int, cuts: Cuts = :forbidden) -> Text {
-  design = Design(chart_file.parse(text).chart)
+  design = design_of(text)
   nearest(design, Dimensions { width, length }, 3, cuts).map(size => "{size}").join(" ")
 }
 
@@ -32,7 +32,7 @@ test "a chart with no repeats only comes in its own size" {
 test "no size that the designer would draw is passed over" (seed: u64, wanted: (u8, u8)) {
   pattern = Pattern(seed)
   (across, along) = pattern.steps()
-  design = Design(chart_file.parse(pattern.draw(50 + across, 51 + along)).chart)
+  design = design_of(pattern.draw(50 + across, 51 + along))
   order = Dimensions { width: 1 + Int(wanted.0), length: 1 + Int(wanted.1) }
   choices = nearest(design, order, 5, :forbidden)
   for width in 50..400 by across {
@@ -46,7 +46,7 @@ test "no size that the designer would draw is passed over" (seed: u64, wanted: (
 test "agrees with trying every size" (seed: u64, wanted: (u8, u8), more_choices: u8, cuts: Cuts) {
   pattern = Pattern(seed)
   extent = 2 * pattern.border_depth() + 25
-  design = Design(chart_file.parse(pattern.draw(extent, extent + 1)).chart)
+  design = design_of(pattern.draw(extent, extent + 1))
   order = Dimensions { width: 1 + Int(wanted.0) % 70, length: 1 + Int(wanted.1) % 70 }
   choices = nearest(design, order, 1 + Int(more_choices) % 4, cuts)
 
@@ -90,7 +90,7 @@ test "the largest size within an order is the nearest of all that are" (
 ) {
   pattern = Pattern(seed)
   extent = 2 * pattern.border_depth() + 25
-  design = Design(chart_file.parse(pattern.draw(extent, extent + 1)).chart)
+  design = design_of(pattern.draw(extent, extent + 1))
   order = Dimensions { width: 10 + Int(wanted.0) % 70, length: 10 + Int(wanted.1) % 70 }
 
   var all = List<Dimensions>()
