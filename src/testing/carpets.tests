@@ -86,3 +86,6 @@ pub fn expect_sound(text: Str, settings: Str = "") {
     expect knots.filter(knot => knot is 'A'..='Z') == text.char_list().filter(c => c is 'A'..='Z')
   }
 }
+
+// How many knots wider or longer an order is than its chart.
+pub type Change = Int where -16 <= it <= 40

@@ -46,3 +46,6 @@ pub fn Meadow.draw(self, flowers: Int, long_rows: Int) -> Text {
 
   text_of(if @is_turned { turned(rows) } else { rows })
 }
+
+// How many flowers a long row has, or how many long rows there are.
+pub type Flowers = Int where 5 <= it <= 7

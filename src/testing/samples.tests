@@ -4,3 +4,16 @@
 pub fn runner(motifs: Int) -> Text {
   "kkkkkkk\n{"arrwrra\nbrwywrb\narrwrra\nbrrrrrb\n".repeat(motifs)}kkkkkkk"
 }
+
+// A mat with a medallion, and a different piece in each corner of its field.
+pub const cornered_mat = """
+  xabcabcabcy
+  dssrrrrrttd
+  esrrrrrrrte
+  drrrrWrrrrd
+  errrWyWrrre
+  drrrrWrrrrd
+  errrrrrrrre
+  durrrrrrrvd
+  zcbacbacbaw
+  """

@@ -1,5 +1,10 @@
-import ./testing/carpets { design_of }
+// Grounds that a cut would tear, and that so only change by whole repeats.
+import ./design { Seam }
+import ./fit { fits }
+import ./geometry { Dimensions }
+import ./testing/carpets { Change, design_of, drawing_of, nearest_rows }
 import ./testing/grids { grid, text_of }
+import ./testing/workshop { Ornament, Pattern }
 
 fn seam_of(text: Str) -> Seam? { design_of(text).seam }
 
@@ -58,4 +63,22 @@ test "ground can show beside a corner piece, inside it, or where a motif is left
 
 test "a plain ground can always be cut, whatever repeat is stated" {
   expect seam_of(dots_under(["....", "...s"]).replace("n", "r")) is none
+}
+
+test "a ground that shows in a corner piece changes only by whole repeats" (
+  seed: u64,
+  ornament: Ornament,
+  change: (Change, Change),
+) {
+  pattern = Pattern.clear(seed)
+  extent = 2 * pattern.border_depth() + 64
+  design = design_of(pattern.ornamented(pattern.draw(extent, extent), ornament))
+  order = Dimensions { width: extent + change.0, length: extent + change.1 }
+  expect fits(design, order, :allowed) == (pattern.ground_edges(change.0, change.1) == (0, 0))
+
+  rows = nearest_rows(design, order, :allowed)
+  (wider, longer) = (rows[0].size - extent, rows.size - extent)
+  expect pattern.ground_edges(wider, longer) == (0, 0)
+  expect drawing_of(rows)
+    == pattern.ornamented(pattern.cut(extent + wider, extent + longer, wider, longer), ornament)
 }

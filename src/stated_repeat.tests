@@ -1,0 +1,110 @@
+// Charts that state both their field and its repeat.
+import ./testing/carpets { design_of, expect_as_designed, expect_sound, resized }
+import ./testing/workshop { Pattern, one_clear_copy }
+
+test "a carpet with a stated repeat grows as designed" (seed: u64, extra: (u8, u8)) {
+  expect_as_designed(
+    Pattern(seed),
+    30 + Int(extra.0) % 16,
+    30 + Int(extra.1) % 16,
+    :field_and_repeat,
+  )
+}
+
+test "one clear copy of a stated repeat is enough" (seed: u64) {
+  (pattern, width, length) = one_clear_copy(seed)
+  expect_as_designed(pattern, width, length, :field_and_repeat)
+}
+
+test "a stated repeat is pieced together around a medallion that nearly spans the field" (
+  seed: u64,
+  extra: (u8, u8),
+) {
+  expect_as_designed(
+    Pattern.with_medallion(seed, 24),
+    49 + Int(extra.0) % 4,
+    49 + Int(extra.1) % 4,
+    :field_and_repeat,
+  )
+}
+
+test "with many repeats, a chance outline doesn't make a turning repeat run straight" {
+  expect_as_designed(Pattern.with_medallion(12434619794847745893, 24), 51, 51, :field_and_repeat)
+}
+
+test "the clear copy can lie below corner pieces that are only at the top" {
+  niche = """
+    field: 5x8
+    repeat: 5x4
+    sscss
+    sshss
+    slmns
+    pqrqp
+    abcde
+    fghij
+    klmno
+    pqrqp
+    """
+  expect resized(niche, 10, 8) == """
+    sscdeabcss
+    sshijfghss
+    slmnoklmns
+    pqrqppqrqp
+    abcdeabcde
+    fghijfghij
+    klmnoklmno
+    pqrqppqrqp
+    """
+}
+
+test "just the stated periods are used, though shorter ones would do" {
+  chart = "field: 8x6\nrepeat: 4x3\n" + "abababab\n".repeat(6)
+  expect resized(chart, 12, 9) == "abababababab\n".repeat(9).trim()
+  expect resized(chart, 10, 9) is none and resized(chart, 12, 8) is none
+}
+
+test "a stated repeat runs straight through if turning fits no better" {
+  chart = "field: 7x7\nrepeat: 3x3\n" + "abbabba\n".repeat(7)
+  expect resized(chart, 10, 10) == "abbabbabba\n".repeat(10).trim()
+}
+
+test "a stated repeat turns if running straight would take its motifs for corner pieces" {
+  flags = "rrrrrrrr\nwwrrrrww\nrwrrrrwr\nrrrrrrrr"
+  chart = "field: 8x8\nrepeat: 4x4\nmirror down: doubled\n{flags}"
+  expect resized(chart, 16, 8)?.lines().get(2) == "rwrrrwrrrrwrrrwr"
+}
+
+test "a corner piece isn't woven into the ground of a quarter that shows one repeat" (
+  seed: u64,
+  sizes: (u8, u8, u8),
+) {
+  // A turning repeat would take in the part of each corner piece that has no copy in its quarter.
+  period = 5 + Int(sizes.0) % 8
+  field = 2 * period + 1 + Int(sizes.1) % period
+  pattern = Pattern.with_guls(seed, period, field, Int(sizes.2) % (period + 1))
+  expect_as_designed(pattern, field, field, :field_and_repeat)
+}
+
+test "a stated repeat has to keep the rules on corner pieces" {
+  chart = each(
+    // The medallion hides a knot of the only copy.
+    "field: 3x3\nrepeat: 3x3\naba\nbMb\naba",
+    // The corner pieces would reach the middle row,
+    "field: 5x3\nrepeat: 1x1\nrrrrr\nsrrrr\nrrrrr",
+    // or the middle column,
+    "field: 5x3\nrepeat: 1x1\nrrsrr\nrrrrr\nrrrrr",
+    // or touch the medallion,
+    "field: 5x3\nrepeat: 1x1\nssMrr\nrrMrr\nrrrrr",
+    // or take up over two thirds of the field.
+    "field: 7x7\nrepeat: 1x1\nmirror right: shared\nmirror down: shared\nsssr\nsssr\nsssr\nrrrr",
+  )
+  expect design_of(chart) fails _
+}
+
+test "a stated repeat isn't read in a way that would break a mirror line" {
+  // Around the medallion, these rows can also be read as "bba" again and again.
+  expect_sound(
+    "kkkk\nkbbk\nkaak\nkbbk\nkMMk\nkMMk\nkbbk\nkaak\nkbbk\nkkkk",
+    "field: 2x8\nrepeat: 1x3\n",
+  )
+}
