@@ -1,5 +1,7 @@
 // Prayer rugs, whose arch must never be stretched.
+import server/scenarios { CommandResult, run_command }
 import ./geometry { Dimensions }
+import ./main { with_tool }
 import ./repeat { Cuts }
 import ./sizes { nearest }
 import ./testing/carpets { design_of, resized }
@@ -21,4 +23,38 @@ test "an arch that ends above the middle is kept as drawn in a longer rug" (seed
   length = 2 * rug.arch[0] + 1 + Int(below) % 9
   longer = rug.draw(length + 12)
   expect resized(rug.draw(length), longer.lines()[0].size, longer.lines().size) == longer
+}
+
+// The left half of a prayer rug whose arch has no outline, with this many bare rows below that.
+fn prayer_rug(bare_rows: Int) -> Text {
+  arch = """
+    mirror right: shared
+    kkkkkkkk
+    kggggggg
+    kggggggr
+    kgggggrr
+    kggggrrr
+    kgggrrrr
+    kggrrrrr
+    kgrrrrrr
+    """
+  "{arch}\n{"krrrrrrr\n".repeat(bare_rows)}kkkkkkkk\n"
+}
+
+test "an arch that reaches below the middle row is refused, as if it had an outline"
+    with scenarios {
+  command = "resize - {each("15x17", "21x11")} {each("", "--cut")}"
+  with_tool(() => {
+    refused = run_command(command, input: prayer_rug(2))
+    expect refused.exit_code == 1 and refused.stdout == "" and refused.stderr.contains("15x11")
+    expect refused == run_command(command, input: prayer_rug(2).replace("gr", "wr"))
+  })
+}
+
+test "an arch that ends above the middle row can be lengthened" with scenarios {
+  with_tool(() => {
+    longer = run_command("resize - 15x25", input: prayer_rug(12))
+    expect longer == CommandResult { stdout: run_command("unfold -", input: prayer_rug(16)).stdout }
+    expect longer.stdout.ends_with("# total: g 55, k 76, r 244\n")
+  })
 }

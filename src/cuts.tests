@@ -1,6 +1,8 @@
 // Carpets that are cut to measure. seams.tests has the grounds that can't be.
+import server/scenarios { CommandResult, run_command }
+import ./main { with_tool }
 import ./testing/carpets { Change, resized }
-import ./testing/samples { runner }
+import ./testing/samples { medallion_quarter, runner, running_rug }
 import ./testing/workshop { Pattern }
 
 test "a cut border is laid from both ends, and its middle knot goes with the left or top half" {
@@ -61,4 +63,72 @@ test "a cut carpet is the one that its designer would have drawn" (
   designed = pattern.ground_edges(wider, longer)
     .map(_ => pattern.cut(width + wider, length + longer, wider, longer))
   expect resized(chart, width + wider, length + longer, :allowed) == designed
+}
+
+test "a cut ground runs on under the corner pieces, and meets the medallion as drawn"
+    with scenarios {
+  wanted = """
+    mirror right: shared
+    mirror down: shared
+    kkkkkkkkkkkkkkkkkkk
+    kybwwbwwbwwbwwbwwbw
+    kbkkkkkkkkkkkkkkkkk
+    kwkgkwbrrwbrrwbrrwb
+    kwkkrrwrrrwrrrwrrrw
+    kbkrrrrrrrrrrrrrrrr
+    kwkrrrrrrrrrrrrrrrr
+    kwkrrwbrrwbrrwbrrwb
+    kbkrrrwrrrwrrrwrrrw
+    kwkrrrrrrrrrrrrrrrr
+    kwkrrrrrrrrrrrrrrrr
+    kbkrrwbrrwbrrwbrrwb
+    kwkrrrwrrrwrrrwrrrw
+    kwkrrrrrrrrrrrrrrrr
+    kbkrrrrrrrrrrrrrrrr
+    kwkrrwbrrwbrrwbrrwN
+    kwkrrrwrrrwrrrwrrNY
+    """
+  with_tool(() => {
+    expect run_command("resize - 37x33 --cut", input: medallion_quarter)
+      == CommandResult { stdout: run_command("unfold -", input: wanted).stdout }
+  })
+}
+
+test "on a tie, a cut ground gains knots at its edges" with scenarios {
+  wanted = """
+    kkkkkkkkkkkkkkkkkk
+    knybwybwywybwybwnk
+    kywgrrwgrrwgrrwgyk
+    kbrrrrrrrrrrrrrrbk
+    kwrrrrrrrrrrrrrrwk
+    kyrrrrrrrrrrrrrryk
+    kbrrrrrrrrrrrrrrbk
+    kwwrrrwrrrwrrrwrwk
+    kywgrrwgrrwgrrwgyk
+    kbrrrrrrrrrrrrrrbk
+    kbrrrrrrrrrrrrrrbk
+    kwrrrrrrrrrrrrrrwk
+    kyrrrrrrrrrrrrrryk
+    kbwrrrwrrrwrrrwrbk
+    kwwgrrwgrrwgrrwgwk
+    kyrrrrrrrrrrrrrryk
+    kbrrrrrrrrrrrrrrbk
+    kwrrrrrrrrrrrrrrwk
+    knybwybwywybwybwnk
+    kkkkkkkkkkkkkkkkkk
+    """
+  with_tool(() => {
+    expect run_command("resize - 18x20 --cut", input: running_rug)
+      == CommandResult { stdout: run_command("unfold -", input: wanted).stdout }
+  })
+}
+
+test "a size that fits without --cut is the same carpet with it" (seed: u64) with scenarios {
+  pattern = Pattern(seed)
+  (across, along) = pattern.steps()
+  chart = pattern.draw(50, 51)
+  command = "resize - {50 + across}x{51 + along}"
+  with_tool(() => {
+    expect run_command("{command} --cut", input: chart) == run_command(command, input: chart)
+  })
 }

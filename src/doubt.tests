@@ -1,4 +1,7 @@
+import server/scenarios { CommandResult, run_command }
+import ./main { with_tool }
 import ./testing/carpets { design_of }
+import ./testing/samples { guls }
 
 // Returns the part of the warning that names a repeat.
 fn doubted(text: Str) -> Text? {
@@ -53,4 +56,20 @@ test "a repeat that turns is counted in both halves" {
 test "what's plain or doesn't repeat is never doubtful" {
   expect doubted("kkkk\nkrrk\nkrrk\nkkkk") is none
   expect doubted("abc\ndef") is none
+}
+
+test "a guess gets one warning, and the same answer as if it were stated" with scenarios {
+  command = each("inspect -", "sizes - 20x20", "resize - 21x15", "resize - 20x20")
+  warning = "carpet: warning: the ground's repeat across, every 6 knots, is a guess, "
+    + "since it's drawn fewer than four times. "
+    + "Please state it in 'field' and 'repeat' lines, or draw more of it.\n"
+  with_tool(() => {
+    stated = run_command(command, input: "field: 13x13\nrepeat: 6x6\n{guls(2, 2)}")
+    expect not stated.stderr.contains("guess")
+    expect run_command(command, input: guls(2, 2))
+      == CommandResult { ..stated, stderr: warning + stated.stderr }
+    expect run_command("resize - 21x15", input: guls(2, 2)).stdout
+      == run_command("unfold -", input: guls(3, 2)).stdout
+    expect run_command("unfold -", input: guls(2, 2)).stderr == ""
+  })
 }

@@ -1,9 +1,12 @@
 // Grounds that a cut would tear, and that so only change by whole repeats.
+import server/scenarios { CommandResult, run_command }
 import ./design { Seam }
 import ./fit { fits }
 import ./geometry { Dimensions }
+import ./main { with_tool }
 import ./testing/carpets { Change, design_of, drawing_of, nearest_rows }
-import ./testing/grids { grid, text_of }
+import ./testing/grids { grid, grid_of, text_of }
+import ./testing/samples { guls, staggered_rug }
 import ./testing/workshop { Ornament, Pattern }
 
 fn seam_of(text: Str) -> Seam? { design_of(text).seam }
@@ -81,4 +84,120 @@ test "a ground that shows in a corner piece changes only by whole repeats" (
   expect pattern.ground_edges(wider, longer) == (0, 0)
   expect drawing_of(rows)
     == pattern.ornamented(pattern.cut(extent + wider, extent + longer, wider, longer), ornament)
+}
+
+test "a ground whose motifs run on into a border line isn't cut" with scenarios {
+  chart = each("", "field: 17x37\nrepeat: 4x8\n") + staggered_rug
+  reason = "The ground only changes by whole repeats, because its motifs run on into a border line."
+  with_tool(() => {
+    refused = run_command("resize - 23x43 --cut", input: chart)
+    expect refused.exit_code == 1 and refused.stdout == ""
+    expect refused.stderr.lines()[1] == "  23x39 knots: 4 shorter"
+    expect refused.stderr.lines()[2] == "  23x47 knots: 4 longer"
+    expect refused.stderr.lines().last() == reason
+    expect run_command("sizes - 23x43 --cut", input: chart).stdout.lines().last() == reason
+
+    // Without --cut, there's nothing to explain or to advise.
+    expect run_command("resize - 23x43", input: chart).stderr + reason + "\n" == refused.stderr
+    expect run_command("resize - 23x43 --cut {each("--nearest", "--edge g")}", input: chart).stderr
+      .contains(" 23x39 knots")
+  })
+}
+
+const finial_rug = """
+  field: 29x29
+  repeat: 6x6
+  mirror right: shared
+  mirror down: shared
+  kkkkkkkkkkkkkkkk
+  kssssrnrrrrrnrrr
+  ksssrrrrrrrrrrrr
+  ksssrrrrrrrrrrrr
+  ksrrsrrrrrrrrrrr
+  krrrrsnrrrrrnrrr
+  knrrrnsnrrrnynrr
+  krrrrrnsrrrrnrrr
+  krrrrrrrssrrrrrr
+  krrrrrrrsssrrrrr
+  krrrrrrrrsrrrrrr
+  krrrrrnrrrrrnrrr
+  knrrrnynrrrnynrr
+  krrrrrnrrrrrnrrr
+  krrrrrrrrrrrrrrr
+  krrrrrrrrrrrrrrr
+  """
+
+test "a ground that lies behind a corner piece isn't cut" with scenarios {
+  with_tool(() => {
+    refused = run_command("resize - 35x35 --cut", input: finial_rug)
+    expect refused.exit_code == 1 and refused.stdout == "" and refused.stderr.contains("37x37")
+    expect refused.stderr.lines().last()
+      == "The ground only changes by whole repeats, "
+        + "because some of it lies behind or between the parts of a corner piece."
+  })
+}
+
+test "a ground with one stray knot isn't cut" with scenarios {
+  var rows = grid_of(guls(5, 5))
+  rows[7][8] = 'g'
+  chart = text_of(rows)
+  with_tool(() => {
+    expect run_command("resize - 35x35 --cut", input: guls(5, 5)).exit_code == 0
+    expect run_command("resize - 35x35 --cut", input: chart).exit_code == 1
+    expect run_command("resize - 39x39 --cut", input: chart).exit_code == 0
+  })
+}
+
+test "the borders can still be cut around a ground that can't" with scenarios {
+  chart = """
+    field: 29x29
+    repeat: 6x6
+    mirror right: shared
+    mirror down: shared
+    kkkkkkkkkkkkkkkkkk
+    kgbwbbbwbbbwbbbwbb
+    kbkkkkkkkkkkkkkkkk
+    kwkssssrnrrrrrnrrr
+    kbksssrrrrrrrrrrrr
+    kbksssrrrrrrrrrrrr
+    kbksrrsrrrrrrrrrrr
+    kwkrrrrsnrrrrrnrrr
+    kbknrrrnsnrrrnynrr
+    kbkrrrrrnsrrrrnrrr
+    kbkrrrrrrrssrrrrrr
+    kwkrrrrrrrsssrrrrr
+    kbkrrrrrrrrsrrrrrr
+    kbkrrrrrnrrrrrnrrr
+    kbknrrrnynrrrnynrr
+    kwkrrrrrnrrrrrnrrr
+    kbkrrrrrrrrrrrrrrr
+    kbkrrrrrrrrrrrrrrr
+    """
+  wanted = """
+    mirror right: shared
+    mirror down: shared
+    kkkkkkkkkkkkkkkkkkkkk
+    kgbwbbbwbbbwbbbwbbbwb
+    kbkkkkkkkkkkkkkkkkkkk
+    kwkssssrnrrrrrnrrrrrn
+    kbksssrrrrrrrrrrrrrrr
+    kbksssrrrrrrrrrrrrrrr
+    kbksrrsrrrrrrrrrrrrrr
+    kwkrrrrsnrrrrrnrrrrrn
+    kbknrrrnsnrrrnynrrrny
+    kbkrrrrrnsrrrrnrrrrrn
+    kbkrrrrrrrssrrrrrrrrr
+    kwkrrrrrrrsssrrrrrrrr
+    kbkrrrrrrrrsrrrrrrrrr
+    kbkrrrrrnrrrrrnrrrrrn
+    kbknrrrnynrrrnynrrrny
+    kwkrrrrrnrrrrrnrrrrrn
+    kbkrrrrrrrrrrrrrrrrrr
+    kbkrrrrrrrrrrrrrrrrrr
+    """
+  with_tool(() => {
+    expect run_command("resize - 41x35 --cut", input: chart)
+      == CommandResult { stdout: run_command("unfold -", input: wanted).stdout }
+    expect run_command("resize - 41x35", input: chart).exit_code == 1
+  })
 }

@@ -1,10 +1,12 @@
 // Charts that state their field alone. stated_repeat.tests has those that state a repeat too.
+import server/scenarios { CommandResult, read_file, run_command }
+import ./main { with_tool }
 import ./repeat { Cuts }
 import ./report
 import ./resize { Resized }
 import ./sizes { nearest }
 import ./testing/carpets { design_of, expect_as_designed, nearest_rows, resized, rows_of }
-import ./testing/samples { cornered_mat, runner }
+import ./testing/samples { cornered_mat, guls, runner }
 import ./testing/untidy_charts { untidy_chart }
 import ./testing/workshop { Pattern }
 
@@ -91,4 +93,75 @@ test "stating the field that's found still lets its ground be cut beside a signa
   expect resized(signed, 12, 13, :allowed) is none
   expect resized("field: 10x9\n{signed}", 12, 13, :allowed) is not none
   expect_same_if_stated(signed)
+}
+
+test "a patch of the field's color outside a stated field is the border's" with scenarios {
+  chart = "field: 11x9\nkkkkkkkkkkkkkkk\nkbbbbbrrrbbbbbk\n"
+    + "kbrrrrrrrrrrrbk\n".repeat(9)
+    + "kbbbbbbbbbbbbbk\nkkkkkkkkkkkkkkk\n"
+  offer = """
+    21x17 knots doesn't fit. The nearest sizes are:
+      15x17 knots: 6 narrower
+      15x16 knots: 6 narrower, 1 shorter
+    The width can't change, because row 2 from the top doesn't repeat.
+    """
+  with_tool(() => {
+    expect run_command("sizes - 21x17 -n 2", input: chart) == CommandResult { stdout: "{offer}\n" }
+    expect run_command("inspect -", input: chart).stdout.contains("\nField: 11x9\n")
+  })
+}
+
+test "every command refuses a field that can't be centered, and writes nothing" with scenarios {
+  command = each("inspect -", "sizes - 21x21", "resize - 21x21 -o new", "unfold - -o new")
+  complaint = "carpet: line 2: the field can't be centered in the whole carpet, which is 15x15\n"
+  with_tool(() => {
+    expect run_command(command, input: "# Two guls each way\nfield: 12x13\n{guls(2, 2)}")
+      == CommandResult { exit_code: 2, stderr: complaint }
+    expect read_file("new") is none
+  })
+}
+
+test "stating the field that's found doesn't lose a sparse ground" with scenarios {
+  chart = """
+    mirror right: shared
+    mirror down: shared
+    kkkkkkkkkkkk
+    krwrrrrwrrrr
+    krrrrrrrrrrW
+    krrrrrrrrrWY
+    krrrrrrrrWYY
+    krrrrrrrWYYY
+    krwrrrrWYYYY
+    krrrrrWYYYYY
+    krrrrWYYYYYY
+    krrrWYYYYYYY
+    krrWYYYYYYYY
+    krWYYYYYYYYY
+    """
+  wanted = """
+    mirror right: shared
+    mirror down: shared
+    kkkkkkkkkkkkkkkkk
+    krwrrrrwrrrrwrrrr
+    krrrrrrrrrrrrrrrr
+    krrrrrrrrrrrrrrrr
+    krrrrrrrrrrrrrrrr
+    krrrrrrrrrrrrrrrr
+    krwrrrrwrrrrwrrrr
+    krrrrrrrrrrrrrrrW
+    krrrrrrrrrrrrrrWY
+    krrrrrrrrrrrrrWYY
+    krrrrrrrrrrrrWYYY
+    krwrrrrwrrrrWYYYY
+    krrrrrrrrrrWYYYYY
+    krrrrrrrrrWYYYYYY
+    krrrrrrrrWYYYYYYY
+    krrrrrrrWYYYYYYYY
+    krwrrrrWYYYYYYYYY
+    """
+  settings = each("", "field: 21x21\n", "field: 21x21\ncenterpiece: 1x1\n")
+  with_tool(() => {
+    expect run_command("resize - 33x33", input: settings + chart)
+      == CommandResult { stdout: run_command("unfold -", input: wanted).stdout }
+  })
 }

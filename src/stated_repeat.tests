@@ -1,5 +1,8 @@
 // Charts that state both their field and its repeat.
+import server/scenarios { CommandResult, read_file, run_command }
+import ./main { with_tool }
 import ./testing/carpets { design_of, expect_as_designed, expect_sound, resized }
+import ./testing/samples { guls }
 import ./testing/workshop { Pattern, one_clear_copy }
 
 test "a carpet with a stated repeat grows as designed" (seed: u64, extra: (u8, u8)) {
@@ -107,4 +110,50 @@ test "a stated repeat isn't read in a way that would break a mirror line" {
     "kkkk\nkbbk\nkaak\nkbbk\nkMMk\nkMMk\nkbbk\nkaak\nkbbk\nkkkk",
     "field: 2x8\nrepeat: 1x3\n",
   )
+}
+
+test "one gul across is enough if its repeat is stated" with scenarios {
+  with_tool(() => {
+    expect run_command("resize - 15x21", input: "field: 7x13\nrepeat: 6x6\n{guls(1, 2)}")
+      == CommandResult { stdout: run_command("unfold -", input: guls(2, 3)).stdout }
+  })
+}
+
+test "a stated repeat can turn at the middle of a quarter" with scenarios {
+  quarter = """
+    mirror right: shared
+    mirror down: shared
+    field: 17x9
+    repeat: 5x4
+    kkkkkkkkkk
+    krrwrrrrwr
+    krwywrrwyw
+    krrwrrrrwr
+    krrrrrrrrr
+    krrwrrrrwr
+    """
+  (tips, plain) = ("krrwrrrrwrrrrwrwrrrrwrrrrwrrk\n", "k{"r".repeat(27)}k\n")
+  flowers = "{tips}krwywrrwywrrwywywrrwywrrwywrk\n{tips}"
+  edge = "k".repeat(29)
+  wanted = "{edge}\n{(flowers + plain).repeat(2)}{tips}{(plain + flowers).repeat(2)}{edge}"
+  with_tool(() => {
+    expect run_command("resize - 29x19", input: quarter)
+      == CommandResult { stdout: run_command("unfold -", input: wanted).stdout }
+  })
+}
+
+test "a repeat that can't be used is refused, and no other is tried" with scenarios {
+  command = each("inspect -", "sizes - 27x27", "resize - 27x27 -o new", "resize - 21x21 --nearest")
+  (settings, complaint) = each(
+    (
+      "field: 19x19\nrepeat: 5x6",
+      "line 2: the field doesn't follow this repeat, or doesn't show all of it",
+    ),
+    ("repeat: 6x6", "line 1: 'repeat' needs a 'field' line too"),
+  )
+  with_tool(() => {
+    expect run_command(command, input: "{settings}\n{guls(3, 3)}")
+      == CommandResult { exit_code: 2, stderr: "carpet: {complaint}\n" }
+    expect read_file("new") is none
+  })
 }

@@ -1,7 +1,10 @@
 // Grounds whose designer leaves out the half flowers at their sides. None may ever be added.
+import server/scenarios { CommandResult, run_command }
 import ./geometry { Dimensions }
+import ./main { with_tool }
 import ./testing/carpets { Change, design_of, drawing_of, nearest_rows }
 import ./testing/meadows { Flowers, Meadow }
+import ./testing/samples { staggered_rug }
 
 // Expects the larger size that's offered with cuts to be the carpet that the designer would draw.
 fn expect_whole_flowers(
@@ -48,4 +51,20 @@ test "stating the field of a ground of whole flowers never adds half ones" (
     repeat = if meadow.is_turned { "{along}x{across}" } else { "{across}x{along}" }
     expect design_of("{field}repeat: {repeat}\n{drawing}") fails _
   }
+}
+
+test "a stated field whose sides leave out half flowers doesn't follow its repeat" with scenarios {
+  complaint = "carpet: line 2: the field doesn't follow this repeat, or doesn't show all of it\n"
+  with_tool(() => {
+    expect run_command("resize - 23x55", input: "field: 21x37\nrepeat: 4x8\n{staggered_rug}")
+      == CommandResult { exit_code: 2, stderr: complaint }
+
+    refused = run_command("resize - 23x55", input: "field: 21x37\n{staggered_rug}")
+    expect refused.exit_code == 1 and refused.stdout == ""
+    expect refused.stderr.lines().filter(line => line.starts_with("  "))
+      == ["  23x39 knots: 16 shorter"]
+
+    right = run_command("resize - 23x55", input: staggered_rug).stdout
+    expect right.contains("\nkrrrnynrnynrnynrnynrrrk  # row 32:") and right.ends_with(", y 59\n")
+  })
 }
