@@ -6,6 +6,7 @@ import ./repeat { Cuts }
 import ./sizes { nearest }
 import ./testing/carpets { design_of, resized }
 import ./testing/prayer_rugs { PrayerRug }
+import ./testing/samples { prayer_rug }
 
 test "an arch that reaches below the middle only comes in its own size" (
   seed: u64,
@@ -25,22 +26,6 @@ test "an arch that ends above the middle is kept as drawn in a longer rug" (seed
   expect resized(rug.draw(length), longer.lines()[0].size, longer.lines().size) == longer
 }
 
-// The left half of a prayer rug whose arch has no outline, with this many bare rows below that.
-fn prayer_rug(bare_rows: Int) -> Text {
-  arch = """
-    mirror right: shared
-    kkkkkkkk
-    kggggggg
-    kggggggr
-    kgggggrr
-    kggggrrr
-    kgggrrrr
-    kggrrrrr
-    kgrrrrrr
-    """
-  "{arch}\n{"krrrrrrr\n".repeat(bare_rows)}kkkkkkkk\n"
-}
-
 test "an arch that reaches below the middle row is refused, as if it had an outline"
     with scenarios {
   command = "resize - {each("15x17", "21x11")} {each("", "--cut")}"
@@ -57,4 +42,22 @@ test "an arch that ends above the middle row can be lengthened" with scenarios {
     expect longer == CommandResult { stdout: run_command("unfold -", input: prayer_rug(16)).stdout }
     expect longer.stdout.ends_with("# total: g 55, k 76, r 244\n")
   })
+}
+
+test "a rug that's taken for a deep arch can be resized if its field is stated" {
+  rug = """
+    wrrrrrrrrrw
+    rsssrrrsssr
+    rssrrrrrssr
+    rswwwwwwwsr
+    rrrrrrrrrrr
+    rrrrrrrrrrr
+    rwwwwwwwwwr
+    rsrrrrrrrsr
+    rssrrrrrssr
+    rssswwwsssr
+    wrrrrrrrrrw
+    """
+  expect resized(rug, 13, 14) is none
+  expect resized("field: 9x9\n{rug}", 13, 14) is not none
 }

@@ -102,3 +102,9 @@ test "inspect describes a border by its knots outside the centerpiece" with scen
     expect run_command("inspect -", input: chart).stdout.lines().last() == "  1 deep, {described}"
   })
 }
+
+test "a long blank cartouche keeps its size if it's marked" {
+  chart = "bybybybybbwwwwwwwwwbbybybybyb\n" + "{"r".repeat(29)}\n".repeat(3) + "k".repeat(29)
+  expect resized(chart, 49, 5)?.count("w") == 29
+  expect resized("field: 29x3\ncenterpiece: 11x0\n{chart}", 49, 5)?.count("w") == 9
+}

@@ -1,8 +1,8 @@
 // What every command does with its chart, its order and its output. These tests run the real main
 // on a simulated machine.
-import server/scenarios { CommandResult, check_all_or_nothing, read_file, run_command }
+import server/scenarios { CommandResult, check_all_or_nothing, read_file, run_command, write_file }
 import ./testing/by_hand { counted_by_hand, in_turkish }
-import ./testing/samples { mat }
+import ./testing/samples { dotted_rug, mat }
 import ./testing/workshop { Pattern }
 
 const mat_warning =
@@ -21,6 +21,10 @@ test "a chart that can't be read exits with 2" with scenarios {
       == CommandResult { exit_code: 2, stderr: "carpet: \"x\": no such file or folder\n" }
     expect run_command("inspect -", input: "a1")
       == CommandResult { exit_code: 2, stderr: "carpet: line 1: '1' isn't a letter\n" }
+    expect run_command("inspect -", input: "# A slip\nkkkkk\nkrrk\nkkkkk\n") == CommandResult {
+      exit_code: 2,
+      stderr: "carpet: line 3: this row has 4 knots, but the first has 5\n",
+    }
   })
 }
 
@@ -35,10 +39,18 @@ test "unfold prints the full chart, or saves it" with scenarios {
 
 test "the workshop's chart is never overwritten" with scenarios {
   command = each("unfold mat", "resize mat 21x31")
+  refusal = CommandResult {
+    exit_code: 2,
+    stderr: "carpet: --out would overwrite the chart itself\n",
+  }
+
   with_tool(() => {
-    expect run_command("{command} --out ./mat")
-      == CommandResult { exit_code: 2, stderr: "carpet: --out would overwrite the chart itself\n" }
+    expect run_command("{command} --out ./mat") == refusal
     expect read_file("mat") == mat
+
+    write_file("rug", dotted_rug)
+    expect run_command("resize rug 29x29 --out rug") == refusal
+    expect read_file("rug") == dotted_rug
   })
 }
 
@@ -115,5 +127,54 @@ test "an order in centimeters needs a density that suits it" with scenarios {
   with_tool(() => {
     refused = run_command("resize - 4x90cm", input: "{setting}\n{mat}")
     expect refused.exit_code == 2 and refused.stderr.contains(complaint)
+  })
+}
+
+test "unfold writes out a Turkish quarter" with scenarios {
+  quarter = "mirror right: shared\nmirror down: doubled\nışş\nşrI\n"
+  wanted = """
+    # 5x4 knots. Rows are numbered as they're woven, from the bottom.
+    ışşşı  # row 4: ı 2, ş 3
+    şrIrş  # row 3: r 2, ı 1, ş 2
+    şrIrş  # row 2: r 2, ı 1, ş 2
+    ışşşı  # row 1: ı 2, ş 3
+    # total: r 4, ı 6, ş 10
+    """
+  with_tool(() => {
+    expect run_command("unfold -", input: quarter) == CommandResult { stdout: "{wanted}\n" }
+  })
+}
+
+test "--nearest can make a carpet narrower, and names the size" with scenarios {
+  wanted = """
+    # 13x21 knots. Rows are numbered as they're woven, from the bottom.
+    kkkkkkkkkkkkk  # row 21: k 13
+    krrrrrrrrrrrk  # row 20: k 2, r 11
+    krwrrrwrrrwrk  # row 19: k 2, r 8, w 3
+    krrrrrrrrrrrk  # row 18: k 2, r 11
+    krrrrrrrrrrrk  # row 17: k 2, r 11
+    krrrrrrrrrrrk  # row 16: k 2, r 11
+    krwrrrwrrrwrk  # row 15: k 2, r 8, w 3
+    krrrrrrrrrrrk  # row 14: k 2, r 11
+    krrrrrrrrrrrk  # row 13: k 2, r 11
+    krrrrrNrrrrrk  # row 12: k 2, n 1, r 10
+    krwrrNYNrrwrk  # row 11: k 2, n 2, r 6, w 2, y 1
+    krrrrrNrrrrrk  # row 10: k 2, n 1, r 10
+    krrrrrrrrrrrk  # row 9: k 2, r 11
+    krrrrrrrrrrrk  # row 8: k 2, r 11
+    krwrrrwrrrwrk  # row 7: k 2, r 8, w 3
+    krrrrrrrrrrrk  # row 6: k 2, r 11
+    krrrrrrrrrrrk  # row 5: k 2, r 11
+    krrrrrrrrrrrk  # row 4: k 2, r 11
+    krwrrrwrrrwrk  # row 3: k 2, r 8, w 3
+    krrrrrrrrrrrk  # row 2: k 2, r 11
+    kkkkkkkkkkkkk  # row 1: k 13
+    # total: k 64, n 4, r 190, w 14, y 1
+    """
+  with_tool(() => {
+    expect run_command("resize - 14x20 --nearest", input: dotted_rug) == CommandResult {
+      stdout: "{wanted}\n",
+      stderr: "carpet: using the nearest size, 13x21 knots\n",
+    }
   })
 }

@@ -2,7 +2,7 @@
 import server/scenarios { CommandResult, run_command }
 import ./main { with_tool }
 import ./testing/grids { grid, text_of }
-import ./testing/samples { mat, medallion_quarter, running_rug }
+import ./testing/samples { dotted_rug, mat, medallion_quarter, running_rug }
 
 test "sizes lists the nearest choices" with scenarios {
   with_tool(() => {
@@ -89,5 +89,18 @@ test "with --cut, the offer and --nearest choose among the cut sizes too" with s
       stdout: run_command("resize - 18x20 --cut", input: running_rug).stdout,
       stderr: "carpet: using the nearest size, 18x20 knots\n",
     }
+  })
+}
+
+test "an offer gives each size in centimeters too, if the chart has a density" with scenarios {
+  wanted = """
+    48x50 knots (12.0 x 9.1 cm) doesn't fit. The nearest sizes are:
+      45x53 knots (11.3 x 9.6 cm): 3 narrower, 3 longer
+      45x45 knots (11.3 x 8.2 cm): 3 narrower, 5 shorter
+      53x53 knots (13.3 x 9.6 cm): 5 wider, 3 longer
+    """
+  with_tool(() => {
+    expect run_command("sizes - 12x9cm -n 3", input: "density: 40x55\n{dotted_rug}")
+      == CommandResult { stdout: "{wanted}\n" }
   })
 }

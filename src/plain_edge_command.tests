@@ -2,7 +2,7 @@
 import server/scenarios { CommandResult, read_file, run_command }
 import ./main { with_tool }
 import ./testing/by_hand { counted_by_hand, in_turkish }
-import ./testing/samples { signed_rug }
+import ./testing/samples { dotted_rug, signed_rug }
 import ./testing/workshop { Pattern }
 
 const banded_mat = """
@@ -22,30 +22,7 @@ const banded_mat = """
   kkkkkkkkkkkkkk
   """
 
-const dotted_rug = """
-  density: 20x20
-  kkkkkkkkkkkkkkkkkkkkk
-  krrrrrrrrrrrrrrrrrrrk
-  krwrrrwrrrwrrrwrrrwrk
-  krrrrrrrrrrrrrrrrrrrk
-  krrrrrrrrrrrrrrrrrrrk
-  krrrrrrrrrrrrrrrrrrrk
-  krwrrrwrrrwrrrwrrrwrk
-  krrrrrrrrrrrrrrrrrrrk
-  krrrrrrrrrrrrrrrrrrrk
-  krrrrrrrrrNrrrrrrrrrk
-  krwrrrwrrNYNrrwrrrwrk
-  krrrrrrrrrNrrrrrrrrrk
-  krrrrrrrrrrrrrrrrrrrk
-  krrrrrrrrrrrrrrrrrrrk
-  krwrrrwrrrwrrrwrrrwrk
-  krrrrrrrrrrrrrrrrrrrk
-  krrrrrrrrrrrrrrrrrrrk
-  krrrrrrrrrrrrrrrrrrrk
-  krwrrrwrrrwrrrwrrrwrk
-  krrrrrrrrrrrrrrrrrrrk
-  kkkkkkkkkkkkkkkkkkkkk
-  """
+const measured_rug = "density: 20x20\n" + dotted_rug
 
 const narrow_runner = """
   kkkkkkk
@@ -157,7 +134,7 @@ test "an edge can be a wool of the chart, and is counted with it" with scenarios
     # total: k 262, n 4, r 474, w 34, y 1
     """
   with_tool(() => {
-    made = run_command("resize - 25x31 --edge k", input: dotted_rug)
+    made = run_command("resize - 25x31 --edge k", input: measured_rug)
     expect made.exit_code == 0 and made.stdout == "{wanted}\n"
     expect made.stderr.lines().last()
       == "carpet: using 21x29 knots (10.5 x 14.5 cm) inside a plain edge"
@@ -224,7 +201,7 @@ test "an order that fits with --cut gets no edge" with scenarios {
     # total: k 92, n 4, r 454, w 24, y 1
     """
   with_tool(() => {
-    made = run_command("resize - 25x23 --cut --edge g", input: dotted_rug)
+    made = run_command("resize - 25x23 --cut --edge g", input: measured_rug)
     expect made.exit_code == 0 and made.stdout == "{wanted}\n"
     expect not made.stderr.contains("edge")
   })
@@ -232,9 +209,9 @@ test "an order that fits with --cut gets no edge" with scenarios {
 
 test "an order below the smallest size is refused as it is without --edge" with scenarios {
   with_tool(() => {
-    refused = run_command("resize - 11x25 --edge g", input: dotted_rug)
+    refused = run_command("resize - 11x25 --edge g", input: measured_rug)
     expect refused.exit_code == 1 and refused.stdout == "" and refused.stderr.contains("13x21")
-    expect refused == run_command("resize - 11x25", input: dotted_rug)
+    expect refused == run_command("resize - 11x25", input: measured_rug)
   })
 }
 
@@ -250,7 +227,8 @@ test "an edge that isn't one small letter, or comes with --nearest, exits with 2
 test "an order is refused, with the reason, if its edge would move the middle" with scenarios {
   (chart, size) = each(
     (dotted_rug, "24x31"),
-    (dotted_rug, "25x30"),
+    (measured_rug, "24x31"),
+    (measured_rug, "25x30"),
     (narrow_runner, "10x19"),
     (signed_rug, "28x19"),
   )

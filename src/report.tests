@@ -75,3 +75,37 @@ test "inspect measures a medallion from one pendant to the other" with scenarios
     expect run_command("inspect -", input: chart) == CommandResult { stdout: "{described}\n" }
   })
 }
+
+test "inspect describes a stated field, its corner pieces and a centerpiece" with scenarios {
+  chart = """
+    field: 15x7
+    centerpiece: 3x0
+    kabababzzzbababak
+    kssrrrrrrrrrrrssk
+    ksrrrrrrrrrrrrrsk
+    krrrrrrrrrrrrrrrk
+    krrrrrrWYWrrrrrrk
+    krrrrrrrrrrrrrrrk
+    krrrrrrrrrrrrrrrk
+    krrrrrrrrrrrrrrrk
+    kabababzzzbababak
+    """
+  wanted = """
+    Size: 17x9 knots
+    Mirror lines: left to right
+    Medallion: 3x1, 3 knots
+    Centerpiece: 3x0
+    Field: 15x7
+      across: plain
+      along: plain
+      top corner pieces: 2x2
+      bottom corner pieces: none
+    Borders (top, bottom), from the outside in:
+      1 deep, repeats every 2, starting 1 from the edge
+    Borders (left, right), from the outside in:
+      1 deep, plain k
+    """
+  with_tool(() => {
+    expect run_command("inspect -", input: chart) == CommandResult { stdout: "{wanted}\n" }
+  })
+}

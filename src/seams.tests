@@ -201,3 +201,16 @@ test "the borders can still be cut around a ground that can't" with scenarios {
     expect run_command("resize - 41x35", input: chart).exit_code == 1
   })
 }
+
+test "an offer of cut sizes ends with why the ground can't be cut" with scenarios {
+  wanted = """
+    23x43 knots doesn't fit. The nearest sizes are:
+      23x39 knots: 4 shorter
+      23x47 knots: 4 longer
+    The ground only changes by whole repeats, because its motifs run on into a border line.
+    """
+  with_tool(() => {
+    expect run_command("sizes - 23x43 --cut -n 2", input: staggered_rug)
+      == CommandResult { stdout: "{wanted}\n" }
+  })
+}

@@ -1,4 +1,5 @@
 import ./chart_file
+import ./testing/samples { prayer_rug }
 import ./testing/workshop { Pattern }
 
 fn field_in(text: Str) -> Field? { Survey(chart_file.parse(text).chart).find_field() }
@@ -58,9 +59,7 @@ test "a column of the field that repeats by chance isn't taken for a border" {
 }
 
 test "the arch that arches.stet draws would pass for a field and its borders" {
-  half = "kkkkkkkk\nkggggggg\nkggggggr\nkgggggrr\nkggggrrr\nkgggrrrr\nkggrrrrr\nkgrrrrrr\n"
-    + "krrrrrrr\nkrrrrrrr\nkkkkkkkk"
-  survey = Survey(chart_file.parse("mirror right: shared\n{half}").chart)
+  survey = Survey(chart_file.parse(prayer_rug(2)).chart)
   field = likeliest_field(survey.chart, ground => survey.field_of(ground)) else panic("it has one")
   expect (field.columns, field.rows) == (Span { start: 4, end: 11 }, Span { start: 2, end: 10 })
   expect survey.has_deep_arch(field)

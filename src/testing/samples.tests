@@ -139,3 +139,44 @@ pub const staggered_rug = """
   krrnrrrnrrrn
   krnynrnynrny
   """
+
+// A small medallion on a ground with a dot every 4 knots.
+pub const dotted_rug = """
+  kkkkkkkkkkkkkkkkkkkkk
+  krrrrrrrrrrrrrrrrrrrk
+  krwrrrwrrrwrrrwrrrwrk
+  krrrrrrrrrrrrrrrrrrrk
+  krrrrrrrrrrrrrrrrrrrk
+  krrrrrrrrrrrrrrrrrrrk
+  krwrrrwrrrwrrrwrrrwrk
+  krrrrrrrrrrrrrrrrrrrk
+  krrrrrrrrrrrrrrrrrrrk
+  krrrrrrrrrNrrrrrrrrrk
+  krwrrrwrrNYNrrwrrrwrk
+  krrrrrrrrrNrrrrrrrrrk
+  krrrrrrrrrrrrrrrrrrrk
+  krrrrrrrrrrrrrrrrrrrk
+  krwrrrwrrrwrrrwrrrwrk
+  krrrrrrrrrrrrrrrrrrrk
+  krrrrrrrrrrrrrrrrrrrk
+  krrrrrrrrrrrrrrrrrrrk
+  krwrrrwrrrwrrrwrrrwrk
+  krrrrrrrrrrrrrrrrrrrk
+  kkkkkkkkkkkkkkkkkkkkk
+  """
+
+// The left half of a prayer rug whose arch has no outline, with this many bare rows below that.
+pub fn prayer_rug(bare_rows: Int) -> Text {
+  arch = """
+    mirror right: shared
+    kkkkkkkk
+    kggggggg
+    kggggggr
+    kgggggrr
+    kggggrrr
+    kgggrrrr
+    kggrrrrr
+    kgrrrrrr
+    """
+  "{arch}\n{"krrrrrrr\n".repeat(bare_rows)}kkkkkkkk\n"
+}
