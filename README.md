@@ -193,8 +193,8 @@ are the ones that the designer meant is only tested,** even if the chart states 
 - If a chart states both, it's either refused, or taken apart with just that field and those periods.
 - If it states only a field, it's taken apart with just that field, or only comes in its own size.
 
-**The carpet,** at every size that fits, with or without `--cut` (src/guarantees.stet,
-src/cut_guarantees.stet, src/centerpieces.stet, src/mirror_lines.stet):
+**The carpet,** at every size that fits, with or without `--cut` (src/guarantees.stet, and a file
+for each part, such as src/border_guarantees.stet):
 - The chart's own size always fits, and gives back every knot as it was.
 - The medallion keeps every knot, and each side of it gains or loses the same amount.
 - The borders' corners and the field's corner pieces keep every knot, as far from their edges as before.

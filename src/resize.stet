@@ -1,6 +1,7 @@
 // Rebuilds a design at another size. The corners stay at the edges, and the medallion stays in the
 // middle. The rest is laid from the repeats.
-part centerpieces, cut_guarantees, guarantees, mirror_lines
+part guarantees, border_guarantees, centerpiece_guarantees, corner_guarantees
+part ground_guarantees, medallion_guarantees, mirror_guarantees
 
 import ./chart { Knot, marked_span }
 import ./design { Design, Stripe }

@@ -25,7 +25,7 @@ pub proof fn end_centerpieces_keep_every_knot(
   if size.width != drawn.width or size.length != drawn.length {
     prove design.row_stripes[y] is not none
     if design.row_stripes[y] is some(stripe) {
-      end_borders_repeat_from_corner_to_corner(design, size, cuts, y, stripe)
+      end_borders_are_laid_from_both_corners(design, size, cuts, y, stripe)
     }
   } else {
     original_size_gives_the_original(design, cuts, x, y)
@@ -55,7 +55,7 @@ pub proof fn side_centerpieces_keep_every_knot(
   if size.width != drawn.width or size.length != drawn.length {
     prove design.column_stripes[x] is not none
     if design.column_stripes[x] is some(stripe) {
-      side_borders_repeat_from_corner_to_corner(design, size, cuts, x, stripe)
+      side_borders_are_laid_from_both_corners(design, size, cuts, x, stripe)
     }
   } else {
     original_size_gives_the_original(design, cuts, x, y)

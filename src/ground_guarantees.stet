@@ -1,91 +1,37 @@
-// Where a cut carpet differs from one of whole repeats, and where it doesn't.
+// What a resized carpet keeps of its ground, with or without cuts.
 part of resize
 
-pub proof fn cuts_change_no_size_that_fits_without(design: Design, size: Dimensions, y: Size) {
-  require fits(design, size, :forbidden), y < size.length
-  claim Resized.of(design, size, :forbidden) is some(whole)
-    and Resized.of(design, size, :allowed) is some(cut)
-    and whole.row(y) == cut.row(y)
+// The borders are as deep as in the chart, and the field is what they enclose.
+pub spec fn is_in_field(design: Design, size: Dimensions, x: Int, y: Int) -> Bool {
+  drawn = design.chart.size
+  field = design.field
+  field.columns.start <= x < field.columns.end + size.width - drawn.width
+    and field.rows.start <= y < field.rows.end + size.length - drawn.length
 }
 
-// Says whether a position on a resized line and one in the chart are in halves that share a unit,
-// outside any centerpiece, and whole periods apart when they're counted from that half's corner.
-pub spec fn is_same_from_corner(
-  stripe: Stripe,
-  at: Int,
-  wanted: Int,
-  old_at: Int,
-  drawn: Int,
-) -> Bool {
-  centerpiece = stripe.centerpiece_size()
-  is_first = 2 * at < wanted
-  apart = if is_first { at - old_at } else { (wanted - at) - (drawn - old_at) }
-  is_in_same_half = if is_first { 2 * old_at < drawn } else { 2 * old_at >= drawn - 1 }
-  2 * from_edge(at, wanted) + centerpiece < wanted
-    and 2 * from_edge(old_at, drawn) + centerpiece < drawn
-    and match stripe.repeat {
-      :once => at == old_at
-      :running(period) => apart % period == 0
-      :mirrored(period) => apart % period == 0 and is_in_same_half
-    }
+pub spec fn is_ground(design: Design, size: Dimensions, x: Int, y: Int) -> Bool {
+  is_in_field(design, size, x, y)
+    and not is_in_medallion(design, size, x, y)
+    and not is_in_corner(design, size, x, y)
 }
 
-// The repeat begins and ends at the same points as in the chart.
-pub spec fn starts_at_both_corners(stripe: Stripe, drawn: Int, wanted: Int) -> Bool {
-  (first, last) = (stripe.span.start, stripe.span.end - 1)
-  first <= last + wanted - drawn
-    and is_same_from_corner(stripe, first, wanted, first, drawn)
-    and is_same_from_corner(stripe, last + wanted - drawn, wanted, last, drawn)
-}
-
-pub proof fn end_borders_are_only_cut_at_the_middle(
-  design: Design,
-  size: Dimensions,
-  cuts: Cuts,
-  y: Size,
-  stripe: Stripe,
-) {
-  require fits(design, size, cuts),
-    y < design.chart.size.length,
-    design.row_stripes[y] == some(stripe)
-
-  spec drawn = design.chart.size
-  claim starts_at_both_corners(stripe, drawn.width, size.width)
-  claim every x in stripe.span.start..stripe.span.end + size.width - drawn.width {
-    every old_x in stripe.span.start..stripe.span.end {
-      if is_same_from_corner(stripe, x, size.width, old_x, drawn.width) {
-        knot_at(design, size, x, moved(y, drawn.length, size.length)) == design.chart.rows[y][old_x]
-      }
-    }
-  }
-
-  end_borders_repeat_from_corner_to_corner(design, size, cuts, y, stripe)
-  halves_follow_their_repeat(stripe, drawn.width, size.width)
-}
-
-pub proof fn side_borders_are_only_cut_at_the_middle(
+pub proof fn ground_repeats_without_a_seam(
   design: Design,
   size: Dimensions,
   cuts: Cuts,
   x: Size,
-  stripe: Stripe,
+  y: Size,
 ) {
-  require fits(design, size, cuts),
-    x < design.chart.size.width,
-    design.column_stripes[x] == some(stripe)
+  require fits(design, size, cuts), x < size.width, y < size.length, is_ground(design, size, x, y)
 
-  spec drawn = design.chart.size
-  claim starts_at_both_corners(stripe, drawn.length, size.length)
-  claim every y in stripe.span.start..stripe.span.end + size.length - drawn.length {
-    every old_y in stripe.span.start..stripe.span.end {
-      if is_same_from_corner(stripe, y, size.length, old_y, drawn.length) {
-        knot_at(design, size, moved(x, drawn.width, size.width), y) == design.chart.rows[old_y][x]
-      }
-    }
+  spec ground = design.field.ground
+  claim knot_at(design, size, x, y) == ground.cut_knot(size, ground_edges(design, size), x, y)
+  claim if cuts is :forbidden { knot_at(design, size, x, y) == ground.knot(size, x, y) }
+
+  if anchored(x, design.chart.size.width, size.width) is some(column)
+      and anchored(y, design.chart.size.length, size.length) is some(row) {
+    prove not is_corner(design, column, row)
   }
-
-  side_borders_repeat_from_corner_to_corner(design, size, cuts, x, stripe)
-  halves_follow_their_repeat(stripe, drawn.length, size.length)
 }
 
 pub proof fn ground_changes_by_whole_repeats(design: Design, size: Dimensions, cuts: Cuts) {
@@ -181,26 +127,6 @@ pub proof fn ground_meets_the_medallion_as_drawn(
   ground_is_only_cut_at_its_edge(design, size, cuts, new_x, new_y, x, y)
 }
 
-proof fn halves_follow_their_repeat(stripe: Stripe, drawn: Extent, wanted: Extent) {
-  require stripe.unit.size == stripe.repeat.phase_count(drawn)
-  require stripe.centerpiece is none
-    or ((drawn - stripe.centerpiece_size()) % 2 == 0 and (wanted - drawn) % 2 == 0)
-  claim every at in 0..wanted {
-    every old_at in 0..drawn {
-      if is_same_from_corner(stripe, at, wanted, old_at, drawn) {
-        stripe.laid_knot(at, drawn, wanted) == stripe.knot(old_at, drawn)
-      }
-    }
-  } by {
-    match stripe.repeat {
-      :once => {}
-      :running(period) =>
-        same_remainder(if 2 * at < wanted { at } else { at + drawn - wanted }, old_at, period)
-      :mirrored(period) => same_remainder(from_edge(at, wanted), from_edge(old_at, drawn), period)
-    }
-  }
-}
-
 proof fn shifting_keeps_the_period(
   repeat: Repeat,
   edge: Shift,
@@ -230,9 +156,4 @@ proof fn halves_move_by_whole_periods(
   require at < drawn, is_multiple(wanted - drawn - 2 * edge, repeat.step_in_halves())
   require if repeat is :once { edge == 0 }
   claim is_same_in_ground(repeat, edge, at + (wanted - drawn) / 2, wanted, at, drawn)
-}
-
-proof fn same_remainder(number: Int, other: Int, period: Extent) {
-  require number.abs() <= 2 * max_extent, 0 <= other <= max_extent, (number - other) % period == 0
-  claim number.floor_mod(period) == other % period
 }
