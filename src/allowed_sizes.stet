@@ -65,21 +65,18 @@ pub spec fn suits_ground(design: Design, ground: Repeat, growth: Int, cuts: Cuts
 }
 
 pub spec fn suits_stripe(stripe: Stripe, growth: Int, cuts: Cuts) -> Bool {
-  is_whole(stripe.repeat, growth, false)
+  is_whole(stripe.repeat, growth, stripe.centerpiece is not none)
     or (cuts is :allowed
       and stripe.repeat is not :once
       and (stripe.centerpiece is none or growth % 2 == 0))
 }
 
-// Each half of a line changes by whole repeats if it turns at the middle, or has a medallion there.
-pub spec fn is_whole(repeat: Repeat, growth: Int, has_medallion: Bool) -> Bool {
+// Each half of a line changes by whole repeats if it turns at the middle, or is divided there by a
+// medallion or a centerpiece.
+pub spec fn is_whole(repeat: Repeat, growth: Int, is_divided: Bool) -> Bool {
   match repeat {
     :once => growth == 0
-    :running(period) => if has_medallion {
-      growth % (2 * period) == 0
-    } else {
-      growth % period == 0
-    }
+    :running(period) => if is_divided { growth % (2 * period) == 0 } else { growth % period == 0 }
     :mirrored(period) => growth % (2 * period) == 0
   }
 }

@@ -7,8 +7,8 @@ part of resize
 pub spec fn meets_corners_as_drawn(stripe: Stripe, drawn: Extent, wanted: Extent) -> Bool {
   (first, last) = (stripe.span.start, stripe.span.end - 1)
   first <= last + wanted - drawn
-    and stripe.repeat.phase(first, wanted) == stripe.repeat.phase(first, drawn)
-    and stripe.repeat.phase(last + wanted - drawn, wanted) == stripe.repeat.phase(last, drawn)
+    and stripe.phase(first, wanted) == stripe.phase(first, drawn)
+    and stripe.phase(last + wanted - drawn, wanted) == stripe.phase(last, drawn)
 }
 
 // Laying the line from both ends comes to the same as following its repeat from corner to corner.
@@ -90,8 +90,8 @@ pub spec fn is_same_from_corner(
     and 2 * from_edge(old_at, drawn) + centerpiece < drawn
     and match stripe.repeat {
       :once => at == old_at
-      :running(period) => apart % period == 0
-      :mirrored(period) => apart % period == 0 and is_in_same_half
+      :running(period) if stripe.centerpiece is none => apart % period == 0
+      :running(period) | :mirrored(period) => apart % period == 0 and is_in_same_half
     }
 }
 
@@ -173,19 +173,24 @@ pub spec fn is_in_side_border(design: Design, size: Dimensions, x: Int, y: Int) 
   }
 }
 
+spec fn centerpiece_fits(stripe: Stripe, extent: Extent) -> Bool {
+  piece = stripe.centerpiece else return true
+  piece.knots.size <= extent and (extent - piece.knots.size) % 2 == 0
+}
+
 proof fn whole_repeats_leave_no_joint(stripe: Stripe, drawn: Extent, wanted: Extent) {
   require stripe.span.is_central(drawn), stripe.unit.size == stripe.repeat.phase_count(drawn)
   require wanted == drawn
-    or (stripe.repeat.step() is some(step)
+    or (stripe.whole_step() is some(step)
       and (wanted - drawn) % step == 0
       and wanted >= min(drawn, 2 * stripe.span.margin(drawn) + step))
+  require centerpiece_fits(stripe, wanted)
   claim runs_without_a_joint(stripe, drawn, wanted)
 }
 
 proof fn halves_follow_their_repeat(stripe: Stripe, drawn: Extent, wanted: Extent) {
   require stripe.unit.size == stripe.repeat.phase_count(drawn)
-  require stripe.centerpiece is none
-    or ((drawn - stripe.centerpiece_size()) % 2 == 0 and (wanted - drawn) % 2 == 0)
+  require centerpiece_fits(stripe, drawn), centerpiece_fits(stripe, wanted)
   claim every at in 0..wanted {
     every old_at in 0..drawn {
       if is_same_from_corner(stripe, at, wanted, old_at, drawn) {
@@ -195,9 +200,10 @@ proof fn halves_follow_their_repeat(stripe: Stripe, drawn: Extent, wanted: Exten
   } by {
     match stripe.repeat {
       :once => {}
-      :running(period) =>
+      :running(period) if stripe.centerpiece is none =>
         same_remainder(if 2 * at < wanted { at } else { at + drawn - wanted }, old_at, period)
-      :mirrored(period) => same_remainder(from_edge(at, wanted), from_edge(old_at, drawn), period)
+      :running(period) | :mirrored(period) =>
+        same_remainder(from_edge(at, wanted), from_edge(old_at, drawn), period)
     }
   }
 }

@@ -18,7 +18,7 @@ pub fn borders_of(stripes: [Stripe], extent: Extent) -> List<Border> {
   for stripe in stripes {
     var border = Border {
       depth: 1,
-      repeat: apparent_repeat(stripe, extent),
+      repeat: stripe.repeat,
       plain_color: plain_color(stripe),
       corner_reach: stripe.span.margin(extent),
     }
@@ -37,18 +37,6 @@ pub fn borders_of(stripes: [Stripe], extent: Extent) -> List<Border> {
 fn plain_color(stripe: Stripe) -> Knot? {
   if stripe.centerpiece is some(piece) and piece.far_unit != stripe.unit { return none }
   if stripe.unit is [color] { color } else { none }
-}
-
-// The halves beside a centerpiece only look like a turn if they mirror each other, and don't also
-// run straight through.
-fn apparent_repeat(stripe: Stripe, extent: Extent) -> Repeat {
-  piece = stripe.centerpiece else return stripe.repeat
-  straight = Repeat.running(stripe.unit.size)
-  runs_through = every phase, knot in piece.far_unit {
-    knot == stripe.unit[straight.opposite(phase, extent)]
-  }
-
-  if piece.far_unit == stripe.unit and not runs_through { stripe.repeat } else { straight }
 }
 
 // The rows of one motif can have different periods, but they all divide the motif's own.

@@ -17,66 +17,83 @@ pub data Stripe {
   span: Span,
   unit: List<Knot>,
   centerpiece: Frozen<Centerpiece>? = none,
-}
-  where if centerpiece is some(piece) {
-    repeat is :mirrored(_) and piece.far_unit.size == unit.size
-  }
+} where if centerpiece is some(piece) { repeat is not :once and piece.far_unit.size == unit.size }
 
-// The knots at the middle of a stripe. The half beyond them has a unit of its own.
+// The knots at the middle of a stripe. The half beyond them has a unit of its own, and each half's
+// is counted from its own end of the line.
 pub data Centerpiece { knots: List<Knot>, far_unit: List<Knot> }
+
+// Where it lies, on a line of this many knots.
+fn Centerpiece.span(self, extent: Extent) -> Span { Span.centered(@knots.size, extent) }
 
 fn Stripe.new(line: Line, centerpiece: CenterpieceSize) -> Stripe {
   knots = line.knots
   once = Stripe { repeat: :once, span: Span.whole(knots.size), unit: knots }
   if centerpiece == 0 {
     Run { repeat, span, .. } = line.run else return once
-    return Stripe { repeat, span, unit: unit_of(knots, repeat, span.start, span.end) }
+    return Stripe {
+      repeat,
+      span,
+      unit: unit_of(knots, repeat, span, at => repeat.phase(at, knots.size)),
+    }
   }
 
   middle = Span.centered(centerpiece, knots.size)
   Run { repeat, span, .. } = best_run_beside(knots, middle) else return once
+  (near, far) = (Span { ..span, end: middle.start }, Span { ..span, start: middle.end })
   Stripe {
     repeat,
     span,
-    unit: unit_of(knots, repeat, span.start, middle.start),
+    unit: unit_of(knots, repeat, near, at => repeat.phase_in_halves(at, knots.size)),
     centerpiece: Frozen.of(Centerpiece {
       knots: knots[middle.start..middle.end],
-      far_unit: unit_of(knots, repeat, middle.end, span.end),
+      far_unit: unit_of(knots, repeat, far, at => repeat.phase_in_halves(at, knots.size)),
     }),
   }
 }
 
-// Returns one repeat, as it's drawn in `start..end` of a line.
-fn unit_of(line: [Knot], repeat: Repeat, start: Size, end: Size) -> List<Knot> {
+// Returns one repeat, as it's drawn in a span of a line.
+fn unit_of(line: [Knot], repeat: Repeat, span: Span, phase: fn(Size) -> Size) -> List<Knot> {
   var unit = copy line[..repeat.phase_count(line.size)]
-  for at in start..end { unit[repeat.phase(at, line.size)] = line[at] }
+  for at in span.start..span.end { unit[phase(at)] = line[at] }
   unit
 }
 
 pub fn Stripe.centerpiece_size(self) -> Size { @centerpiece?.knots.size else 0 }
 
+pub fn Stripe.phase(self, at: Size, extent: Extent) -> Size {
+  if @centerpiece is none { @repeat.phase(at, extent) } else { @repeat.phase_in_halves(at, extent) }
+}
+
 pub fn Stripe.knot(self, at: Size, extent: Extent) -> Knot {
   if @centerpiece is some(piece) {
-    offset = at - (extent - piece.knots.size) / 2
-    if offset >= piece.knots.size { return piece.far_unit[@repeat.phase(at, extent)] }
-    if offset >= 0 { return piece.knots[offset] }
+    middle = piece.span(extent)
+    if at >= middle.end { return piece.far_unit[@phase(at, extent)] }
+    if at >= middle.start { return piece.knots[at - middle.start] }
   }
 
-  @unit[@repeat.phase(at, extent)]
+  @unit[@phase(at, extent)]
 }
 
 // The same, on a line that's laid from both ends. A middle knot goes with the first half.
+// A line that turns or has a centerpiece is laid that way anyway.
 pub fn Stripe.laid_knot(self, at: Size, drawn: Extent, wanted: Extent) -> Knot {
-  if @repeat is :running(period) and 2 * at >= wanted {
+  if @repeat is :running(period) and @centerpiece is none and 2 * at >= wanted {
     @unit[(at + drawn - wanted).floor_mod(period)]
   } else {
     @knot(at, wanted)
   }
 }
 
-// The fewest knots that the line can gain or lose.
+// The fewest knots that the line can gain or lose in whole repeats. Beside a centerpiece that goes
+// for each half.
+pub fn Stripe.whole_step(self) -> Int? {
+  if @centerpiece is none { @repeat.step() } else { @repeat.step_in_halves() }
+}
+
+// The same, if cuts may be made.
 pub fn Stripe.step(self, cuts: Cuts) -> Int? {
-  whole = try @repeat.step()
+  whole = try @whole_step()
   match cuts {
     :forbidden => whole
     :allowed => if @centerpiece is none { 1 } else { 2 }

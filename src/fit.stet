@@ -24,7 +24,7 @@ fn stripes_fit(stripes: [Stripe?], field: Span, drawn: Extent, wanted: Extent, c
   stripes.all(entry => {
     stripe = entry else return true
     is_multiple(wanted - drawn, stripe.step(cuts))
-      and keeps_repeat(stripe.repeat, stripe.span, drawn, wanted, stripe.centerpiece_size())
+      and keeps_repeat(stripe.whole_step(), stripe.span, drawn, wanted, stripe.centerpiece_size())
       and leaves_room(field.margin(drawn), stripe.centerpiece_size(), drawn, wanted)
   })
 }
@@ -34,8 +34,8 @@ fn ground_fits(design: Design, size: Dimensions, cuts: Cuts) -> Bool {
   Field { rows, columns, ground, .. } = design.field
   is_multiple(size.width - drawn.width, design.ground_step(ground.across, cuts))
     and is_multiple(size.length - drawn.length, design.ground_step(ground.along, cuts))
-    and keeps_repeat(ground.across, columns, drawn.width, size.width)
-    and keeps_repeat(ground.along, rows, drawn.length, size.length)
+    and keeps_repeat(ground.across.step(), columns, drawn.width, size.width)
+    and keeps_repeat(ground.along.step(), rows, drawn.length, size.length)
 }
 
 pub fn is_multiple(growth: Int, step: Int?) -> Bool {
@@ -44,13 +44,13 @@ pub fn is_multiple(growth: Int, step: Int?) -> Bool {
 
 // A line always keeps a whole repeat between its corners, as well as any centerpiece.
 fn keeps_repeat(
-  repeat: Repeat,
+  whole_step: Int?,
   span: Span,
   drawn: Extent,
   wanted: Extent,
   centerpiece: Size = 0,
 ) -> Bool {
-  whole = repeat.step() else return wanted >= drawn
+  whole = whole_step else return wanted >= drawn
   leaves_room(span.margin(drawn), whole + centerpiece, drawn, wanted)
 }
 

@@ -125,9 +125,7 @@ proof fn marks_are_mirrored(line: [Knot]) {
 proof fn stripe_stays_mirrored(stripe: Stripe, at: Size, drawn: Extent, wanted: Extent) {
   require at < wanted, stripe.unit.size == stripe.repeat.phase_count(drawn)
   require stripe.is_symmetric(drawn), if stripe.repeat is :once { wanted == drawn }
-  require if stripe.centerpiece is some(piece) {
-    piece.knots.size <= wanted and (wanted - piece.knots.size) % 2 == 0
-  }
+  require centerpiece_fits(stripe, wanted)
 
   claim stripe.laid_knot(at, drawn, wanted) == stripe.laid_knot(wanted - 1 - at, drawn, wanted)
 

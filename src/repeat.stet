@@ -20,9 +20,19 @@ pub fn Repeat.phase(self, at: Size, extent: Extent) -> Size {
   }
 }
 
+// The same, if each half of the line is counted from its own end, whether or not the repeat turns.
+pub fn Repeat.phase_in_halves(self, at: Size, extent: Extent) -> Size {
+  require at < extent
+
+  match self {
+    :once => at
+    :running(period) | :mirrored(period) => min(at, extent - 1 - at) % period
+  }
+}
+
 pub type Shift = Int where -max_extent <= it <= max_extent
 
-// The same, if `added` knots have been put in at each end. If it's negative, they were trimmed.
+// Like `phase`, if `added` knots have been put in at each end. If it's negative, they were trimmed.
 pub fn Repeat.shifted_phase(self, at: Size, extent: Extent, added: Shift) -> Size {
   require at < extent
 
@@ -98,6 +108,13 @@ pub proof fn motifs_keep_their_period(
     :running(period) => (at - old_at) % period == 0
     :mirrored(period) => (from_edge(at, wanted) - from_edge(old_at, drawn)) % period == 0
   }
+
+  claim (repeat.phase_in_halves(at, wanted) == repeat.phase_in_halves(old_at, drawn))
+    == match repeat {
+      :once => at == old_at
+      :running(period) | :mirrored(period) =>
+        (from_edge(at, wanted) - from_edge(old_at, drawn)) % period == 0
+    }
 }
 
 expect List.filled_by(8, at => Repeat.running(3).phase(at, 8)) == [0, 1, 2, 0, 1, 2, 0, 1]

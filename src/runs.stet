@@ -34,8 +34,7 @@ pub fn is_believable(repeat: Repeat, span: Span, extent: Extent) -> Bool {
   is_drawn_twice and span.is_central(extent) and 4 * span.size() >= extent
 }
 
-// Returns the repeat on both sides of a centerpiece. It's counted from both ends, like one that
-// turns, though the halves only have to share its period.
+// Returns the repeat on both sides of a centerpiece. The halves only have to share its period.
 pub fn best_run_beside(line: [Knot], centerpiece: Span) -> Run? {
   half = centerpiece.start
   believable = runs_beside(line, centerpiece, half / 2).filter(run => {
@@ -44,7 +43,18 @@ pub fn best_run_beside(line: [Knot], centerpiece: Span) -> Run? {
   })
 
   best = try fullest(believable, line.size)
-  Run { ..best, repeat: :mirrored(best.repeat.phase_count(line.size)) }
+  period = best.repeat.phase_count(line.size)
+  if turns_at(line, centerpiece, period) { Run { ..best, repeat: :mirrored(period) } } else { best }
+}
+
+// The halves beside a centerpiece turn if they mirror each other, and don't also run straight
+// through.
+fn turns_at(line: [Knot], centerpiece: Span, period: Extent) -> Bool {
+  before = line[centerpiece.start - period..centerpiece.start]
+  after = line[centerpiece.end..centerpiece.end + period]
+  are_mirrored = every at, knot in after { knot == before[period - 1 - at] }
+  run_through = every at, knot in after { knot == before[(centerpiece.size() + at) % period] }
+  are_mirrored and not run_through
 }
 
 // Tries every repeat that the line has room to draw twice. Lines of one size give the same

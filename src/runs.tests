@@ -94,3 +94,15 @@ test "each half has to repeat twice, up to the centerpiece, over a quarter of it
   expect found_beside("aZa") is none
   expect found_beside("ZZZ") is none
 }
+
+test "a line only turns at its centerpiece if its halves mirror each other" {
+  (line, repeat) = each(
+    ("abcabcZcbacba", Repeat.mirrored(3)),
+    ("abcabcZabcabc", Repeat.running(3)),
+    ("abcabcZdefdef", Repeat.running(3)),
+    ("ababZbaba", Repeat.running(2)),  // These mirror each other too, but run straight through.
+    ("ababZZbaba", Repeat.mirrored(2)),
+  )
+  knots = line.char_list()
+  expect best_run_beside(knots, marked_span(knots))?.repeat == repeat
+}

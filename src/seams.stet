@@ -62,7 +62,7 @@ fn Stripe.has_motifs(
   var is_missing = List.filled(ground.phase_count(extent), false)
   Span { start, end } = @span.overlap(side)
   for at in start..end {
-    is_centerpiece = (2 * at + 1 - extent).abs() < @centerpiece_size()
+    is_centerpiece = @centerpiece is some(piece) and piece.span(extent).has(at)
     if motif_at(at) is none and not is_centerpiece { is_missing[ground.phase(at, extent)] = true }
   }
 
