@@ -178,9 +178,9 @@ proof fn repeats_agree(design: Design, size: Dimensions, cuts: Cuts) {
   ground_step_agrees(design, ground.along, size.length - drawn.length, cuts)
   if keeps_a_repeat(ground.across, columns, drawn.width, size.width)
       and keeps_a_repeat(ground.along, rows, drawn.length, size.length) {
-    spec pieces = design.chart.centerpieces()
-    stripes_agree(design.row_stripes, pieces.across, columns, drawn.width, size.width, cuts)
-    stripes_agree(design.column_stripes, pieces.along, rows, drawn.length, size.length, cuts)
+    spec sizes = design.chart.centerpiece_sizes()
+    stripes_agree(design.row_stripes, sizes.across, columns, drawn.width, size.width, cuts)
+    stripes_agree(design.column_stripes, sizes.along, rows, drawn.length, size.length, cuts)
   }
 }
 

@@ -13,8 +13,8 @@ pub proof fn end_centerpieces_keep_every_knot(
 
   require fits(design, size, cuts), x < drawn.width, y < drawn.length
   require design.chart.stated is some(stated)
-    and stated.centerpieces is some(pieces)
-    and is_in_middle(x, pieces.across, drawn.width)
+    and stated.centerpiece_sizes is some(sizes)
+    and is_in_middle(x, sizes.across, drawn.width)
     and not is_in_middle(y, stated.field.length, drawn.length)
 
   spec wider = size.width - drawn.width
@@ -43,8 +43,8 @@ pub proof fn side_centerpieces_keep_every_knot(
 
   require fits(design, size, cuts), x < drawn.width, y < drawn.length
   require design.chart.stated is some(stated)
-    and stated.centerpieces is some(pieces)
-    and is_in_middle(y, pieces.along, drawn.length)
+    and stated.centerpiece_sizes is some(sizes)
+    and is_in_middle(y, sizes.along, drawn.length)
     and not is_in_middle(x, stated.field.width, drawn.width)
 
   spec longer = size.length - drawn.length

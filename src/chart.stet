@@ -6,24 +6,24 @@ import ./geometry { Dimensions, Extent, Span, max_extent, parse_pair }
 pub type Knot = Char
 
 // What a designer can say of a chart, so that it needn't be discovered. The field is centered.
-pub data Stated { field: Dimensions, repeat: Dimensions?, centerpieces: Centerpieces? }
+pub data Stated { field: Dimensions, repeat: Dimensions?, centerpiece_sizes: CenterpieceSizes? }
 
 pub type CenterpieceSize = Int where 0 <= it <= max_extent
 
 // How many knots stay as drawn at the middle of each top and bottom border line, and of each side
 // line. With 0, those lines have no centerpiece.
-pub data Centerpieces { across: CenterpieceSize, along: CenterpieceSize }
+pub data CenterpieceSizes { across: CenterpieceSize, along: CenterpieceSize }
 
-pub fn Centerpieces.parse(text: Str) -> Centerpieces? {
+pub fn CenterpieceSizes.parse(text: Str) -> CenterpieceSizes? {
   (across, along) = try parse_pair(text)
-  Centerpieces { across: try CenterpieceSize.of(across), along: try CenterpieceSize.of(along) }
+  CenterpieceSizes { across: try CenterpieceSize.of(across), along: try CenterpieceSize.of(along) }
 }
 
-pub fn Centerpieces.fit_beside(self, field: Dimensions) -> Bool {
+pub fn CenterpieceSizes.fit_beside(self, field: Dimensions) -> Bool {
   @across <= field.width and @along <= field.length
 }
 
-pub fn Centerpieces.center_in(self, carpet: Dimensions) -> Bool {
+pub fn CenterpieceSizes.center_in(self, carpet: Dimensions) -> Bool {
   can_center(@across, carpet.width) and can_center(@along, carpet.length)
 }
 
@@ -58,15 +58,15 @@ pub fn Chart.state(edit self, stated: Stated) {
   require stated.field.fits_within(@size), stated.field.centers_in(@size)
   require @has_medallion_within(stated.field)
   require if stated.repeat is some(periods) { periods.fits_within(stated.field) }
-  require if stated.centerpieces is some(pieces) {
-    pieces.fit_beside(stated.field) and pieces.center_in(@size)
+  require if stated.centerpiece_sizes is some(sizes) {
+    sizes.fit_beside(stated.field) and sizes.center_in(@size)
   }
 
   @stated = stated
 }
 
-pub fn Chart.centerpieces(self) -> Centerpieces {
-  @stated?.centerpieces else Centerpieces { across: 0, along: 0 }
+pub fn Chart.centerpiece_sizes(self) -> CenterpieceSizes {
+  @stated?.centerpiece_sizes else CenterpieceSizes { across: 0, along: 0 }
 }
 
 pub fn Chart.has_medallion_within(self, field: Dimensions) -> Bool {

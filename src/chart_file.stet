@@ -1,6 +1,6 @@
 // Reads the text form of a chart, which README.md describes.
 import unicode
-import ./chart { Centerpieces, Chart, Knot, Stated }
+import ./chart { CenterpieceSizes, Chart, Knot, Stated }
 import ./design { Design }
 import ./fold { Fold, unfolded, unfolded_size }
 import ./geometry { Dimensions, max_extent }
@@ -71,7 +71,7 @@ type Draft {
   density: Density? = none,
   field: Dimensions? = none,
   repeat: Dimensions? = none,
-  centerpieces: Centerpieces? = none,
+  centerpiece_sizes: CenterpieceSizes? = none,
 }
 
 pub fn parse(text: Str) -> ChartFile {
@@ -116,7 +116,8 @@ fn Draft.set(edit self, name: Str, value: Str, line_number: Int) {
     }
     :field => @field = Dimensions.parse(value) else fail Problem.bad_value(setting)
     :repeat => @repeat = Dimensions.parse(value) else fail Problem.bad_value(setting)
-    :centerpiece => @centerpieces = Centerpieces.parse(value) else fail Problem.bad_value(setting)
+    :centerpiece =>
+      @centerpiece_sizes = CenterpieceSizes.parse(value) else fail Problem.bad_value(setting)
   }
 }
 
@@ -147,7 +148,7 @@ fn Draft.whole_chart(self) -> Chart {
 fn Draft.stated(self, chart: Chart) -> Stated? {
   field = @field else {
     if @repeat is not none { fail @mistake(:repeat, :needs_field(:repeat)) }
-    if @centerpieces is not none { fail @mistake(:centerpiece, :needs_field(:centerpiece)) }
+    if @centerpiece_sizes is not none { fail @mistake(:centerpiece, :needs_field(:centerpiece)) }
     return none
   }
 
@@ -159,13 +160,13 @@ fn Draft.stated(self, chart: Chart) -> Stated? {
   }
 
   @check_centerpieces(field, chart.size)
-  Stated { field, repeat: @repeat, centerpieces: @centerpieces }
+  Stated { field, repeat: @repeat, centerpiece_sizes: @centerpiece_sizes }
 }
 
 fn Draft.check_centerpieces(self, field: Dimensions, carpet: Dimensions) {
-  pieces = @centerpieces else return
-  if not pieces.fit_beside(field) { fail @mistake(:centerpiece, :centerpiece_too_large(field)) }
-  if not pieces.center_in(carpet) { fail @mistake(:centerpiece, :centerpiece_off_center(carpet)) }
+  sizes = @centerpiece_sizes else return
+  if not sizes.fit_beside(field) { fail @mistake(:centerpiece, :centerpiece_too_large(field)) }
+  if not sizes.center_in(carpet) { fail @mistake(:centerpiece, :centerpiece_off_center(carpet)) }
 }
 
 fn Draft.mistake(self, setting: Setting, take problem: Problem) -> Mistake {

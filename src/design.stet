@@ -189,8 +189,18 @@ pub type Design {
       field.clearing[toward_middle(y, chart.size.length)].covers(field.clearing[y])
     },
     every y, span in chart.medallion { span.is_empty() or field.has_room(y, span.start, span.end) },
-    have_centerpieces(row_stripes, chart.centerpieces().across, field.columns, chart.size.width),
-    have_centerpieces(column_stripes, chart.centerpieces().along, field.rows, chart.size.length),
+    have_centerpieces(
+      row_stripes,
+      chart.centerpiece_sizes().across,
+      field.columns,
+      chart.size.width,
+    ),
+    have_centerpieces(
+      column_stripes,
+      chart.centerpiece_sizes().along,
+      field.rows,
+      chart.size.length,
+    ),
     field.keeps_mirror_lines(chart),
     not chart.is_mirrored_across() or are_mirrored(row_stripes, column_stripes, chart.size.width),
     not chart.is_mirrored_along() or are_mirrored(column_stripes, row_stripes, chart.size.length)
@@ -207,9 +217,9 @@ pub fn Design.new(take chart: Chart) -> Design {
     none => survey.find_field() else Field.rigid(survey.chart)
   }
 
-  centerpieces = survey.chart.centerpieces()
-  row_stripes = stripes_outside(field.rows, survey.rows, centerpieces.across)
-  column_stripes = stripes_outside(field.columns, survey.columns, centerpieces.along)
+  sizes = survey.chart.centerpiece_sizes()
+  row_stripes = stripes_outside(field.rows, survey.rows, sizes.across)
+  column_stripes = stripes_outside(field.columns, survey.columns, sizes.along)
   seam = find_seam(survey.chart, field, row_stripes, column_stripes)
   Design { chart: survey.chart, field, row_stripes, column_stripes, seam }
 }

@@ -6,9 +6,9 @@ spec fn can_edge(chart: Chart, size: Dimensions, order: Dimensions) -> Bool {
   (wider, longer) = (order.width - size.width, order.length - size.length)
   has_medallion = any span in chart.medallion { span.start < span.end }
   (has_end_pieces, has_side_pieces) = match chart.stated {
-    some(Stated { field, centerpieces: some(pieces), .. }) => (
-      pieces.across != 0 and field.length < chart.size.length,
-      pieces.along != 0 and field.width < chart.size.width,
+    some(Stated { field, centerpiece_sizes: some(sizes), .. }) => (
+      sizes.across != 0 and field.length < chart.size.length,
+      sizes.along != 0 and field.width < chart.size.width,
     )
     else => (false, false)
   }
@@ -110,8 +110,8 @@ pub proof fn edge_keeps_end_centerpieces_in_the_middle(
 
   require design_size(design, order, cuts) == size, x < drawn.width, y < drawn.length
   require design.chart.stated is some(stated)
-    and stated.centerpieces is some(pieces)
-    and is_in_middle(x, pieces.across, drawn.width)
+    and stated.centerpiece_sizes is some(sizes)
+    and is_in_middle(x, sizes.across, drawn.width)
     and not is_in_middle(y, stated.field.length, drawn.length)
 
   spec wider = order.width - drawn.width
@@ -135,8 +135,8 @@ pub proof fn edge_keeps_side_centerpieces_in_the_middle(
 
   require design_size(design, order, cuts) == size, x < drawn.width, y < drawn.length
   require design.chart.stated is some(stated)
-    and stated.centerpieces is some(pieces)
-    and is_in_middle(y, pieces.along, drawn.length)
+    and stated.centerpiece_sizes is some(sizes)
+    and is_in_middle(y, sizes.along, drawn.length)
     and not is_in_middle(x, stated.field.width, drawn.width)
 
   spec longer = order.length - drawn.length

@@ -50,10 +50,10 @@ pub fn design_size(design: Design, order: Dimensions, cuts: Cuts) -> Dimensions?
 
 // An edge's odd knot would move a medallion, a mirror line or a centerpiece off the middle.
 fn centering(chart: Chart) -> Centering {
-  pieces = chart.centerpieces()
+  piece_sizes = chart.centerpiece_sizes()
   field = chart.stated?.field else chart.size
-  has_end_pieces = pieces.across > 0 and field.length < chart.size.length
-  has_side_pieces = pieces.along > 0 and field.width < chart.size.width
+  has_end_pieces = piece_sizes.across > 0 and field.length < chart.size.length
+  has_side_pieces = piece_sizes.along > 0 and field.width < chart.size.width
   Centering {
     across: chart.has_medallion or has_end_pieces or chart.is_mirrored_across(),
     along: chart.has_medallion or has_side_pieces or chart.is_mirrored_along(),

@@ -15,8 +15,8 @@ pub fn describe(design: Design, density: Density?) -> List<Text> {
     "Medallion: {medallion(chart)}",
   ]
 
-  if chart.stated?.centerpieces is some(pieces) {
-    overview.push("Centerpiece: {pieces.across}x{pieces.along}")
+  if chart.stated?.centerpiece_sizes is some(sizes) {
+    overview.push("Centerpiece: {sizes.across}x{sizes.along}")
   }
 
   overview + field_lines(design.field, chart.size.length) + border_lines(design)

@@ -54,7 +54,7 @@ pub fn stated_field(survey: Survey, stated: Stated) -> Field {
   // ground from repeating one way, that's lifted.
   if not found.ground.repeats_both_ways()
       and read_inside(survey.chart, stated) is some(freed)
-      and (stated.centerpieces is not none or weaves_like(freed, found)) {
+      and (stated.centerpiece_sizes is not none or weaves_like(freed, found)) {
     return freed
   }
 
