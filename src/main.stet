@@ -6,15 +6,13 @@ import ./chart_file { ChartFile }
 import ./design { Design }
 import ./doubt
 import ./offer
-import ./order { Order, OrderProblem, measured }
+import ./order { Density, Order, OrderProblem }
 import ./plain_edge { Wool }
 import ./repeat { Cuts }
 import ./report
-import ./resize { Resized }
-import ./sizes { ChoiceCount, nearest }
+import ./request { Fallback, Request }
+import ./sizes { ChoiceCount }
 import ./weaving { Palette }
-
-const usual_choices = 5
 
 // Rebuilds a carpet's knot chart at a new size.
 type Command =
@@ -24,8 +22,8 @@ type Command =
   | unfold(chart: cli.FileOrDash, Unfold)  // write the full chart at its own size
 
 data Sizes {
-  count: ChoiceCount = usual_choices,  // how many sizes to list
-  cut: Bool,                           // also list the sizes that fit if motifs are cut
+  count: ChoiceCount = offer.usual_choices,  // how many sizes to list
+  cut: Bool,                                 // also list the sizes that fit if motifs are cut
 }
 
 data Resize {
@@ -75,54 +73,25 @@ fn run(command: Command) {
 
 fn inspect(source: cli.FileOrDash) {
   file = load(source)
-  density = file.density
+  density = file.density  // Using the file after it's taken apart would copy the whole chart.
   print_lines(report.describe(take_apart(file), density))
 }
 
 fn list_sizes(source: cli.FileOrDash, order: Order, options: Sizes) {
   file = load(source)
-  density = file.density
-  wanted = order.in_knots(density)
-  design = take_apart(file)
-  print_lines(offer.lines(design, wanted, options.count, density, cuts_if(options.cut)))
+  request = request_for(order, file.density, options.cut)
+  print_lines(offer.lines(take_apart(file), request, options.count))
 }
 
 fn write_resized(source: cli.FileOrDash, order: Order, options: Resize) {
   out = options.out?.path()
   file = load(source, out)
-  density = file.density
-  wanted = order.in_knots(density)
+  request = request_for(order, file.density, options.cut, options.fallback())
   design = take_apart(file)
-  cuts = cuts_if(options.cut)
-  size = if options.nearest {
-    nearest(design, wanted, 1, cuts)[0]
-  } else if options.edge is not none {
-    plain_edge.design_size(design, wanted, cuts) else wanted
-  } else {
-    wanted
-  }
 
-  carpet = Resized.of(design, size, cuts) else {
-    var lines = offer.lines(design, wanted, usual_choices, density, cuts)
-    lines += offer.advice(design, wanted)
-    if options.edge is not none { lines += offer.edge_advice(design, wanted, cuts) }
-    fail Refusal.does_not_fit(lines)
-  }
-
-  if size != wanted {
-    used = measured(size, density)
-    how = if options.nearest { "the nearest size, {used}" } else { "{used} inside a plain edge" }
-    io.print_error("carpet: using {how}")
-  }
-
-  palette = Palette.of_chart(design.chart)
-  io.save_or_print(out, add => {
-    if options.edge is some(wool) {
-      weaving.write(wanted, palette, y => plain_edge.row(carpet, wanted, wool, y), add)
-    } else {
-      weaving.write(size, palette, y => carpet.row(y), add)
-    }
-  })
+  carpet = request.carpet(design) else fail Refusal.does_not_fit(offer.refusal(design, request))
+  if offer.notice(request, carpet.size) is some(notice) { io.print_error("carpet: {notice}") }
+  io.save_or_print(out, add => request.write(carpet, add))
 }
 
 fn write_unfolded(source: cli.FileOrDash, options: Unfold) {
@@ -133,8 +102,18 @@ fn write_unfolded(source: cli.FileOrDash, options: Unfold) {
   })
 }
 
-fn cuts_if(is_asked: Bool) -> Cuts {
-  if is_asked { :allowed } else { :forbidden }
+fn request_for(
+  order: Order,
+  density: Density?,
+  may_cut: Bool,
+  fallback: Fallback = :refuse,
+) -> Request {
+  cuts: Cuts = if may_cut { :allowed } else { :forbidden }
+  Request { size: order.in_knots(density), density, cuts, fallback }
+}
+
+fn Resize.fallback(self) -> Fallback {
+  if @edge is some(wool) { :add_edge(wool) } else if @nearest { :use_nearest } else { :refuse }
 }
 
 fn take_apart(take file: ChartFile) -> Design {

@@ -1,18 +1,16 @@
-// Words the choices that a customer is offered.
+// Words what a customer is told: the choices on offer, a refusal, or the size that was used.
 import ./design { Design, Stripe }
 import ./fit { fits }
 import ./geometry { Dimensions }
-import ./order { Density, measured }
-import ./repeat { Cuts, Repeat }
+import ./order { measured }
+import ./repeat { Repeat }
+import ./request { Request }
 import ./sizes { Centering, ChoiceCount, largest_within, nearest }
 
-pub fn lines(
-  design: Design,
-  wanted: Dimensions,
-  count: ChoiceCount,
-  density: Density?,
-  cuts: Cuts,
-) -> List<Text> {
+pub const usual_choices = 5
+
+pub fn lines(design: Design, request: Request, count: ChoiceCount) -> List<Text> {
+  Request { size: wanted, density, cuts, .. } = request
   verdict = if fits(design, wanted, cuts) { "fits" } else { "doesn't fit" }
   var offer: List<Text> = ["{measured(wanted, density)} {verdict}. The nearest sizes are:"]
   for size in nearest(design, wanted, count, cuts) {
@@ -28,15 +26,33 @@ pub fn lines(
   offer
 }
 
-// Ends the offer for a size that was refused.
-pub fn advice(design: Design, wanted: Dimensions) -> List<Text> {
-  if not fits(design, wanted, :allowed) { return [] }
+// The offer for a request that has no carpet, and then any advice.
+pub fn refusal(design: Design, request: Request) -> List<Text> {
+  lines(design, request, usual_choices)
+    + cut_advice(design, request)
+    + plain_edge_advice(design, request)
+}
+
+// Names the size that the design is woven at, if that isn't the one that was asked for.
+pub fn notice(request: Request, woven: Dimensions) -> Text? {
+  if woven == request.size { return none }
+  used = measured(woven, request.density)
+  match request.fallback {
+    :refuse => panic("only a fallback changes the size")
+    :use_nearest => "using the nearest size, {used}"
+    :add_edge(_) => "using {used} inside a plain edge"
+  }
+}
+
+fn cut_advice(design: Design, request: Request) -> List<Text> {
+  if not fits(design, request.size, :allowed) { return [] }
   ["It fits with --cut, which cuts motifs at the borders' middles and the ground's edge."]
 }
 
-// Ends the offer for an order that no edge could make up, if a smaller size does fit.
-pub fn edge_advice(design: Design, wanted: Dimensions, cuts: Cuts) -> List<Text> {
-  if largest_within(design, wanted, Centering {}, cuts) is none { return [] }
+// Says why no edge could make up an order, if a smaller size does fit.
+fn plain_edge_advice(design: Design, request: Request) -> List<Text> {
+  if request.fallback is not :add_edge(_) { return [] }
+  if largest_within(design, request.size, Centering {}, request.cuts) is none { return [] }
   [
     "A plain edge would have an odd knot, and put a medallion, mirror line or centerpiece off center.",
   ]
