@@ -221,7 +221,7 @@ for each part, such as src/border_guarantees.stet):
 - A size that fits is only left out if the list is full, and every size in it is nearer.
 - Searching for sizes and building a row never crash, unless memory runs out.
 
-**A plain edge,** with or without `--cut` (src/plain_edge.stet, src/edge_guarantees.stet):
+**A plain edge,** with or without `--cut` (src/plain_edge.stet, src/plain_edge_guarantees.stet):
 - An order that fits is woven at its own size, which leaves no edge.
 - Otherwise the design's size is the nearest that fits, is within the order, and leaves equal margins
   where they're needed. None is found only if there is none.

@@ -58,7 +58,7 @@ pub spec fn suits_ground(design: Design, ground: Repeat, growth: Int, cuts: Cuts
   has_medallion = any span in design.chart.medallion { span.start < span.end }
   Ground { across, along, .. } = design.field.ground
   if cuts is :allowed and across is not :once and along is not :once and design.seam is none {
-    any edge in 0..2 * max_extent { is_whole(ground, growth - 2 * edge, has_medallion) }
+    any shift in 0..2 * max_extent { is_whole(ground, growth - 2 * shift, has_medallion) }
   } else {
     is_whole(ground, growth, has_medallion)
   }
@@ -192,8 +192,8 @@ pub proof fn ground_step_agrees(design: Design, ground: Repeat, growth: Growth, 
     spec has_medallion = design.chart.has_medallion
 
     if even_remainder(growth, step) is some(remainder) {
-      spec edge = if remainder < 0 { remainder / 2 + step } else { remainder / 2 }
-      prove is_whole(ground, growth - 2 * edge, has_medallion)
+      spec shift = if remainder < 0 { remainder / 2 + step } else { remainder / 2 }
+      prove is_whole(ground, growth - 2 * shift, has_medallion)
     }
   }
 }

@@ -24,7 +24,7 @@ test "a carpet with centerpieces is the one that its designer would have drawn" 
   (wider, longer) = if cuts is :allowed { change } else { pattern.steps() }
   woven = resized(chart, width + wider, length + longer, cuts)
   is_centered = (across == 0 or wider % 2 == 0) and (along == 0 or longer % 2 == 0)
-  if is_centered and pattern.ground_edges(wider, longer) is not none {
+  if is_centered and pattern.ground_shift(wider, longer) is not none {
     designed = pattern.cut(width + wider, length + longer, wider, longer)
     expect woven == pattern.signed(designed, across, along)
   } else {

@@ -60,7 +60,7 @@ test "a cut carpet is the one that its designer would have drawn" (
   (width, length) = (borders + 40 + Int(extra.0) % 16, borders + 40 + Int(extra.1) % 16)
   settings = if is_stated { "field: {width - borders}x{length - borders}\n" } else { "" }
   chart = settings + pattern.draw(width, length)
-  designed = pattern.ground_edges(wider, longer)
+  designed = pattern.ground_shift(wider, longer)
     .map(_ => pattern.cut(width + wider, length + longer, wider, longer))
   expect resized(chart, width + wider, length + longer, :allowed) == designed
 }

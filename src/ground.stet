@@ -16,12 +16,13 @@ pub fn Ground.matches(self, chart: Chart, x: Size, y: Size) -> Bool {
   chart.rows[y][x] == @knot(chart.size, x, y)
 }
 
-// The knots that a cut ground gains at each side and at each end, or if negative, that it loses.
-pub data Edges { across: Shift, along: Shift }
+// How far a cut moves the ground in from the borders, which is half of what's left over from whole
+// repeats. It gains that many knots at each side and at each end, or if negative, loses them.
+pub data GroundShift { across: Shift, along: Shift }
 
-pub fn Ground.cut_knot(self, size: Dimensions, edges: Edges, x: Size, y: Size) -> Knot {
-  row = @tile[@along.shifted_phase(y, size.length, edges.along)]
-  row[@across.shifted_phase(x, size.width, edges.across)]
+pub fn Ground.cut_knot(self, size: Dimensions, shift: GroundShift, x: Size, y: Size) -> Knot {
+  row = @tile[@along.shifted_phase(y, size.length, shift.along)]
+  row[@across.shifted_phase(x, size.width, shift.across)]
 }
 
 pub fn Ground.repeats_both_ways(self) -> Bool { @across is not :once and @along is not :once }

@@ -25,7 +25,7 @@ pub proof fn ground_repeats_without_a_seam(
   require fits(design, size, cuts), x < size.width, y < size.length, is_ground(design, size, x, y)
 
   spec ground = design.field.ground
-  claim knot_at(design, size, x, y) == ground.cut_knot(size, ground_edges(design, size), x, y)
+  claim knot_at(design, size, x, y) == ground.cut_knot(size, ground_shift(design, size), x, y)
   claim if cuts is :forbidden { knot_at(design, size, x, y) == ground.knot(size, x, y) }
 
   if anchored(x, design.chart.size.width, size.width) is some(column)
@@ -39,25 +39,25 @@ pub proof fn ground_changes_by_whole_repeats(design: Design, size: Dimensions, c
 
   spec drawn = design.chart.size
   spec ground = design.field.ground
-  spec edges = ground_edges(design, size)
-  claim is_cut_least(design, ground.across, size.width - drawn.width, edges.across)
-  claim is_cut_least(design, ground.along, size.length - drawn.length, edges.along)
+  spec shift = ground_shift(design, size)
+  claim is_cut_least(design, ground.across, size.width - drawn.width, shift.across)
+  claim is_cut_least(design, ground.along, size.length - drawn.length, shift.along)
   claim if cuts is :forbidden
       or ground.across is :once
       or ground.along is :once
       or design.seam is not none {
-    edges.across == 0 and edges.along == 0
+    shift.across == 0 and shift.along == 0
   }
 }
 
 // The two edges share the remainder that's nearest zero, once the ground has changed by whole
 // repeats.
-pub spec fn is_cut_least(design: Design, ground: Repeat, growth: Int, edge: Int) -> Bool {
+pub spec fn is_cut_least(design: Design, ground: Repeat, growth: Int, shift: Int) -> Bool {
   match ground {
-    :once => growth == 0 and edge == 0
+    :once => growth == 0 and shift == 0
     :running(period) if not design.chart.has_medallion =>
-      is_nearest_remainder(2 * edge, growth, period)
-    :running(period) | :mirrored(period) => is_nearest_remainder(2 * edge, growth, 2 * period)
+      is_nearest_remainder(2 * shift, growth, period)
+    :running(period) | :mirrored(period) => is_nearest_remainder(2 * shift, growth, 2 * period)
   }
 }
 
@@ -65,7 +65,7 @@ pub spec fn is_cut_least(design: Design, ground: Repeat, growth: Int, edge: Int)
 // the knots that each edge has gained are left out.
 pub spec fn is_same_in_ground(
   repeat: Repeat,
-  edge: Int,
+  shift: Int,
   at: Int,
   wanted: Int,
   old_at: Int,
@@ -73,8 +73,8 @@ pub spec fn is_same_in_ground(
 ) -> Bool {
   match repeat {
     :once => at == old_at
-    :running(period) => (at - edge - old_at) % period == 0
-    :mirrored(period) => (from_edge(at, wanted) - edge - from_edge(old_at, drawn)) % period == 0
+    :running(period) => (at - shift - old_at) % period == 0
+    :mirrored(period) => (from_edge(at, wanted) - shift - from_edge(old_at, drawn)) % period == 0
   }
 }
 
@@ -88,20 +88,20 @@ pub proof fn ground_is_only_cut_at_its_edge(
   old_y: Size,
 ) {
   spec drawn = design.chart.size
-  spec (ground, edges) = (design.field.ground, ground_edges(design, size))
+  spec (ground, shift) = (design.field.ground, ground_shift(design, size))
 
   require fits(design, size, cuts),
     is_ground(design, size, x, y),
     is_ground(design, drawn, old_x, old_y)
-  require is_same_in_ground(ground.across, edges.across, x, size.width, old_x, drawn.width)
-  require is_same_in_ground(ground.along, edges.along, y, size.length, old_y, drawn.length)
+  require is_same_in_ground(ground.across, shift.across, x, size.width, old_x, drawn.width)
+  require is_same_in_ground(ground.along, shift.along, y, size.length, old_y, drawn.length)
 
   claim knot_at(design, size, x, y) == design.chart.rows[old_y][old_x]
 
   ground_repeats_without_a_seam(design, size, cuts, x, y)
   prove not is_corner(design, old_x, old_y)
-  shifting_keeps_the_period(ground.across, edges.across, x, size.width, old_x, drawn.width)
-  shifting_keeps_the_period(ground.along, edges.along, y, size.length, old_y, drawn.length)
+  shifting_keeps_the_period(ground.across, shift.across, x, size.width, old_x, drawn.width)
+  shifting_keeps_the_period(ground.along, shift.along, y, size.length, old_y, drawn.length)
 }
 
 // A knot of ground that's moved along with the medallion is the same, if it's still in the ground.
@@ -120,40 +120,40 @@ pub proof fn ground_meets_the_medallion_as_drawn(
 
   claim knot_at(design, size, new_x, new_y) == design.chart.rows[y][x]
 
-  spec (ground, edges) = (design.field.ground, ground_edges(design, size))
+  spec (ground, shift) = (design.field.ground, ground_shift(design, size))
   ground_changes_by_whole_repeats(design, size, cuts)
-  halves_move_by_whole_periods(ground.across, edges.across, x, drawn.width, size.width)
-  halves_move_by_whole_periods(ground.along, edges.along, y, drawn.length, size.length)
+  halves_move_by_whole_periods(ground.across, shift.across, x, drawn.width, size.width)
+  halves_move_by_whole_periods(ground.along, shift.along, y, drawn.length, size.length)
   ground_is_only_cut_at_its_edge(design, size, cuts, new_x, new_y, x, y)
 }
 
 proof fn shifting_keeps_the_period(
   repeat: Repeat,
-  edge: Shift,
+  shift: Shift,
   at: Size,
   wanted: Extent,
   old_at: Size,
   drawn: Extent,
 ) {
-  require at < wanted, old_at < drawn, is_same_in_ground(repeat, edge, at, wanted, old_at, drawn)
-  claim repeat.shifted_phase(at, wanted, edge) == repeat.phase(old_at, drawn)
+  require at < wanted, old_at < drawn, is_same_in_ground(repeat, shift, at, wanted, old_at, drawn)
+  claim repeat.shifted_phase(at, wanted, shift) == repeat.phase(old_at, drawn)
 
   match repeat {
     :once => {}
-    :running(period) => same_remainder(at - edge, old_at, period)
+    :running(period) => same_remainder(at - shift, old_at, period)
     :mirrored(period) =>
-      same_remainder(from_edge(at, wanted) - edge, from_edge(old_at, drawn), period)
+      same_remainder(from_edge(at, wanted) - shift, from_edge(old_at, drawn), period)
   }
 }
 
 proof fn halves_move_by_whole_periods(
   repeat: Repeat,
-  edge: Shift,
+  shift: Shift,
   at: Size,
   drawn: Extent,
   wanted: Extent,
 ) {
-  require at < drawn, is_multiple(wanted - drawn - 2 * edge, repeat.step_in_halves())
-  require if repeat is :once { edge == 0 }
-  claim is_same_in_ground(repeat, edge, at + (wanted - drawn) / 2, wanted, at, drawn)
+  require at < drawn, is_multiple(wanted - drawn - 2 * shift, repeat.step_in_halves())
+  require if repeat is :once { shift == 0 }
+  claim is_same_in_ground(repeat, shift, at + (wanted - drawn) / 2, wanted, at, drawn)
 }

@@ -91,11 +91,11 @@ proof fn ground_stays_mirrored_across(
     is_in_field(design, size, x, y),
     design.chart.is_mirrored_across()
 
-  spec (ground, edges) = (design.field.ground, ground_edges(design, size))
-  claim ground.cut_knot(size, edges, x, y) == ground.cut_knot(size, edges, size.width - 1 - x, y)
+  spec (ground, shift) = (design.field.ground, ground_shift(design, size))
+  claim ground.cut_knot(size, shift, x, y) == ground.cut_knot(size, shift, size.width - 1 - x, y)
 
   ground_changes_by_whole_repeats(design, size, cuts)
-  facing_phases_are_opposite(ground.across, x, design.chart.size.width, size.width, edges.across)
+  facing_phases_are_opposite(ground.across, x, design.chart.size.width, size.width, shift.across)
 }
 
 proof fn ground_stays_mirrored_along(
@@ -109,11 +109,11 @@ proof fn ground_stays_mirrored_along(
     is_in_field(design, size, x, y),
     design.chart.is_mirrored_along()
 
-  spec (ground, edges) = (design.field.ground, ground_edges(design, size))
-  claim ground.cut_knot(size, edges, x, y) == ground.cut_knot(size, edges, x, size.length - 1 - y)
+  spec (ground, shift) = (design.field.ground, ground_shift(design, size))
+  claim ground.cut_knot(size, shift, x, y) == ground.cut_knot(size, shift, x, size.length - 1 - y)
 
   ground_changes_by_whole_repeats(design, size, cuts)
-  facing_phases_are_opposite(ground.along, y, design.chart.size.length, size.length, edges.along)
+  facing_phases_are_opposite(ground.along, y, design.chart.size.length, size.length, shift.along)
 }
 
 proof fn marks_are_mirrored(line: [Knot]) {
@@ -140,16 +140,16 @@ proof fn facing_phases_are_opposite(
   at: Size,
   drawn: Extent,
   wanted: Extent,
-  edge: Shift,
+  shift: Shift,
 ) {
-  require at < wanted, is_multiple(wanted - drawn - 2 * edge, repeat.step())
-  require if repeat is :once { edge == 0 }
-  claim repeat.shifted_phase(wanted - 1 - at, wanted, edge)
-    == repeat.opposite(repeat.shifted_phase(at, wanted, edge), drawn)
+  require at < wanted, is_multiple(wanted - drawn - 2 * shift, repeat.step())
+  require if repeat is :once { shift == 0 }
+  claim repeat.shifted_phase(wanted - 1 - at, wanted, shift)
+    == repeat.opposite(repeat.shifted_phase(at, wanted, shift), drawn)
 
   if repeat is :running(period) {
-    spec repeats = (wanted - drawn - 2 * edge) / period - (at - edge).floor_div(period)
-    remainder_ignores_multiples(drawn - 1 - (at - edge).floor_mod(period), repeats, period)
+    spec repeats = (wanted - drawn - 2 * shift) / period - (at - shift).floor_div(period)
+    remainder_ignores_multiples(drawn - 1 - (at - shift).floor_mod(period), repeats, period)
   }
 }
 

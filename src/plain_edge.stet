@@ -1,5 +1,5 @@
 // Makes up an order with plain knots round a smaller carpet.
-part edge_guarantees
+part plain_edge_guarantees
 
 import unicode
 import ./chart { Chart, Knot, Stated }

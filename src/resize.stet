@@ -7,13 +7,17 @@ import ./chart { Knot, marked_span }
 import ./design { Design, Stripe }
 import ./fit { fits, is_multiple }
 import ./geometry { Dimensions, Extent, anchored, from_edge, max_extent }
-import ./ground { Edges }
+import ./ground { GroundShift }
 import ./remainder { Growth, even_remainder, is_nearest_remainder }
 import ./repeat { Cuts, Repeat, Shift }
 
 // A design at a size that fits it. Its knots don't depend on whether cuts were asked for.
-pub type Resized { pub readonly design: read Design, pub readonly size: Dimensions, edges: Edges }
-  claim fits(@design, @size, :allowed), @edges == ground_edges(@design, @size)
+pub type Resized {
+  pub readonly design: read Design,
+  pub readonly size: Dimensions,
+  shift: GroundShift,
+}
+  claim fits(@design, @size, :allowed), @shift == ground_shift(@design, @size)
 
 pub fn Resized.of(design: Design, size: Dimensions, cuts: Cuts) -> Resized? {
   claim never panics
@@ -21,7 +25,7 @@ pub fn Resized.of(design: Design, size: Dimensions, cuts: Cuts) -> Resized? {
   claim if result is some(carpet) { identical(carpet.design, design) and carpet.size == size }
 
   if not fits(design, size, cuts) { return none }
-  Resized { design, size, edges: ground_edges(design, size) }
+  Resized { design, size, shift: ground_shift(design, size) }
 }
 
 pub fn Resized.row(self, y: Size) -> List<Knot> {
@@ -30,17 +34,17 @@ pub fn Resized.row(self, y: Size) -> List<Knot> {
   claim result.size == @size.width
   claim every x, knot in result { knot == knot_at(@design, @size, x, y) }
 
-  List.filled_by(@size.width, x => laid_knot(@design, @size, @edges, x, y))
+  List.filled_by(@size.width, x => laid_knot(@design, @size, @shift, x, y))
 }
 
 pub spec fn knot_at(design: Design, size: Dimensions, x: Size, y: Size) -> Knot {
-  laid_knot(design, size, ground_edges(design, size), x, y)
+  laid_knot(design, size, ground_shift(design, size), x, y)
 }
 
-fn ground_edges(design: Design, size: Dimensions) -> Edges {
+fn ground_shift(design: Design, size: Dimensions) -> GroundShift {
   drawn = design.chart.size
   ground = design.field.ground
-  Edges {
+  GroundShift {
     across: half_remainder(design, ground.across, size.width - drawn.width),
     along: half_remainder(design, ground.along, size.length - drawn.length),
   }
@@ -52,7 +56,7 @@ fn half_remainder(design: Design, repeat: Repeat, growth: Growth) -> Shift {
   remainder / 2
 }
 
-fn laid_knot(design: Design, size: Dimensions, edges: Edges, x: Size, y: Size) -> Knot {
+fn laid_knot(design: Design, size: Dimensions, shift: GroundShift, x: Size, y: Size) -> Knot {
   chart = design.chart
   if medallion_knot(design, size, x, y) is some(knot) { return knot }
 
@@ -65,7 +69,7 @@ fn laid_knot(design: Design, size: Dimensions, edges: Edges, x: Size, y: Size) -
   } else if old_x is some(column) and design.column_stripes[column] is some(stripe) {
     stripe.laid_knot(y, chart.size.length, size.length)
   } else {
-    design.field.ground.cut_knot(size, edges, x, y)
+    design.field.ground.cut_knot(size, shift, x, y)
   }
 }
 

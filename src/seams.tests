@@ -77,11 +77,11 @@ test "a ground that shows in a corner piece changes only by whole repeats" (
   extent = 2 * pattern.border_depth() + 64
   design = design_of(pattern.ornamented(pattern.draw(extent, extent), ornament))
   order = Dimensions { width: extent + change.0, length: extent + change.1 }
-  expect fits(design, order, :allowed) == (pattern.ground_edges(change.0, change.1) == (0, 0))
+  expect fits(design, order, :allowed) == (pattern.ground_shift(change.0, change.1) == (0, 0))
 
   rows = nearest_rows(design, order, :allowed)
   (wider, longer) = (rows[0].size - extent, rows.size - extent)
-  expect pattern.ground_edges(wider, longer) == (0, 0)
+  expect pattern.ground_shift(wider, longer) == (0, 0)
   expect drawing_of(rows)
     == pattern.ornamented(pattern.cut(extent + wider, extent + longer, wider, longer), ornament)
 }

@@ -40,7 +40,7 @@ fn small_mat(edit rng: Rng) -> Text {
   pattern = Pattern {
     borders: List.filled(rng.below(2), Border { motif: line, corner: line }),
     ground: random_motif(edit rng, across, along, "aab"),
-    spandrel: random_motif(edit rng, reach, reach, "bs"),
+    corner_piece: random_motif(edit rng, reach, reach, "bs"),
     medallion: random_motif(edit rng, radius, radius, "M"),
   }
 

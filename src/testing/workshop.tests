@@ -10,8 +10,8 @@ pub data Border { motif: Motif, corner: Motif }
 pub data Pattern {
   borders: List<Border>,  // From the outside in.
   ground: Motif,
-  spandrel: Motif,    // A triangle in each corner of the field.
-  medallion: Motif?,  // A diamond.
+  corner_piece: Motif,  // A triangle in each corner of the field.
+  medallion: Motif?,    // A diamond.
 }
 
 // Neighboring parts share colors, so they often match by chance.
@@ -30,10 +30,15 @@ pub fn Pattern.new(seed: u64) -> Pattern {
   (width, length) = (1 + rng.below(6), 1 + rng.below(6))
   ground = random_motif(edit rng, width, length, "aabc")
   reach = 1 + rng.below(5)
-  spandrel = random_motif(edit rng, reach, reach, "bstu")
+  corner_piece = random_motif(edit rng, reach, reach, "bstu")
   radius = 3 + rng.below(4)
   medallion = random_motif(edit rng, radius, radius, "ABM")
-  Pattern { borders, ground, spandrel, medallion: if rng.below(3) > 0 { medallion } else { none } }
+  Pattern {
+    borders,
+    ground,
+    corner_piece,
+    medallion: if rng.below(3) > 0 { medallion } else { none },
+  }
 }
 
 // Its stripes turn at the middle, and some are the color of the line around the field.
@@ -53,8 +58,8 @@ pub fn Pattern.cornered(seed: u64, reach: Int) -> Pattern {
   band = random_motif(edit rng, 1, depth, "k")
   var ground = Motif { ..random_motif(edit rng, width, length, "ab"), turns_along: true }
   ground.rows[depth % length] = "k".repeat(width)
-  spandrel = random_motif(edit rng, 1, reach, "s")
-  Pattern { ..Pattern(seed), borders: [Border { motif: band, corner: band }], ground, spandrel }
+  corner_piece = random_motif(edit rng, 1, reach, "s")
+  Pattern { ..Pattern(seed), borders: [Border { motif: band, corner: band }], ground, corner_piece }
 }
 
 // Its ground is plain, but for one knot of a flower in each repeat. It has no other parts than a
@@ -71,8 +76,8 @@ pub fn Pattern.flowered(seed: u64) -> Pattern {
   left = rng.below(width)
   ground.rows[rng.below(length)] = "a".repeat(left) + "f" + "a".repeat(width - 1 - left)
   line = random_motif(edit rng, 1, 1, "k")
-  spandrel = random_motif(edit rng, 0, 0, "s")
-  Pattern { borders: [Border { motif: line, corner: line }], ground, spandrel, medallion: none }
+  corner_piece = random_motif(edit rng, 0, 0, "s")
+  Pattern { borders: [Border { motif: line, corner: line }], ground, corner_piece, medallion: none }
 }
 
 // Its ground has one dot in each repeat, and its medallion nearly spans a square field. Returns the
@@ -118,7 +123,7 @@ pub fn one_clear_copy(seed: u64) -> (Pattern, Int, Int) {
   pattern = Pattern {
     borders: [Border { motif: line, corner: line }],
     ground,
-    spandrel: random_motif(edit rng, reach, reach, "stu"),
+    corner_piece: random_motif(edit rng, reach, reach, "stu"),
     medallion: random_motif(edit rng, radius, radius, "M"),
   }
 
@@ -136,7 +141,7 @@ pub fn Pattern.with_guls(seed: u64, period: Int, field: Int, reach: Int) -> Patt
   Pattern {
     borders: [Border { motif: line, corner: line }],
     ground: Motif { rows, turns_across: false, turns_along: false },
-    spandrel: random_motif(edit rng, reach, reach, "stu"),
+    corner_piece: random_motif(edit rng, reach, reach, "stu"),
     medallion: none,
   }
 }
@@ -148,7 +153,7 @@ pub fn Pattern.clear(seed: u64) -> Pattern {
   (width, length, reach) = (3 + rng.below(5), 3 + rng.below(5), rng.below(6))
   rows = List.filled_by(length, y => copy "abcdefghijlmn"[y..y + width])
   ground = Motif { rows, turns_across: rng.below(2) == 0, turns_along: rng.below(2) == 0 }
-  Pattern { ..Pattern(seed), ground, spandrel: random_motif(edit rng, reach, reach, "stu") }
+  Pattern { ..Pattern(seed), ground, corner_piece: random_motif(edit rng, reach, reach, "stu") }
 }
 
 pub fn random_motif(edit rng: Rng, width: Int, length: Int, colors: Str) -> Motif {
@@ -175,17 +180,17 @@ pub fn Pattern.draw(self, width: Int, length: Int) -> Text { @cut(width, length,
 
 // Draws a carpet that has been cut to this size, from one that was `wider` and `longer` knots less.
 pub fn Pattern.cut(self, width: Int, length: Int, wider: Int, longer: Int) -> Text {
-  edges = @ground_edges(wider, longer) else panic("the ground can be cut to this size")
-  text_of(grid(width, length, (x, y) => @knot(x, y, width, length, (wider, longer), edges)))
+  shift = @ground_shift(wider, longer) else panic("the ground can be cut to this size")
+  text_of(grid(width, length, (x, y) => @knot(x, y, width, length, (wider, longer), shift)))
 }
 
 // The knots that the ground gains at each side and each end, if it can change by this much.
-pub fn Pattern.ground_edges(self, wider: Int, longer: Int) -> (Int, Int)? {
+pub fn Pattern.ground_shift(self, wider: Int, longer: Int) -> (Int, Int)? {
   Motif { rows, turns_across, turns_along } = @ground
-  (try @edge(wider, rows[0].size, turns_across), try @edge(longer, rows.size, turns_along))
+  (try @shift(wider, rows[0].size, turns_across), try @shift(longer, rows.size, turns_along))
 }
 
-fn Pattern.edge(self, growth: Int, period: Int, turns: Bool) -> Int? {
+fn Pattern.shift(self, growth: Int, period: Int, turns: Bool) -> Int? {
   whole = if turns or @medallion is not none { 2 * period } else { period }
   for knots in 0..=whole {
     if (growth - 2 * knots) % whole == 0 { return knots }
@@ -202,7 +207,7 @@ fn Pattern.knot(
   width: Int,
   length: Int,
   growth: (Int, Int),
-  edges: (Int, Int),
+  shift: (Int, Int),
 ) -> u8 {
   // A border's second half starts from its own corner.
   border_x = if x > (width - 1) / 2 { x - growth.0 } else { x }
@@ -225,8 +230,8 @@ fn Pattern.knot(
     inset += depth
   }
 
-  if from_side + from_end - 2 * inset < @spandrel.rows.size {
-    return @spandrel.at(from_side - inset, from_end - inset)
+  if from_side + from_end - 2 * inset < @corner_piece.rows.size {
+    return @corner_piece.at(from_side - inset, from_end - inset)
   }
 
   (right, down) = (x - width / 2, y - length / 2)
@@ -235,8 +240,8 @@ fn Pattern.knot(
   }
 
   @ground.at(
-    (if @ground.turns_across { from_side } else { x }) - edges.0,
-    (if @ground.turns_along { from_end } else { y }) - edges.1,
+    (if @ground.turns_across { from_side } else { x }) - shift.0,
+    (if @ground.turns_along { from_end } else { y }) - shift.1,
   )
 }
 
