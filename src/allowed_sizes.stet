@@ -57,7 +57,10 @@ pub spec fn suits_ground(design: Design, ground: Repeat, growth: Int, cuts: Cuts
   if ground is :once { return growth == 0 }
   has_medallion = any span in design.chart.medallion { span.start < span.end }
   Ground { across, along, .. } = design.field.ground
-  if cuts is :allowed and across is not :once and along is not :once and design.seam is none {
+  if cuts is :allowed
+      and across is not :once
+      and along is not :once
+      and design.ground_cutting is not :would_leave(_) {
     any shift in 0..2 * max_extent { is_whole(ground, growth - 2 * shift, has_medallion) }
   } else {
     is_whole(ground, growth, has_medallion)

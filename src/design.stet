@@ -143,7 +143,7 @@ pub type Design {
   // One for each row of the chart, and one for each column. Those that cross the field are none.
   pub readonly row_stripes: List<Stripe?>,
   pub readonly column_stripes: List<Stripe?>,
-  pub readonly seam: Seam?,  // Where a cut would tear the ground's motifs, if anywhere.
+  pub readonly ground_cutting: Cutting,
 }
   where row_stripes.size == chart.size.length,
     column_stripes.size == chart.size.width,
@@ -206,6 +206,7 @@ pub type Design {
     not chart.is_mirrored_along() or are_mirrored(column_stripes, row_stripes, chart.size.length)
   // Every carpet is made from a Design, so none has any field or repeat but the stated ones.
   claim if @chart.stated is some(stated) { is_as_stated(@field, stated, @chart.size) }
+  claim (@ground_cutting is :needs_both_repeats) == not @field.ground.repeats_both_ways()
 
 pub fn Design.new(take chart: Chart) -> Design {
   claim if succeeds { result.chart == old chart }
@@ -220,8 +221,8 @@ pub fn Design.new(take chart: Chart) -> Design {
   sizes = survey.chart.centerpiece_sizes()
   row_stripes = stripes_outside(field.rows, survey.rows, sizes.across)
   column_stripes = stripes_outside(field.columns, survey.columns, sizes.along)
-  seam = find_seam(survey.chart, field, row_stripes, column_stripes)
-  Design { chart: survey.chart, field, row_stripes, column_stripes, seam }
+  cutting = ground_cutting(survey.chart, field, row_stripes, column_stripes)
+  Design { chart: survey.chart, field, row_stripes, column_stripes, ground_cutting: cutting }
 }
 
 // The fewest knots that the ground can gain or lose in whole repeats, given its repeat one way.
@@ -233,10 +234,7 @@ pub fn Design.whole_step(self, repeat: Repeat) -> Int? {
 // The same, if cuts may add an even remainder.
 pub fn Design.ground_step(self, repeat: Repeat, cuts: Cuts) -> Int? {
   whole = try @whole_step(repeat)
-  if cuts is :forbidden or not @field.ground.repeats_both_ways() or @seam is not none {
-    return whole
-  }
-
+  if cuts is :forbidden or @ground_cutting is not :possible { return whole }
   if whole % 2 == 0 { 2 } else { 1 }
 }
 

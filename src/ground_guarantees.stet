@@ -45,7 +45,7 @@ pub proof fn ground_changes_by_whole_repeats(design: Design, size: Dimensions, c
   claim if cuts is :forbidden
       or ground.across is :once
       or ground.along is :once
-      or design.seam is not none {
+      or design.ground_cutting is :would_leave(_) {
     shift.across == 0 and shift.along == 0
   }
 }

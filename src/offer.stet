@@ -19,7 +19,7 @@ pub fn lines(design: Design, request: Request, count: ChoiceCount) -> List<Text>
   }
 
   offer += obstacles(design)
-  if cuts is :allowed and design.seam is some(seam) {
+  if cuts is :allowed and design.ground_cutting is :would_leave(seam) {
     offer.push("The ground only changes by whole repeats, because {seam.reason}.")
   }
 

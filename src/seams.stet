@@ -2,23 +2,34 @@
 // of the ground's pattern lies in those, that would leave a seam through its motifs.
 part of design
 
+// Whether a cut may move the ground. If not, it only changes by whole repeats.
+pub type Cutting =
+  | possible
+  | needs_both_repeats  // The ground repeats only one way, or not at all.
+  | would_leave(Seam)
+
 pub table Seam | reason: Str {
   at_border    | "its motifs run on into a border line"
   at_corner    | "some of it lies behind or between the parts of a corner piece"
 }
 
-// Returns none for a ground that's plain, or that's never cut anyway.
-fn find_seam(
+fn ground_cutting(
   chart: Chart,
   field: Field,
   row_stripes: [Stripe?],
   column_stripes: [Stripe?],
-) -> Seam? {
-  if not field.ground.repeats_both_ways() { return none }
-  bare = try field.ground.bare_wool()
-  if runs_into_border(chart, field, bare, row_stripes, column_stripes) { return :at_border }
-  if shows_on_outline(chart, field, bare) or shows_inside_corner(chart, field) { return :at_corner }
-  none
+) -> Cutting {
+  if not field.ground.repeats_both_ways() { return :needs_both_repeats }
+  bare = field.ground.bare_wool() else return :possible  // A plain ground has no motifs to tear.
+  if runs_into_border(chart, field, bare, row_stripes, column_stripes) {
+    return :would_leave(:at_border)
+  }
+
+  if shows_on_outline(chart, field, bare) or shows_inside_corner(chart, field) {
+    return :would_leave(:at_corner)
+  }
+
+  :possible
 }
 
 fn runs_into_border(

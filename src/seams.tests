@@ -1,6 +1,6 @@
 // Grounds that a cut would tear, and that so only change by whole repeats.
 import server/scenarios { CommandResult, run_command }
-import ./design { Seam }
+import ./design { Cutting }
 import ./fit { fits }
 import ./geometry { Dimensions }
 import ./main { with_tool }
@@ -9,7 +9,7 @@ import ./testing/grids { grid, grid_of, text_of }
 import ./testing/samples { guls, staggered_rug }
 import ./testing/workshop { Ornament, Pattern }
 
-fn seam_of(text: Str) -> Seam? { design_of(text).seam }
+fn cutting_of(text: Str) -> Cutting { design_of(text).ground_cutting }
 
 // A ground with a dot of k every 4 knots, whose next row of dots would lie in this top line.
 fn dots_below(line: Str, settings: Str = "") -> Text {
@@ -18,17 +18,17 @@ fn dots_below(line: Str, settings: Str = "") -> Text {
 }
 
 test "a border line has the ground's motifs if they're there in every repeat" {
-  expect seam_of(dots_below("rrkrrrkrrrkrrrkrr")) == :at_border
-  expect seam_of(dots_below("ybkbybkbybkbybkby")) == :at_border
-  expect seam_of(dots_below("rrkrrrkrzrkrrrkrr")) == :at_border
-  expect seam_of(dots_below("ybkybkybkybkybkyb")) is none
+  expect cutting_of(dots_below("rrkrrrkrrrkrrrkrr")) == :would_leave(:at_border)
+  expect cutting_of(dots_below("ybkbybkbybkbybkby")) == :would_leave(:at_border)
+  expect cutting_of(dots_below("rrkrrrkrzrkrrrkrr")) == :would_leave(:at_border)
+  expect cutting_of(dots_below("ybkybkybkybkybkyb")) == :possible
 }
 
 test "a border line doesn't have the ground's motifs just by sharing a wool with it" {
-  expect seam_of(dots_below("kkkkkkkkkkkkkkkkk")) is none
-  expect seam_of(dots_below("rrrrrrrrrrrrrrrrr")) is none
-  expect seam_of(dots_below("ryryryryryryryryr")) is none
-  expect seam_of(dots_below("kkkkkkkzzzkkkkkkk", "centerpiece: 3x0\n")) is none
+  expect cutting_of(dots_below("kkkkkkkkkkkkkkkkk")) == :possible
+  expect cutting_of(dots_below("rrrrrrrrrrrrrrrrr")) == :possible
+  expect cutting_of(dots_below("ryryryryryryryryr")) == :possible
+  expect cutting_of(dots_below("kkkkkkkzzzkkkkkkk", "centerpiece: 3x0\n")) == :possible
 }
 
 test "a centerpiece can hide one of the motifs in a border line" {
@@ -36,7 +36,7 @@ test "a centerpiece can hide one of the motifs in a border line" {
     + "rrkrrrkrrrzzzzzrrrkrrrkrr\n"
     + "rrrrrrrrrrrrrrrrrrrrrrrrr\nrrkrrrkrrrkrrrkrrrkrrrkrr\n".repeat(2)
     + "b".repeat(25)
-  expect seam_of(wide) == :at_border
+  expect cutting_of(wide) == :would_leave(:at_border)
 }
 
 // A ground with a dot of n every 3 knots, under a corner piece that's drawn over its top left. A
@@ -51,21 +51,21 @@ fn dots_under(piece: [Str]) -> Text {
 }
 
 test "a solid corner piece can be cut under, even if it shares the ground's wools" {
-  expect seam_of(dots_under([])) is none
-  expect seam_of(dots_under(["sss", "ss", "s"])) is none
-  expect seam_of(dots_under(["nnnnn", "nnnnn", "nnnnn", "nnnnn"])) is none
-  expect seam_of(dots_under(["rrrrs", "rrrrs", "rrrrs", "rrrrs", "sssss"])) is none
+  expect cutting_of(dots_under([])) == :possible
+  expect cutting_of(dots_under(["sss", "ss", "s"])) == :possible
+  expect cutting_of(dots_under(["nnnnn", "nnnnn", "nnnnn", "nnnnn"])) == :possible
+  expect cutting_of(dots_under(["rrrrs", "rrrrs", "rrrrs", "rrrrs", "sssss"])) == :possible
 }
 
 test "ground can show beside a corner piece, inside it, or where a motif is left out" {
-  expect seam_of(dots_under([".s"])) == :at_corner
-  expect seam_of(dots_under(["sss", "s..", "sss"])) == :at_corner
-  expect seam_of(dots_under(["...s", "...s", "...s", "ssss"])) == :at_corner
-  expect seam_of(dots_under([".", ".r"])) == :at_corner
+  expect cutting_of(dots_under([".s"])) == :would_leave(:at_corner)
+  expect cutting_of(dots_under(["sss", "s..", "sss"])) == :would_leave(:at_corner)
+  expect cutting_of(dots_under(["...s", "...s", "...s", "ssss"])) == :would_leave(:at_corner)
+  expect cutting_of(dots_under([".", ".r"])) == :would_leave(:at_corner)
 }
 
 test "a plain ground can always be cut, whatever repeat is stated" {
-  expect seam_of(dots_under(["....", "...s"]).replace("n", "r")) is none
+  expect cutting_of(dots_under(["....", "...s"]).replace("n", "r")) == :possible
 }
 
 test "a ground that shows in a corner piece changes only by whole repeats" (
