@@ -34,6 +34,9 @@ These hold at every size, whether a design's parts were stated or discovered.
   shows that repeat between the corner pieces.
 - A border line that doesn't repeat fixes both the width and the length if it's next to a discovered
   field that has a medallion, since it may be an unmarked pendant. A stated field lifts that.
+- An arch with no outline is known to be deep by a line beside the field that runs up past a corner
+  piece at one end, while at the other its repeat stops short and the ground's wools reach out to it.
+  That goes for an arch that points down or sideways too.
 
 ### A stated field and repeat
 - With no `repeat`, a stated field that's found anyway keeps the ground that's found with it. If that
@@ -46,10 +49,14 @@ These hold at every size, whether a design's parts were stated or discovered.
   is used. A tie runs straight, across before along.
 - But if each needs corner pieces, and the field is under four repeats each way, the straightest one
   whose corner pieces differ from its ground all along their outlines is used first.
-- `unfold` checks all of both lines, except whether the field follows the repeat.
+- To tell a motif that's left out from a corner piece, each line is followed from the middle to its
+  first knot that isn't the ground's. If it hasn't shown that point of the repeat by then, the knot
+  mustn't be bare ground, and that stretch mustn't be drawn again a repeat further out.
+- A setting that doesn't suit the chart is a mistake, which names its line. `unfold` checks all of that,
+  except whether the field follows the repeat.
 
 ### Sizes
-Any size that keeps these rules, and those on cuts and centerpieces, is allowed.
+A size is allowed just if it keeps rule 4, these rules, and those on cuts and centerpieces.
 src/allowed_sizes.stet gives them exactly.
 
 - With a medallion, each half of the field gains or loses whole repeats. So does each half of a line
@@ -60,7 +67,8 @@ src/allowed_sizes.stet gives them exactly.
   border, but keeps a knot of ground between it and a corner piece in its row.
 - The nearest size has the least sum of the shares by which its width and length miss the order. A
   tie goes to the narrower, and then the shorter.
-- Centimeters are rounded to the nearest knot.
+- Centimeters are rounded to the nearest knot. A side has at most 1,000,000 knots, and `sizes` lists
+  at most 1,000 choices.
 
 ### Cutting to measure
 - Each half of a border line starts as drawn at its corner, and follows its repeat to the middle. A
@@ -68,12 +76,20 @@ src/allowed_sizes.stet gives them exactly.
 - Each way, the ground changes by whole repeats, leaving the even remainder that's nearest zero. On a
   tie, it's the one that adds knots. Half is added or trimmed at each edge. With no even remainder the
   size doesn't fit. If the ground can't be cut, the remainder has to be zero both ways.
+- A plain ground that repeats both ways can always be cut. In a patterned one, the commonest wool is
+  taken for bare ground, and the others for its motifs.
+- Its motifs run on into a border line if the line next to the field has a knot that a motif would put
+  there, in every repeat between its corners. A plain line never counts.
+- A corner piece takes in all the knots between it and its corner. Ground shows there if their outline
+  has a knot of it, other than a motif's that's the outline's own wool, or if three knots by three of
+  its pattern lie inside.
 - The line that says why a ground can't be cut is in every offer with `--cut`, and in no other. A
   field that repeats only one way doesn't get it.
 - The room that a smaller carpet needs is measured on the finished carpet, after the remainder.
 - `--nearest` doesn't mark the size that it uses with `(cut)`, and only a refusal names `--cut`.
 
 ### Centerpieces
+- It's a mistake if one is longer than the field, or can't be centered.
 - A half of a line runs from the carpet's edge to the centerpiece. Both halves have to draw the same
   period twice in a row, up to the centerpiece and over a quarter of the half, but their knots can
   differ. If several periods do, the one that draws the most knots from the fewest is used. If none
@@ -87,6 +103,9 @@ src/allowed_sizes.stet gives them exactly.
   knots outside the centerpiece.
 
 ### A plain edge
+- The design is woven at the nearest size that fits and is neither wider nor longer than the order.
+  Opposite sides share what's missing, and an odd knot goes at the right or the bottom. The header, row
+  numbers, counts and totals are the finished carpet's.
 - Left and right have to be equal if the chart has a medallion, even one that's drawn off center, a
   mirror line from left to right, or a centerpiece in its top and bottom borders. Top and bottom
   likewise. The nearest size that leaves them equal is used, so the edge may be wider.
@@ -96,6 +115,9 @@ src/allowed_sizes.stet gives them exactly.
   read again, it has `ı`, so its `I` is then the capital of that.
 
 ### The warning
+- Only a discovered repeat that's longer than one knot can be doubtful. The ground's is counted within
+  the field, and a border line's between its corners. `inspect`, `sizes` and `resize` print one
+  warning on standard error, and go on as usual.
 - A repeat that turns is counted in both halves, which share a middle knot. So a discovered one is
   never doubtful. Nor is one beside a centerpiece, which is drawn twice in each half.
 - Any repeat in `inspect`'s report can be doubtful, even along a side that's fixed or left as drawn.
@@ -103,8 +125,4 @@ src/allowed_sizes.stet gives them exactly.
   the columns'.
 
 ### The written chart
-- It can be read again, but doesn't carry the `density`, `field`, `repeat` or `centerpiece` line.
-- `I` is the capital of `ı` in a chart that has `ı` or `İ`, and otherwise of `i`.
-- `--out` never replaces the chart, whether that's named or given by `< chart`. It can't tell which
-  file a pipe was filled from.
-- A side has at most 1,000,000 knots, and `sizes` lists at most 1,000 choices.
+- It can be read again as a chart, but doesn't carry the `density`, `field`, `repeat` or `centerpiece` line.

@@ -1,278 +1,192 @@
 # carpet
 
-Reads a carpet's knot chart, finds its borders, corner pieces, repeating field and mirror lines, and
-rebuilds it at an ordered size, with color counts for each row of weaving.
+A carpet workshop keeps each design as a chart, with one letter for each knot, but customers order
+sizes that the chart wasn't drawn for. `carpet` finds a chart's borders, corner pieces and repeating
+ground, and rebuilds it at the ordered size without stretching a motif. It writes the full chart, with
+the color counts for each row of weaving.
 
-## Running it
-`stet build` writes the program to tmp/main.
+## Resizing a chart
+Build the program, which is written to tmp/main, and save this chart of a small rug:
 
-    tmp/main inspect charts/medallion.txt          # what was found in the chart
-    tmp/main sizes charts/medallion.txt 120x180cm  # the nearest sizes that fit
-    tmp/main resize charts/medallion.txt 193x289 -o tmp/order.txt
-    tmp/main resize charts/medallion.txt 120x180cm --nearest -o tmp/order.txt
-    tmp/main resize charts/medallion.txt 191x287 --cut -o tmp/order.txt
-    tmp/main resize charts/medallion.txt 197x291 --edge n -o tmp/order.txt
-    tmp/main unfold charts/medallion.txt           # the full chart at its own size
+    stet build
+    cat > tmp/rug.txt <<END
+    # Only the top left quarter is drawn.
+    mirror right: shared
+    mirror down: shared
+    density: 10x10
+    kbbwbbwbbw
+    bssrrrrrrr
+    wsrrrrrrrr
+    brrrrrrrrr
+    wrrrrrrrrN
+    brrrrrrrNY
+    END
+
+The whole rug is 19 knots wide and 11 long. Inside its border is the *field*, which has a *corner
+piece* of `s` in each corner, a *medallion* in capitals, and a *ground* of `r` behind those. Ask which
+sizes are nearest to an order, and then resize it to one of them:
+
+    $ tmp/main sizes tmp/rug.txt 26x12cm -n 2
+    26x12 knots (26.0 x 12.0 cm) doesn't fit. The nearest sizes are:
+      25x11 knots (25.0 x 11.0 cm): 1 narrower, 1 shorter
+      25x13 knots (25.0 x 13.0 cm): 1 narrower, 1 longer
+
+    $ tmp/main resize tmp/rug.txt 25x11
+    # 25x11 knots. Rows are numbered as they're woven, from the bottom.
+    kbbwbbwbbwbbwbbwbbwbbwbbk  # row 11: b 16, k 2, w 7
+    bssrrrrrrrrrrrrrrrrrrrssb  # row 10: b 2, r 19, s 4
+    wsrrrrrrrrrrrrrrrrrrrrrsw  # row 9: r 21, s 2, w 2
+    brrrrrrrrrrrrrrrrrrrrrrrb  # row 8: b 2, r 23
+    wrrrrrrrrrrrNrrrrrrrrrrrw  # row 7: n 1, r 22, w 2
+    brrrrrrrrrrNYNrrrrrrrrrrb  # row 6: b 2, n 2, r 20, y 1
+    wrrrrrrrrrrrNrrrrrrrrrrrw  # row 5: n 1, r 22, w 2
+    brrrrrrrrrrrrrrrrrrrrrrrb  # row 4: b 2, r 23
+    wsrrrrrrrrrrrrrrrrrrrrrsw  # row 3: r 21, s 2, w 2
+    bssrrrrrrrrrrrrrrrrrrrssb  # row 2: b 2, r 19, s 4
+    kbbwbbwbbwbbwbbwbbwbbwbbk  # row 1: b 16, k 2, w 7
+    # total: b 42, k 4, n 4, r 190, s 12, w 22, y 1
 
 A size is width by length, in knots or in whole centimeters. `sizes` lists five choices, or `-n` of
-them:
-
-    192x288 knots (120.0 x 180.0 cm) doesn't fit. The nearest sizes are:
-      193x289 knots (120.6 x 180.6 cm): 1 wider, 1 longer
-      193x277 knots (120.6 x 173.1 cm): 1 wider, 11 shorter
-      ...
-
-`resize` and `unfold` write every knot, with each row's counts beside it and the totals at the end:
-
-    kyywwwbwwwbwwwbwwwbwwwbwwwbwwwbwwwbwwwbwwwbwwwyyk  # row 2: b 10, k 2, w 33, y 4
-    kkkkkkkkkkkkkkkkkkkkkkkkkkkkkkkkkkkkkkkkkkkkkkkkk  # row 1: k 49
-    # total: b 324, g 40, k 782, n 772, r 428, w 460, y 183
-
-If a size doesn't fit, `resize` offers the nearest ones and exits with 1. A mistake in the chart or
-the command exits with 2. A chart named `-` is read from standard input.
-
-## Cutting to measure
-Without `--cut`, every repeat has to come out whole at once, so sizes can be far apart. With it,
-`sizes` and `resize` also use the sizes that a designer would cut to:
-
-- **Each border is laid from both ends.** Each half starts as drawn at its corner, and follows its
-  repeat to a joint at the middle. A middle knot goes with the left or top half. **Look over a joint
-  that has no centerpiece,** since it cuts through whatever motif is there.
-- **The ground runs on under the borders and the corner pieces.** It changes by whole repeats, and
-  what's left over is added or trimmed equally at its two edges. So that has to be even, and the one
-  that's nearest zero is used. On a tie, knots are added. A running repeat of 6, with no medallion,
-  grows by 10 by gaining two repeats and losing a knot at each edge.
-- A field that repeats only one way still changes by whole repeats, whatever doesn't repeat still
-  fixes its dimension, and a smaller carpet needs the same room.
-
-A size that fits without `--cut` gives the very same carpet with it. The others are marked:
-
-    192x288 knots (120.0 x 180.0 cm) doesn't fit. The nearest sizes are:
-      191x287 knots (119.4 x 179.4 cm): 1 narrower, 1 shorter (cut)
-      ...
-      193x289 knots (120.6 x 180.6 cm): 1 wider, 1 longer
-
-If `resize` refuses a size that `--cut` would allow, it says so.
-
-### Grounds that can't be cut
-A cut moves the ground, while the borders and the corner pieces stay as drawn. Where that would tear
-its motifs, the ground changes only by whole repeats, both ways, though the borders can still be cut.
-`sizes`, `--nearest` and `--edge` use only those sizes, and with `--cut` the offer ends with why:
-
-    The ground only changes by whole repeats, because its motifs run on into a border line.
-
-A plain ground keeps all its cut sizes. In a patterned one, the commonest wool is taken for bare
-ground, and the others for its motifs.
-
-- **Its motifs run on into a border line,** as whole flowers in staggered rows do, if the line next to
-  the field has a knot that a motif would put there, in every repeat between its corners. A plain line
-  never counts. A patterned one that's in step with the ground can match by chance, and lose cut sizes.
-- **It lies behind or between the parts of a corner piece,** as with a finial, a detached rosette or
-  one stray knot. A corner piece takes in all the knots between it and its corner, and it isn't solid
-  if ground shows in those. That's a knot of ground on their outline, other than a motif's that's the
-  outline's own wool, or three knots by three of the ground's pattern inside. So a smaller or a bare
-  hollow passes for solid.
-
-So a patterned ground inside a plain line, with solid, outlined corner pieces or none, can be cut. Any
-knot that was taken for ground because it matches moves with it. So give a corner piece an outline that
-differs from the ground, and state the field if a border is its color.
-
-## Making up an order with a plain edge
-If an order doesn't fit, `resize --edge g` weaves the design at the nearest size that does and is
-neither wider nor longer, and makes up the rest with plain knots of the wool `g`. That can be any one
-small letter, whether or not the chart uses it. With `--cut`, cut sizes count too. It can't be used
-with `--nearest`, and an order that fits gets no edge.
-
-Opposite sides share what's missing, and an odd knot goes at the right or the bottom. So 14x17 becomes
-16x18 by a column on each side and a row at the bottom. The header, row numbers, counts and totals are
-the finished carpet's, and standard error names the design's size:
-
-    carpet: using 14x17 knots inside a plain edge
-
-**An odd knot never moves a medallion, a mirror line or a centerpiece off the middle.** Left and right
-have to be equal if the chart has a medallion, is mirrored left to right, or has a centerpiece in its
-top and bottom borders. Top and bottom likewise. The nearest size that leaves them equal is used, so
-the edge may be wider. There may be none: a medallion rug of odd width can't be made up to an even
-one, so order it a knot wider or narrower.
-
-An order that can't be made up is refused with the usual offer, and exits with 1.
+them. `inspect CHART` describes the parts that were found, and `unfold CHART` writes the full chart at
+its own size. A chart named `-` is read from standard input, and `-o FILE` saves the written chart.
+A mistake in the chart or the command exits with 2. charts/medallion.txt is a larger rug to try.
 
 ## Writing a chart
-    # A comment
-    mirror right: shared
-    mirror down: doubled
-    density: 40x50
-    kababa
-    cssrrr
-    dsrrrr
-    crrrrr
-    drrrrW
-    crrrWY
+Each letter is a knot, and Turkish letters are fine. A `#` begins a comment. Draw each repeat at
+least twice, or twice in each half if it turns at the middle.
 
-- Each letter is a knot, and Turkish letters are fine.
-- **Capitals mark the medallion,** with its pendants and any bare patch around it. Everything from a
-  row's first capital to its last is medallion, so its outline is enough. The rest is discovered.
-- Draw each repeat at least twice, and twice in each half if it turns at the middle. The ground's
-  can be stated instead, as below.
-- The `mirror` lines are for a chart that shows only the left half, the top half or the top left
-  quarter. With `shared`, the last column or row is the middle one. With `doubled`, it's woven twice.
-- `density` is the knots in 10 cm, across and along. Only sizes in centimeters need it.
+**Capitals mark the medallion,** with its pendants and any bare patch around it. Everything from a row's
+first capital to its last is medallion, so its outline is enough. The other parts are discovered.
 
-### Prayer arches
-An arch that ends above the middle row can be lengthened. One that reaches below it would be
-stretched, so that chart only comes in its own size, and `inspect` finds no field.
+These lines are optional. The last three count knots of the whole, unfolded carpet.
 
-With no outline, such an arch is known by a line beside the field that runs up past a corner piece at
-one end, while at the other its repeat stops short and the ground's wools reach out to it. The same
-goes for an arch that points down or sideways. A border that does that by chance is refused too, so
-state the field of such a chart.
+| Line | What it says |
+|-|-|
+| `mirror right: shared` | Only the left half is drawn. With `shared` its last column is the middle one, and with `doubled` that's woven twice. |
+| `mirror down: doubled` | Only the top half is drawn, in the same way. |
+| `density: 40x50` | These are the knots in 10 cm, across and along. Only sizes in centimeters need it. |
+| `field: 49x73` | This is the field's size. It's centered and holds every capital, and all outside it is border, whatever its color. |
+| `repeat: 6x6` | This is the ground's repeat, across and along, and no other is tried. One clear copy is then enough, or one in each half if it turns. It needs `field`. |
+| `centerpiece: 9x5` | The middle 9 knots of each top and bottom border line, and the middle 5 of each side line, stay as drawn, as for a signature. 0 means none. It needs `field`. |
 
-### Stating the field and the repeat
-Both lines are optional, and count knots of the whole, unfolded carpet. A written chart has neither.
+## When a size doesn't fit
+Every repeat has to come out whole at once, so the sizes that fit can be far apart. For any other,
+`resize` offers the nearest ones and exits with 1, unless you give it one of these options:
 
-    field: 49x73
-    repeat: 6x6
+- `--nearest` uses the nearest size that fits.
+- `--cut` allows more sizes, by cutting motifs at each border's middle and at the ground's edge. `sizes`
+  takes it too, and marks those sizes with `(cut)`. A refusal says so if `--cut` would help.
+- `--edge g` weaves a smaller size, and makes up the order with plain knots of `g`, or of any other
+  small letter. It can be used with `--cut`, but not with `--nearest`.
 
-- `field` is the field's width and length. It's centered, and has to hold every capital. Every knot
-  outside it belongs to a border or a border's corner, whatever its color. `inspect` reports that
-  field, if a ground is found in it. If it's the field that `inspect` finds anyway, this line alone
-  changes no knot, though it can allow more sizes. To correct the ground, add `repeat`.
-- `repeat` is the ground's repeat, across and along, and needs `field` too. Just those periods are
-  used. One whole copy is then enough, clear of the medallion and the corner pieces, or one in each
-  half if it turns at the middle. Whether it turns is discovered, and if both readings fit equally,
-  it runs straight through.
+With `--nearest` or `--edge`, standard error names the size that was used.
 
-A field or a repeat that doesn't suit the chart is a mistake, which names the setting's line. So is a
-repeat that the field doesn't follow, though `unfold` doesn't check that. No other is tried.
+## Limits
+**The program can misread a chart, and give a wrong carpet with no warning.** So look over `inspect`
+for each new chart, and the field of its first carpet at a new size.
 
-**The ground has to run right up to a stated field's sides.** If you leave out the half flowers there,
-that field doesn't follow its repeat. With `repeat` that's a mistake, and with only `field` the chart
-only comes in its own size, unless its ground repeats just one way. So leave both lines out, or state
-the field that `inspect` finds without them.
+### A carpet can come out wrong
+- **A repeat can be missed or mistaken,** most often when a chart shows few repeats or few motifs. Sizes
+  may then be refused, or motifs left out or spaced wrongly. One that's drawn fewer than four times gets
+  a warning, but a sparse ground can pass for a plain one without it. Draw more of the repeat, or state
+  both `field` and `repeat`. A `field` line alone doesn't help if it's the field that's found, and can
+  make this worse if it's another.
+- **A blank cartouche that takes a quarter of its line is stretched,** since it passes for a plain
+  border. Mark it with `centerpiece`.
+- **Part of a corner piece can be taken for ground,** and repeated over the field, if the chart shows
+  only one clear copy of the repeat. It can also pass for part of a repeat that turns. `inspect` may not
+  show either, so draw more of the ground.
+- **A corner's finial or rosette can be taken for a repeat,** if it lies a quarter of the way across the
+  field or more. That usually gets the warning. State both `field` and `repeat`.
+- **Half flowers that you left out can be added,** if the field is stated and its corner pieces hide
+  nearly all the places where they'd be. Leave `field` and `repeat` out.
+- **A prayer arch that reaches below the middle row can be stretched,** if it has only one step above
+  that row, if it's too narrow there to show the ground's repeat twice, or if a `field` line leaves it
+  outside the field. Weave such a chart only at its own size.
+- **An arch with no outline that ends above the middle row gets a flat top** in a wider carpet, since
+  it's taken for two corner pieces. Change only its length.
+- **`--cut` cuts through whatever motif is at a border's middle.** Look over that joint, or give the
+  border a centerpiece.
+- **`--cut` moves any knot that was taken for ground,** and doesn't notice a small or bare hollow in a
+  corner piece. Draw corner pieces solid, with an outline that differs from the ground, and state the
+  field if a border is the ground's color.
+- **In a chart with no `ı` or `İ`, a medallion's `I` is counted as `i`.** In any other it's counted as
+  `ı`. If you use that wool only in the medallion, give it another letter.
+- **`-o` can replace a chart that came by a pipe,** though never any other. Give the chart by name.
 
-To tell that from a corner piece, each line is followed from the middle to its first knot that isn't the
-ground's. If it hasn't shown that point of the repeat by then, the knot mustn't be bare ground, which
-is the commonest wool, and that stretch mustn't be drawn again a repeat further out. So a corner piece
-with a bare margin can be refused, if it comes within a repeat of the middle.
+### A size or a chart can be refused
+- **A chart only comes in its own size if `inspect` finds no field.** Check that the whole medallion is
+  in capitals, and that it doesn't hide part of every copy of the ground's repeat.
+- **An ordinary rug with corner pieces and no plain line round its field can be refused that way,**
+  because it's taken for a deep arch. Stating its field cures that.
+- **A prayer arch that reaches below the middle row only comes in its own size.** To lengthen it, draw
+  more ground below it, so that it ends above the middle.
+- **A border line or a field that doesn't repeat fixes the width or the length** that it runs along,
+  and the offer says which. Look for a slip there. If it's a signature or a cartouche, mark it with
+  `centerpiece`.
+- **A smaller carpet needs room** for its corners, its medallion and a repeat of each part, even with
+  `--cut`. Ask `sizes` for the nearest that has it.
+- **The ground has to run right up to a stated field's sides.** If you leave out the half flowers there,
+  a `repeat` line is called a mistake, and with only `field` the chart keeps its own size, unless its
+  ground repeats just one way. A corner piece with a bare margin can be refused too, if it comes within
+  a repeat of the middle. Leave both lines out, or state the field that `inspect` finds without them.
+- **Some grounds only change by whole repeats, even with `--cut`,** though their borders can still be cut.
+  That's so if the ground repeats only one way, if its motifs run on into a border line, or if it shows
+  behind a corner piece, as beside a finial or one stray knot. A patterned line beside the field can
+  match its motifs by chance, too. Put a plain line round the field and make the corner pieces solid, or
+  use `--edge`.
+- **`--edge` won't put a medallion, a mirror line or a centerpiece off center,** so a medallion rug of
+  odd width can't be made up to an even one. Order it a knot wider or narrower.
 
-### Centerpieces
-A cartouche or a signature at the middle of a border doesn't repeat, so it fixes the width or the
-length, unless the chart marks it. This line needs `field` too, and a written chart doesn't have it.
-
-    centerpiece: 9x5
-
-It marks the middle 9 knots of every top and bottom border line, and the middle 5 of every side line,
-in the unfolded carpet. 0 means none. It's a mistake if one is longer than the field, or can't be
-centered.
-
-- Those knots stay as drawn, in the middle, so that dimension only changes by an even number.
-- The line's repeat is discovered outside them. Each half has to draw the same period twice in a row,
-  up to the centerpiece, over at least a quarter of that half. Otherwise the line doesn't repeat.
-- Without `--cut`, each half gains or loses whole repeats. With it, each half runs from its corner
-  until the centerpiece cuts it off.
-- A smaller carpet keeps a whole repeat between each corner and the centerpiece, and a field at least
-  as long as the centerpiece beside it.
-
-### The warning
-A discovered repeat that's longer than one knot is doubtful if it's drawn fewer than four times: the
-ground's within the field, or a border line's between its corners. `inspect`, `sizes` and `resize`
-then print one warning on standard error, and otherwise go on as usual:
-
-    carpet: warning: the ground's repeat across, every 6 knots, is a guess, since it's drawn fewer
-    than four times. Please state it in 'field' and 'repeat' lines, or draw more of it.
-
-A stated repeat is never doubtful. **A guess can still be wrong without a warning,** as when a ground
-with few motifs is taken for a plain one.
+NOTES.md has the exact rules.
 
 ## What's proved
-The proofs are about the borders, field, repeats and corner pieces that `inspect` finds. **That those
-are the ones that the designer meant is only tested,** even if the chart states its field and repeat.
-"Where the parts can be misread", below, says what to look for.
+The proofs are about the parts that `inspect` finds. **That those are the ones that the designer meant
+is only tested,** even if the chart states its field and repeat. Whenever it takes a chart apart, the
+program checks that they agree with it knot by knot, and have its mirror lines and any stated
+centerpiece. It also checks that no corner piece widens toward the middle rows, reaches them, or touches
+the medallion in a row. It stops if one of those is false.
 
-**A stated field and repeat** (src/design.stet, src/stated_field.stet):
-- If a chart states both, it's either refused, or taken apart with just that field and those periods.
-- If it states only a field, it's taken apart with just that field, or only comes in its own size.
-
-**The carpet,** at every size that fits, with or without `--cut` (src/guarantees.stet, and a file
-for each part, such as src/border_guarantees.stet):
+**The carpet** keeps these promises at every size that fits (src/guarantees.stet, and a file for each
+part, such as src/border_guarantees.stet):
 - The chart's own size always fits, and gives back every knot as it was.
-- The medallion keeps every knot, and each side of it gains or loses the same amount.
-- The borders' corners and the field's corner pieces keep every knot, as far from their edges as before.
-- A centerpiece keeps every knot, and each side of it gains or loses the same amount.
-- Each border meets its corners at the same points in its repeat, and follows that repeat from each
-  corner to the middle or the centerpiece. Without `--cut`, each line or half is changed by whole
-  repeats, so that makes no new joint.
-- The ground, which is the field outside the medallion and the corner pieces, follows its repeat knot
-  for knot. So if the right parts were found, none of its motifs is stretched, and `--cut` only cuts
-  them at its edge.
-- The ground changes by whole repeats and the even remainder that's nearest zero, with half at each
-  edge. That's zero without `--cut`, if the field repeats only one way, or if the ground was found to
-  be one that can't be cut.
-- The ground meets the medallion as it was drawn.
+- The medallion and each centerpiece keep every knot, and each side of them gains or loses the same
+  amount. The corners and corner pieces keep every knot, as far from their edges as before.
+- Each border meets its corners at the same points in its repeat, and follows it from there to the
+  middle or the centerpiece. Without `--cut`, that makes no new joint.
+- The ground follows its repeat knot for knot, and meets the medallion as drawn. It changes by whole
+  repeats and the even remainder that's nearest zero, with half at each edge. That remainder is zero
+  without `--cut`, or if the ground was found to be one that can't be cut.
+- Every knot is in one of those parts, and the carpet has the chart's mirror lines.
 - A size that fits without `--cut` fits with it, and has the same knots.
-- Every knot is in one of those: the medallion, a corner, a border or the ground.
-- If the chart is mirrored left to right or top to bottom, so is the carpet.
 
-**The sizes,** with or without `--cut` (src/allowed_sizes.stet, src/sizes.stet):
-- A size fits just when it keeps NOTES.md's rules on whole repeats, cuts and the room that a smaller
-  carpet needs. None that keeps them is refused.
-- If a size fits, so does any that's larger by whole repeats of the ground and of every border.
-- The search finds at least one size. All that it finds fit, and come nearest first, each once.
-- A size that fits is only left out if the list is full, and every size in it is nearer.
-- Searching for sizes and building a row never crash, unless memory runs out.
+**A stated field and repeat** are the only ones used, or else the chart is refused. If only the field
+is stated, it's the one that's used, or the chart only comes in its own size (src/design.stet).
 
-**A plain edge,** with or without `--cut` (src/plain_edge.stet, src/plain_edge_guarantees.stet):
-- An order that fits is woven at its own size, which leaves no edge.
-- Otherwise the design's size is the nearest that fits, is within the order, and leaves equal margins
-  where they're needed. None is found only if there is none.
-- Inside the edge is the very carpet of that size, and every other knot is the edge's wool. Opposite
-  sides are equal, but for an odd knot at the right or the bottom.
-- The finished carpet has the chart's mirror lines. The medallion keeps every knot, and each side of it
-  gains or loses the same amount. So does a centerpiece, along its border.
+**A size** fits just when it keeps NOTES.md's rules on whole repeats, cuts and room, and then so does
+any that's larger by whole repeats of every part (src/allowed_sizes.stet). The search finds at least
+one. All that it finds fit, and come once each, nearest first, and no nearer one is passed over
+(src/sizes.stet). Searching for sizes and building a row never crash, unless memory runs out.
 
-**The counts,** up to the point where they're turned into text (src/weaving.stet):
-- Every row is written once, from the top down, numbered so that the bottom one is 1.
-- The counts that go with a row are the knots of each color in that row, and add up to it.
-- The totals come last, and are the knots of each color in all the rows.
+**A plain edge** goes round the nearest size that fits, is within the order and leaves equal margins
+where they're needed, if there is one. An order that fits gets no edge. Inside it is the very carpet of
+that size, and the rest is the edge's wool, with any odd knot at the right or the bottom. The finished
+carpet has the chart's mirror lines. The medallion keeps every knot, and each side of it gains or loses
+the same amount, and so does a centerpiece along its border (src/plain_edge_guarantees.stet).
 
-**Checked whenever a chart is taken apart:** that the parts which were found agree with the chart,
-knot by knot, and have its mirror lines; that the corner pieces never widen toward the middle rows,
-which have none; that the medallion is clear of them; and that each border line that repeats has any
-stated centerpiece, with a whole repeat on both sides. The program stops if one of those is false.
+**The counts** for each row, and the totals, are the knots of each color, up to the point where they're
+turned into text. Every row is written once, from the top down, and the bottom one is number 1
+(src/weaving.stet).
 
-**Only tested:**
-- That a stated repeat is accepted when the field shows a clear copy of it, and refused when it breaks
-  a rule on corner pieces, or the field's sides leave out its motifs.
-- That a `field` line for the field that's found without it changes no knot.
-- Which grounds can't be cut.
-- That an arch which reaches below the middle row is refused.
-- Which repeat is found beside a centerpiece, and which lines don't repeat there.
-- Which repeats get the warning.
-- That the time to take a chart apart grows about in step with its knots.
-- That all of the ground's repeat was seen in the chart, so that no knot is made up.
-- Reading a chart, its settings, an order and an edge's wool, and which wool a capital stands for.
-- The text of the counts and of the offer, with its `(cut)` marks and its advice, and that each
-  command passes on the right chart, size, `--cut` and `--edge`. Whole outputs are compared with counts
-  made without the program, up to 12 million knots.
-- That `--out` replaces a file whole or not at all, and never the chart, unless that came by a pipe.
-- That nothing else crashes.
+## What's only tested
+- Finding the parts is only tested. That includes which grounds can't be cut, which arches are refused,
+  which repeats get the warning, which repeat is found beside a centerpiece, and that no knot of the
+  ground is made up.
+- So is accepting or refusing a stated repeat, and that stating the field that's found changes no knot.
+- So is reading a chart, an order and an edge's wool, and which wool a capital stands for.
+- So are the text of the counts and the offer, and that each command passes on the right chart, size
+  and options. Whole outputs are compared with ones made without the program, up to 12 million knots.
+- Tests also check that `-o` replaces a file whole or not at all and spares the chart, that the time to
+  take a chart apart grows about in step with its knots, and that nothing else crashes.
 
-### Where the parts can be misread
-These can give a wrong carpet **with no warning.** So look over `inspect` for each new chart, and the
-field of its first carpet at a new size.
-- **A repeat can be missed or mistaken,** most often when a chart shows few repeats or few motifs. Sizes
-  may then be refused, or motifs left out or spaced wrongly. Then state both `field` and `repeat`, for
-  the part that the repeat fills right up to its sides. A `field` line alone doesn't help if it's the
-  field that's found, and can make this worse if it's another.
-- **Part of a corner piece can be taken for ground,** and repeated over the field, if the chart shows
-  only one clear copy of the repeat. It can also pass for part of a repeat that turns at the middle.
-  `inspect` may not show either.
-- **A corner's finial or rosette can be taken for a repeat,** with its mirror image, if it lies a
-  quarter of the way across the field or more. That usually gets the warning, so state both lines.
-- **Half flowers that were left out can be added,** if the field is stated and its corner pieces hide
-  nearly all the places where they'd be.
-- **A deep arch can pass for a border,** and be stretched, if it has only one step above the middle
-  row, or if it's too narrow there to show the ground's repeat twice. So can one that a `field` line
-  leaves outside the field.
-- **An arch with no outline that ends above the middle row** is taken for two corner pieces. A wider
-  carpet moves them apart, which gives it a flat top.
+To run the proofs and the tests, use `stet prove --thorough` and `stet test --thorough --scripts`.
